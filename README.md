@@ -1,0 +1,3 @@
+# micplot
+
+Plans where players, microphones and screens stand in a recording room.
