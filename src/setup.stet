@@ -1,5 +1,6 @@
 // Everything that the engineer has placed or chosen. Levels and delays are worked out from this.
-import ./geometry { Point }
+import ./geometry { Bearing, Point }
+import ./pattern { Pattern }
 
 // Centimetres. Half of a Coordinate's range, which leaves room for the ends of a screen.
 pub type Length = Int where 1 <= it <= 50_000
@@ -7,7 +8,10 @@ pub type Length = Int where 1 <= it <= 50_000
 // Whole decibels. Air can't carry a sound above 194 dB.
 pub type WholeDecibels = Int where 0 <= it <= 194
 
-pub data Room { width: Length = 800, depth: Length = 600 }
+pub type Celsius = Int where -50 <= it <= 60
+pub type Channel = Int where it >= 1
+
+pub data Room { width: Length = 800, depth: Length = 600, temperature: Celsius = 24 }
 
 pub fn Room.contains(self, point: Point) -> Bool {
   0 <= point.x <= @width and 0 <= point.y <= @depth
@@ -16,7 +20,30 @@ pub fn Room.contains(self, point: Point) -> Bool {
 // `loudness` is the sound pressure level at one metre.
 pub data Player { name: Text, at: Point, loudness: WholeDecibels }
 
-pub data Setup { title: Text = "Untitled", room: Room = Room {}, players: List<Player> = [] }
+// `wanted` is the name of the player that this microphone is for. A room microphone has none.
+pub data Mic {
+  channel: Channel,
+  name: Text,
+  at: Point,
+  aim: Bearing,
+  pattern: Pattern,
+  wanted: Text? = none,
+  notes: Text = "",
+}
+
+pub data Setup {
+  title: Text = "Untitled",
+  notes: Text = "",
+  room: Room = Room {},
+  players: List<Player> = [],
+  mics: List<Mic> = [],
+}
+
+// Returns the position in `players` of the one that this microphone is for.
+pub fn Setup.wanted_by(self, mic: Mic) -> Size? {
+  name = try mic.wanted
+  @players.find_where(player => player.name == name)
+}
 
 test "the walls are part of the room" {
   room = Room { width: 400, depth: 300 }
