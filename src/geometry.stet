@@ -41,3 +41,81 @@ pub fn Point.direction_to(self, other: Point) -> F64? {
 
 // Rounds a float that can't be infinite or enormous.
 pub fn nearest(value: F64) -> Int { value.round().to_int() else panic("{value} isn't finite") }
+
+pub data Segment { from: Point, to: Point }
+
+// Returns the segment of this length that has `middle` at its middle and is square to `facing`.
+pub fn Segment.across(middle: Point, facing: Bearing, length: Int) -> Segment {
+  radians = F64(facing).to_radians()
+  x = nearest(radians.cos() * F64(length) / 2.0)
+  y = nearest(radians.sin() * F64(length) / 2.0)
+  Segment {
+    from: Point { x: middle.x - x, y: middle.y - y },
+    to: Point { x: middle.x + x, y: middle.y + y },
+  }
+}
+
+// This is positive on one side of the segment's line, negative on the other, and 0 on it.
+fn Segment.side_of(self, point: Point) -> Int {
+  (@to.x - @from.x) * (point.y - @from.y) - (@to.y - @from.y) * (point.x - @from.x)
+}
+
+// Returns whether this segment passes from one side of `barrier` to the other, through it.
+pub fn Segment.crosses(self, barrier: Segment) -> Bool {
+  start = barrier.side_of(@from)
+  end = barrier.side_of(@to)
+  changes_sides = (start < 0 and end > 0) or (start > 0 and end < 0)
+
+  // An end of the barrier that's exactly on this line is counted as lying on one fixed side of it.
+  // So two barriers that are joined end to end have neither a gap nor an overlap at the joint.
+  changes_sides and (@side_of(barrier.from) > 0) != (@side_of(barrier.to) > 0)
+}
+
+// The point `a_part / whole` of the way along `a` is the point `b_part / whole` of the way along
+// `b`.
+pub spec fn meet_at(a: Segment, a_part: Int, b: Segment, b_part: Int, whole: Int) -> Bool {
+  a.from.x * whole + (a.to.x - a.from.x) * a_part == b.from.x * whole + (b.to.x - b.from.x) * b_part
+    and a.from.y * whole + (a.to.y - a.from.y) * a_part
+      == b.from.y * whole + (b.to.y - b.from.y) * b_part
+}
+
+// This is 0 if the segments are parallel.
+pub spec fn skew(a: Segment, b: Segment) -> Int {
+  (a.to.x - a.from.x) * (b.to.y - b.from.y) - (a.to.y - a.from.y) * (b.to.x - b.from.x)
+}
+
+// A crossing is real: some point between the path's ends is on the barrier.
+pub proof fn a_crossing_is_a_shared_point(path: Segment, barrier: Segment) {
+  require path.crosses(barrier)
+
+  claim any whole: Int {
+    any along_path in 1..whole {
+      any along_barrier in 0..=whole { meet_at(path, along_path, barrier, along_barrier, whole) }
+    }
+  }
+
+  whole = skew(path, barrier).abs()
+  along_path = barrier.side_of(path.from).abs()
+  along_barrier = path.side_of(barrier.from).abs()
+  prove 0 < along_path < whole and 0 <= along_barrier <= whole
+  prove meet_at(path, along_path, barrier, along_barrier, whole)
+}
+
+// No crossing is missed: a path that goes through a point between the barrier's ends crosses it.
+pub proof fn a_shared_point_is_a_crossing(
+  path: Segment,
+  along_path: Int,
+  barrier: Segment,
+  along_barrier: Int,
+  whole: Int,
+) {
+  require 0 < along_path < whole, 0 < along_barrier < whole, skew(path, barrier) != 0
+  require meet_at(path, along_path, barrier, along_barrier, whole)
+
+  claim path.crosses(barrier)
+
+  prove barrier.side_of(path.from) * whole == along_path * skew(path, barrier)
+  prove barrier.side_of(path.to) * whole == (along_path - whole) * skew(path, barrier)
+  prove path.side_of(barrier.from) * whole == -along_barrier * skew(path, barrier)
+  prove path.side_of(barrier.to) * whole == (whole - along_barrier) * skew(path, barrier)
+}

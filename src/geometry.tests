@@ -9,3 +9,29 @@ test "directions run clockwise from the top of the plot" {
   expect origin.direction_to(Point { x, y }).map(exact => nearest(exact)) == degrees
   expect origin.direction_to(origin) is none
 }
+
+fn segment(x1: Coordinate, y1: Coordinate, x2: Coordinate, y2: Coordinate) -> Segment {
+  Segment { from: Point { x: x1, y: y1 }, to: Point { x: x2, y: y2 } }
+}
+
+test "a segment lies square to the way that it faces" {
+  middle = Point { x: 100, y: 100 }
+  expect Segment.across(middle, 0, 120) == segment(40, 100, 160, 100)
+  expect Segment.across(middle, 90, 120) == segment(100, 40, 100, 160)
+  expect Segment.across(middle, 45, 120) == segment(58, 58, 142, 142)
+}
+
+test "a path crosses a barrier only by going through it" {
+  barrier = segment(0, 10, 20, 10)
+  expect segment(5, 0, 15, 20).crosses(barrier) and segment(15, 20, 5, 0).crosses(barrier)
+  expect not segment(21, 0, 21, 20).crosses(barrier)   // passes beside it
+  expect not segment(5, 0, 5, 9).crosses(barrier)      // stops short
+  expect not segment(5, 0, 5, 10).crosses(barrier)     // ends on it
+  expect not segment(-5, 10, 25, 10).crosses(barrier)  // runs along it
+  expect not segment(5, 10, 5, 10).crosses(barrier)    // has no length
+}
+
+test "a path through the joint of two barriers crosses exactly one" {
+  path = each(segment(10, 0, 10, 20), segment(10, 20, 10, 0), segment(0, 0, 20, 20))
+  expect path.crosses(segment(0, 10, 10, 10)) != path.crosses(segment(10, 10, 20, 10))
+}

@@ -1,5 +1,5 @@
 // Everything that the engineer has placed or chosen. Levels and delays are worked out from this.
-import ./geometry { Bearing, Point }
+import ./geometry { Bearing, Point, Segment }
 import ./pattern { Pattern }
 
 // Centimetres. Half of a Coordinate's range, which leaves room for the ends of a screen.
@@ -31,12 +31,18 @@ pub data Mic {
   notes: Text = "",
 }
 
+// `at` is the screen's middle, and `loss` is what it takes off the sound that crosses it.
+pub data Screen { at: Point, facing: Bearing, width: Length, loss: WholeDecibels }
+
+pub fn Screen.span(self) -> Segment { Segment.across(@at, @facing, @width) }
+
 pub data Setup {
   title: Text = "Untitled",
   notes: Text = "",
   room: Room = Room {},
   players: List<Player> = [],
   mics: List<Mic> = [],
+  screens: List<Screen> = [],
 }
 
 // Returns the position in `players` of the one that this microphone is for.

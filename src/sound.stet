@@ -1,7 +1,7 @@
 // The direct sound from each player to a place in the room: how loud it is, and how long it takes.
-import ./geometry { Bearing, Micrometres, Point }
+import ./geometry { Bearing, Micrometres, Point, Segment }
 import ./pattern { Decibels, Pattern, decibels }
-import ./setup { Celsius, Player, Setup }
+import ./setup { Celsius, Player, Setup, WholeDecibels }
 
 // Micrometres per second.
 pub type Speed = Int where 290_000_000 <= it <= 370_000_000
@@ -22,7 +22,9 @@ pub data SoundPath {
   distance: Micrometres,
   // Where the player is, as seen from that place. It's none on the player's very spot.
   direction: F64?,
-  // The sound pressure level there.
+  // What the screens on the way take off, in whole decibels.
+  screen_loss: Int,
+  // The sound pressure level there, after those screens.
   level: Decibels,
 }
 
@@ -34,17 +36,39 @@ fn level_in_the_open(player: Player, place: Point) -> Decibels {
   decibels(F64(player.loudness) - 20.0 * (F64(distance) / 1e6).log10())
 }
 
-fn path(player: Player, place: Point) -> SoundPath {
+// A screen with its ends worked out, which is done once for all the paths to a place.
+data Barrier { span: Segment, loss: WholeDecibels }
+
+fn Barrier.loss_on(self, line: Segment) -> WholeDecibels {
+  if line.crosses(@span) { @loss } else { 0 }
+}
+
+fn path(player: Player, place: Point, barriers: [Barrier]) -> SoundPath {
+  spec line = Segment { from: player.at, to: place }
+  spec open = level_in_the_open(player, place)
+
+  // The level falls by the loss of each screen that the path crosses, and by nothing else.
+  claim result.level.units
+    == open.units
+      - 100 * barriers.sum(barrier => if line.crosses(barrier.span) { barrier.loss } else { 0 })
+
+  // Screens that are out of the way change nothing, and no screen makes a sound louder.
+  claim if barriers.all(barrier => not line.crosses(barrier.span)) { result.level == open }
+  claim result.level <= open
+
+  screen_loss = barriers.sum(barrier => barrier.loss_on(Segment { from: player.at, to: place }))
   SoundPath {
     distance: player.at.distance_to(place),
     direction: place.direction_to(player.at),
-    level: level_in_the_open(player, place),
+    screen_loss,
+    level: level_in_the_open(player, place) - Decibels(screen_loss),
   }
 }
 
 // Returns a path for each player, in their order.
 pub fn paths_to(setup: Setup, place: Point) -> List<SoundPath> {
-  setup.players.map(player => path(player, place))
+  barriers = setup.screens.map(screen => Barrier { span: screen.span(), loss: screen.loss })
+  setup.players.map(player => path(player, place, barriers))
 }
 
 // Returns the angle between a microphone's aim and the player, from 0 to 180 degrees.
