@@ -51,6 +51,10 @@ pub fn Setup.wanted_by(self, mic: Mic) -> Size? {
   @players.find_where(player => player.name == name)
 }
 
+pub fn Setup.mics_on(self, player: Player) -> List<Mic> {
+  @mics.filter(mic => mic.wanted == some(player.name))
+}
+
 test "the walls are part of the room" {
   room = Room { width: 400, depth: 300 }
   expect room.contains(Point { x: 0, y: 300 })

@@ -1,0 +1,78 @@
+// What each microphone hears: the player that it's for, and all the others as leaks.
+import ./geometry { Bearing }
+import ./pattern { Decibels, Pattern, decibels }
+import ./setup { Mic, Setup }
+import ./sound { Milliseconds, SoundPath, paths_to, speed_of_sound, travel_time }
+
+// One player's sound in one microphone. `player` is a position in the setup's players.
+pub data Arrival { player: Size, path: SoundPath, level: Decibels }
+
+// A room microphone has no `wanted`, so it has everyone in `leaks`.
+pub data Hearing { wanted: Arrival?, leaks: List<Arrival> }
+
+pub fn hear(setup: Setup, mic: Mic) -> Hearing {
+  rank(paths_to(setup, mic.at), setup.wanted_by(mic), mic.pattern, mic.aim)
+}
+
+// Like `hear`, for a caller that tries several aims along the same paths.
+pub fn rank(paths: [SoundPath], wanted: Size?, pattern: Pattern, aim: Bearing) -> Hearing {
+  // The loudest leak comes first.
+  claim every i in 1..result.leaks.size { result.leaks[i - 1].level >= result.leaks[i].level }
+
+  // Everyone but the wanted player is a leak, once.
+  claim every player in 0..paths.size {
+    result.leaks.count(leak => leak.player == player) == if wanted == some(player) { 0 } else { 1 }
+  }
+
+  var own: Arrival? = none, leaks = List<Arrival>()
+  for player, path in paths {
+    invariant every other in 0..paths.size {
+      leaks.count(leak => leak.player == other)
+        == if other < player and wanted != some(other) { 1 } else { 0 }
+    }
+
+    arrival = Arrival { player, path, level: path.heard_by(pattern, aim) }
+    if wanted == some(player) { own = arrival } else { leaks.push(arrival) }
+  }
+
+  leaks.sort_with((first, second) => first.level > second.level)
+  Hearing { wanted: own, leaks }
+}
+
+// How far the wanted player is above the loudest leak, and above all the leaks together.
+pub data Separation { over_worst: Decibels, over_all: Decibels }
+
+// Returns none if nobody is wanted, or nobody leaks.
+pub fn Hearing.separation(self) -> Separation? {
+  wanted = try @wanted
+  worst = try @leaks.first()
+
+  // Different players' sounds add by their power. Taking that relative to the loudest keeps it
+  // from underflowing, however many screens there are.
+  var power = 0.0
+  for leak in @leaks { power += F64(10).pow(F64(leak.level - worst.level) / 10.0) }
+  over_worst = wanted.level - worst.level
+  Separation { over_worst, over_all: over_worst - decibels(10.0 * power.log10()) }
+}
+
+// Returns the position of each microphone, with the worst leak's first and those that have no
+// separation last.
+pub fn mics_by_worst_leak(setup: Setup) -> List<Size> {
+  separations = setup.mics.map(mic => hear(setup, mic).separation())
+  List.filled_by(setup.mics.size, at => Size(at)).sorted_by(at => {
+    if separations[at] is some(found) { (false, found.over_worst.units) } else { (true, 0) }
+  })
+}
+
+// The time since the sound was played.
+pub fn Arrival.time(self, setup: Setup) -> Milliseconds {
+  travel_time(@path.distance, speed_of_sound(setup.room.temperature))
+}
+
+// The time since the sound reached the nearest of that player's own microphones, before any delay.
+// This is what colours the sound when the two are mixed. It's none if the player has none.
+pub fn Arrival.lag(self, setup: Setup) -> Milliseconds? {
+  player = setup.players[@player]
+  nearest = try setup.mics_on(player).map(mic => player.at.distance_to(mic.at)).min()
+  travel_time(@path.distance - nearest, speed_of_sound(setup.room.temperature))
+}
