@@ -9,6 +9,7 @@ pub type Length = Int where 1 <= it <= 50_000
 pub type WholeDecibels = Int where 0 <= it <= 194
 
 pub type Celsius = Int where -50 <= it <= 60
+pub type SampleRate = Int where 8_000 <= it <= 768_000
 pub type Channel = Int where it >= 1
 
 pub data Room { width: Length = 800, depth: Length = 600, temperature: Celsius = 24 }
@@ -40,6 +41,7 @@ pub data Setup {
   title: Text = "Untitled",
   notes: Text = "",
   room: Room = Room {},
+  sample_rate: SampleRate = 48_000,
   players: List<Player> = [],
   mics: List<Mic> = [],
   screens: List<Screen> = [],

@@ -10,7 +10,8 @@ pub type Milliseconds = Decimal(2)
 
 // This is 331.3 m/s at freezing, and goes with the square root of the absolute temperature.
 pub fn speed_of_sound(temperature: Celsius) -> Speed {
-  (331_300 * 331_300 * (27_315 + 100 * temperature) / 27_315).isqrt() * 1000
+  squared = 331_300_000 * 331_300_000
+  (squared + squared / 27_315 * 100 * temperature).isqrt()
 }
 
 pub fn travel_time(micrometres: Int, speed: Speed) -> Milliseconds {

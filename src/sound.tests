@@ -4,7 +4,7 @@ const drums = Player { name: "Drums", at: Point { x: 100, y: 100 }, loudness: 11
 
 test "sound is faster in a warm room" {
   expect speed_of_sound(0) == 331_300_000
-  expect speed_of_sound(20) == 343_214_000
+  expect speed_of_sound(20) == 343214622
   expect travel_time(3_432_140, speed_of_sound(20)) == 10
 }
 

@@ -1,0 +1,45 @@
+import ./geometry { Point }
+import ./model
+import ./setup { Channel, SampleRate }
+import ./samples { Sketch, mic, trio }
+
+// Returns each microphone's delay, and the channel that it waits for.
+fn delays(band: Setup) -> List<(Int, Channel)?> {
+  band.mics.map(one => delay_for(band, one).map(delay => (delay.samples, delay.farthest.channel)))
+}
+
+test "the close drum microphone waits for the far one, and the others don't wait" {
+  // 1.2 m takes 3.496 ms at 20 °C.
+  expect delays(trio()) == [(168, 2), (0, 2), (0, 3), none]
+  expect delays(Setup { ..trio(), sample_rate: 96_000 }) == [(336, 2), (0, 2), (0, 3), none]
+}
+
+test "microphones that tie for farthest both have no delay" {
+  band = Setup { ..trio(), mics: [mic(7, 200, 400, 0, "Drums"), mic(5, 100, 300, 0, "Drums")] }
+  expect delays(band) == [(0, 7), (0, 5)]
+}
+
+test "the longest delay in the largest, coldest room" {
+  band = Setup {
+    room: setup.Room { width: 50_000, depth: 50_000, temperature: -50 },
+    sample_rate: 768_000,
+    players: [setup.Player { name: "Horn", at: Point { x: 0, y: 0 }, loudness: 100 }],
+    mics: [mic(1, 0, 0, 0, "Horn"), mic(2, 50_000, 50_000, 0, "Horn")],
+  }
+
+  expect delays(band) == [(1_813_539, 2), (0, 2)]
+}
+
+test "delays agree with a plain model" (sketch: Sketch, sample_rate: SampleRate) {
+  band = Setup { ..sketch.setup(), sample_rate }
+  for player in band.players {
+    group = band.mics.filter(one => one.wanted == some(player.name))
+    times = group.map(one => model.seconds_between(band, player, one) * F64(sample_rate))
+    for at, one in group {
+      delay = delay_for(band, one) else panic("it's on a player")
+      lined_up = times[at] + F64(delay.samples)
+      expect times.all(time => time <= lined_up + 0.51)
+      expect times.any(time => time >= lined_up - 0.51)
+    }
+  }
+}
