@@ -30,11 +30,15 @@ fn in_axes_of(screen: Screen, x: Int, y: Int) -> (F64, F64) {
   (right * angle.cos() + down * angle.sin(), right * angle.sin() - down * angle.cos())
 }
 
-fn sensitivity(player: Player, mic: Mic) -> F64 {
+pub fn cosine_off_axis(player: Player, mic: Mic) -> F64 {
   if player.at == mic.at { return 1.0 }
   aim = F64(mic.aim).to_radians()
   ahead = F64(player.at.x - mic.at.x) * aim.sin() - F64(player.at.y - mic.at.y) * aim.cos()
-  cosine = ahead / 100.0 / metres_between(player, mic)
+  ahead / 100.0 / metres_between(player, mic)
+}
+
+fn sensitivity(player: Player, mic: Mic) -> F64 {
+  cosine = cosine_off_axis(player, mic)
   response = match mic.pattern {
     :omni => 1.0
     :subcardioid => 0.7 + 0.3 * cosine

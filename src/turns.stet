@@ -1,0 +1,59 @@
+// Finds the turn that best keeps the worst leak out of a microphone.
+import ./geometry { Bearing, turned }
+import ./leaks { Separation, hear, rank }
+import ./pattern { Decibels }
+import ./setup { Mic, Setup }
+import ./sound { paths_to }
+
+// Any further off axis, a real microphone spoils the tone of the player that it's for.
+const max_degrees_off_axis = 45.0
+
+// A smaller gain against the worst leak isn't worth the walk into the room.
+const min_gain_over_worst: Decibels = 0.5
+
+// This is well above what rounding can add, so the gain is real.
+const min_gain_over_all: Decibels = 0.1
+
+// `degrees` is positive for a clockwise turn, and `aim` is where the microphone then points.
+pub data Turn { degrees: Int, aim: Bearing, before: Separation, after: Separation }
+
+fn is_worthwhile(before: Separation, after: Separation) -> Bool {
+  after.over_worst >= before.over_worst + min_gain_over_worst
+    and after.over_all >= before.over_all + min_gain_over_all
+}
+
+// The worst leak matters most, then all the leaks together, and then that the turn is small.
+fn Turn.merit(self) -> (Decibels, Decibels, Int) {
+  (@after.over_worst, @after.over_all, -@degrees.abs())
+}
+
+// Tries every whole degree, and returns none if no turn is worthwhile.
+pub fn suggest_turn(setup: Setup, mic: Mic) -> Turn? {
+  // What a turn promises is what the microphone hears once it's been turned.
+  claim if result is some(turn) {
+    turn.aim == turned(mic.aim, turn.degrees)
+      and hear(setup, mic).separation() == some(turn.before)
+      and hear(setup, Mic { ..mic, aim: turn.aim }).separation() == some(turn.after)
+  }
+
+  // The wanted player gains on the worst leak, and on all the leaks together.
+  claim if result is some(turn) {
+    turn.after.over_worst > turn.before.over_worst and turn.after.over_all > turn.before.over_all
+  }
+
+  wanted = try setup.wanted_by(mic)
+  paths = paths_to(setup, mic.at)
+  before = try rank(paths, wanted, mic.pattern, mic.aim).separation()
+  var best: Turn? = none
+  for degrees in -179..=180 {
+    aim = turned(mic.aim, degrees)
+    if paths[wanted].off_axis(aim) > max_degrees_off_axis { continue }
+    after = rank(paths, wanted, mic.pattern, aim).separation() else panic("the aim hid a player")
+    if not is_worthwhile(before, after) { continue }
+    turn = Turn { degrees, aim, before, after }
+    if best is some(other) and other.merit() >= turn.merit() { continue }
+    best = turn
+  }
+
+  best
+}
