@@ -57,8 +57,66 @@ pub fn Setup.mics_on(self, player: Player) -> List<Mic> {
   @mics.filter(mic => mic.wanted == some(player.name))
 }
 
-test "the walls are part of the room" {
-  room = Room { width: 400, depth: 300 }
-  expect room.contains(Point { x: 0, y: 300 })
-  expect not room.contains(Point { x: 401, y: 0 }) and not room.contains(Point { x: 0, y: -1 })
+pub fn Setup.mics_by_channel(self) -> List<Mic> { @mics.sorted_by(mic => mic.channel) }
+
+// Why a change or a file was refused, in words for the engineer.
+pub data Refusal { message: Text }
+
+pub fn refused(take message: Text) -> Refusal { Refusal { message } }
+
+// Fails unless the setup makes sense. Every change, and every file that's read, goes through this.
+pub fn Setup.check(self) {
+  check_name(@title, "The title")
+  check_printable(@notes, "The notes")
+
+  var names = Set<Text>()
+  for player in @players {
+    check_name(player.name, "A player's name")
+    if names.has(player.name) {
+      fail refused("Two players can't both be called {player.name}.")
+    }
+
+    names.add(player.name)
+    @room.check_contains(player.at, player.name)
+  }
+
+  var channels = Set<Channel>()
+  for mic in @mics {
+    check_name(mic.name, "A microphone's name")
+    check_printable(mic.notes, "The notes")
+    if channels.has(mic.channel) {
+      fail refused("Two microphones can't share channel {mic.channel}.")
+    }
+
+    channels.add(mic.channel)
+    if mic.wanted is some(name) and not names.has(name) {
+      fail refused("No player is called {name}.")
+    }
+
+    @room.check_contains(mic.at, "Channel {mic.channel}")
+  }
+
+  for index, screen in @screens {
+    // The middle comes first, since the ends of a screen that's far outside may not be Points.
+    name = "Screen {index + 1}"
+    @room.check_contains(screen.at, name)
+    @room.check_contains(screen.span().from, name)
+    @room.check_contains(screen.span().to, name)
+  }
+}
+
+fn Room.check_contains(self, point: Point, name: Str) {
+  if not @contains(point) { fail refused("{name} can't be outside the room.") }
+}
+
+fn check_name(name: Str, what: Str) {
+  if name.is_blank() { fail refused("{what} can't be blank.") }
+  check_printable(name, what)
+}
+
+// The last two aren't allowed in an SVG file.
+fn check_printable(text: Str, what: Str) {
+  if text.chars.any(char => char.is_unsafe_to_print() or char is '\u{fffe}' | '\u{ffff}') {
+    fail refused("{what} can't hold control characters.")
+  }
 }

@@ -1,0 +1,40 @@
+import ./samples { Sketch, trio }
+
+fn problem(setup: Setup) -> Text {
+  setup.check() catch refusal { return refusal.message }
+  ""
+}
+
+test "the walls are part of the room" {
+  room = Room { width: 400, depth: 300 }
+  expect room.contains(Point { x: 0, y: 300 })
+  expect not room.contains(Point { x: 401, y: 0 }) and not room.contains(Point { x: 0, y: -1 })
+}
+
+test "a sensible setup is accepted" (sketch: Sketch) { expect problem(sketch.setup()) == "" }
+
+test "nothing stands outside the room" {
+  expect problem(Setup { ..trio(), room: Room { width: 599 } }) == "Bass can't be outside the room."
+  expect problem(Setup { ..trio(), room: Room { depth: 549 } })
+    == "Channel 4 can't be outside the room."
+
+  var band = trio()
+  band.screens[0].at.x = each(59, 741, 100_000)
+  expect problem(band) == "Screen 1 can't be outside the room."
+}
+
+test "channels and players' names are unique, and a microphone's player exists" {
+  var same_channel = trio(), same_name = trio(), no_player = trio()
+  same_channel.mics[3].channel = 1
+  same_name.players[1].name = "Drums"
+  no_player.mics[0].wanted = "Tuba"
+  expect problem(same_channel) == "Two microphones can't share channel 1."
+  expect problem(same_name) == "Two players can't both be called Drums."
+  expect problem(no_player) == "No player is called Tuba."
+}
+
+test "a name has to be printable" {
+  expect problem(Setup { title: " " }) == "The title can't be blank."
+  expect problem(Setup { title: "a\x1b[2J" }) == "The title can't hold control characters."
+  expect problem(Setup { title: "Café ☀" }) == ""
+}
