@@ -39,8 +39,11 @@ pub fn Point.direction_to(self, other: Point) -> F64? {
   F64(other.x - @x).atan2(F64(@y - other.y)).to_degrees().floor_mod(360.0)
 }
 
-// Rounds a float that can't be infinite or enormous.
-pub fn nearest(value: F64) -> Int { value.round().to_int() else panic("{value} isn't finite") }
+// Rounds a float that can't be infinite or enormous. Half goes to 0, so that a screen one
+// centimetre wide fits against a wall.
+pub fn nearest(value: F64) -> Int {
+  value.round_half_even().to_int() else panic("{value} isn't finite")
+}
 
 pub data Segment { from: Point, to: Point }
 

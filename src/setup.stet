@@ -59,6 +59,25 @@ pub fn Setup.mics_on(self, player: Player) -> List<Mic> {
 
 pub fn Setup.mics_by_channel(self) -> List<Mic> { @mics.sorted_by(mic => mic.channel) }
 
+// One thing on the floor, by its position in the setup's list of that kind.
+pub type Item = player(Size) | mic(Size) | screen(Size)
+
+// Returns the players, the microphones by channel, and then the screens.
+pub fn Setup.items(self) -> List<Item> {
+  mics = List.filled_by(@mics.size, index => Size(index)).sorted_by(index => @mics[index].channel)
+  List.filled_by(@players.size, index => Item.player(index))
+    + mics.map(index => Item.mic(index))
+    + List.filled_by(@screens.size, index => Item.screen(index))
+}
+
+pub fn Setup.place_of(self, item: Item) -> Point {
+  match item {
+    :player(index) => @players[index].at
+    :mic(index) => @mics[index].at
+    :screen(index) => @screens[index].at
+  }
+}
+
 // Why a change or a file was refused, in words for the engineer.
 pub data Refusal { message: Text }
 

@@ -1,0 +1,117 @@
+// Adds players, microphones and screens, each at a sensible first place.
+import ./geometry { Bearing, Point, nearest }
+import ./leaks { hear }
+import ./setup { Channel, Item, Mic, Player, Room, Screen, Setup, WholeDecibels }
+
+// Typical levels at one metre, to start from.
+pub table Instrument | key: Char | label: Str   | loudness: WholeDecibels {
+  drums              | 'd'       | "Drums"      | 105
+  percussion         | 'c'       | "Percussion" | 92
+  bass_amp           | 'b'       | "Bass"       | 100
+  guitar_amp         | 'g'       | "Guitar"     | 98
+  acoustic_guitar    | 'a'       | "Acoustic"   | 78
+  organ              | 'o'       | "Organ"      | 95
+  piano              | 'p'       | "Piano"      | 88
+  horn               | 'h'       | "Horn"       | 97
+  melodica           | 'm'       | "Melodica"   | 84
+  voice              | 'v'       | "Voice"      | 82
+}
+
+const mic_spacing = 30
+const screen_width = 120
+const screen_loss = 10
+
+pub fn add_player(edit setup: Setup, instrument: Instrument) -> Item {
+  name = unused_name(instrument.label, setup.players.map(player => copy player.name))
+  setup.players.push(Player { name, at: open_floor(setup), loudness: instrument.loudness })
+  :player(setup.players.size - 1)
+}
+
+// Puts a microphone on the selected player, or on the selected microphone's. With neither, it's a
+// room microphone.
+pub fn add_mic(edit setup: Setup, selected: Item?) -> Item {
+  wanted: Size? = match selected {
+    some(:player(index)) => index
+    some(:mic(index)) => setup.wanted_by(setup.mics[index])
+    some(:screen(_)) | none => none
+  }
+
+  channel = unused_channel(setup)
+  names = setup.mics.map(mic => copy mic.name)
+  mic = if wanted is some(index) {
+    player = setup.players[index]
+    at = in_front_of(setup.room, player.at, mic_spacing * (setup.mics_on(player).size + 1))
+    name = unused_name(player.name, names)
+    Mic { channel, name, at, aim: facing(at, player.at), pattern: :cardioid, wanted: player.name }
+  } else {
+    Mic { channel, name: unused_name("Room", names), at: open_floor(setup), aim: 0, pattern: :omni }
+  }
+
+  setup.mics.push(mic)
+  :mic(setup.mics.size - 1)
+}
+
+// Puts a screen across the selected microphone's worst leak, or else on open floor.
+pub fn add_screen(edit setup: Setup, selected: Item?) -> Item {
+  in_the_way = if selected is some(:mic(index)) {
+    across_worst_leak(setup, setup.mics[index])
+  } else {
+    none
+  }
+
+  at = open_floor(setup)
+  width = min(screen_width, max(1, 2 * min(at.x, setup.room.width - at.x)))
+  setup.screens.push(in_the_way else Screen { at, facing: 0, width, loss: screen_loss })
+  :screen(setup.screens.size - 1)
+}
+
+// Returns none if there's no leak, or if the screen wouldn't fit.
+fn across_worst_leak(setup: Setup, mic: Mic) -> Screen? {
+  source = setup.players[(try hear(setup, mic).leaks.first()).player].at
+  at = Point { x: (source.x + mic.at.x) / 2, y: (source.y + mic.at.y) / 2 }
+  screen = Screen { at, facing: facing(at, source), width: screen_width, loss: screen_loss }
+  span = screen.span()
+  if setup.room.contains(span.from) and setup.room.contains(span.to) { screen } else { none }
+}
+
+pub fn facing(from: Point, to: Point) -> Bearing {
+  direction = from.direction_to(to) else return 0
+  nearest(direction) % 360
+}
+
+// Goes this far down the plot, or up it from the lower half, and stops at the wall.
+fn in_front_of(room: Room, place: Point, distance: Int) -> Point {
+  y = if place.y <= room.depth / 2 { place.y + distance } else { place.y - distance }
+  Point { x: place.x, y: y.clamp(0, room.depth) }
+}
+
+// Returns the spot on a coarse grid that's farthest from everything, or the middle of an empty
+// room.
+fn open_floor(setup: Setup) -> Point {
+  taken = setup.items().map(item => setup.place_of(item))
+  var spots = List<Point>()
+  for row in [4, 2, 6] {
+    for column in [4, 2, 6, 3, 5] {
+      spots.push(Point { x: setup.room.width * column / 8, y: setup.room.depth * row / 8 })
+    }
+  }
+
+  clearest = spots.max_by(spot => taken.map(place => place.distance_to(spot)).min() else 0)
+  clearest else panic("the grid has spots")
+}
+
+fn unused_name(base: Str, names: [Text]) -> Text {
+  var name: Text = base, number = 1
+  while names.has(name) {
+    number += 1
+    name = "{base} {number}"
+  }
+
+  name
+}
+
+fn unused_channel(setup: Setup) -> Channel {
+  var channel = 1
+  while setup.mics.any(mic => mic.channel == channel) { channel += 1 }
+  channel
+}
