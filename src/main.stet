@@ -6,6 +6,7 @@ import io
 import screen_io { ScreenIo }
 import terminal
 import extra/term_ui as ui
+import ./app { App }
 import ./setup { Setup }
 import ./view
 
@@ -16,9 +17,9 @@ data Options is cli.Cli {}
 const time_to_stop = 5s
 
 // Takes over the terminal, runs the view until it ends, and then puts the terminal back.
-fn run_on_screen(edit setup: Setup) -> ui.Ending {
+fn run_on_screen(edit app: App) -> ui.Ending {
   (ending, received) = terminal.full_screen(time_to_stop, screen => with ScreenIo = screen.io() {
-    ui.run(edit setup, (edit draft, edit provider) => with ui.View = edit provider {
+    ui.run(edit app, (edit draft, edit provider) => with ui.View = edit provider {
       view.show(edit draft)
     })
   })
@@ -30,8 +31,8 @@ fn run_on_screen(edit setup: Setup) -> ui.Ending {
 
 fn main() -> u8 {
   _ = cli.read<Options>("micplot") catch e { return cli.report(e) }
-  var setup = Setup {}
-  ending = run_on_screen(edit setup) catch e {
+  var app = App.new(Setup {})
+  ending = run_on_screen(edit app) catch e {
     return io.report(1, "micplot: can't use the terminal: {e}")
   }
 

@@ -1,14 +1,88 @@
-// What the screen shows, and what each key does.
+// The screen: the floor plot, a line of hints and any dialog.
 import extra/term_ui as ui
+import extra/tui { Style }
+import ./app { App }
+import ./floor { faint }
 import ./geometry { metres }
-import ./setup { Setup }
+import ./keys
+import ./placing { Instrument }
+import ./setup { Item }
 
-pub fn show(edit setup: Setup) {
-  title = "{metres(setup.room.width)} × {metres(setup.room.depth)} m"
-  ui.panel(title, height: :fill, () => {
-    for player in setup.players { ui.label("{player.name}, {player.loudness} dB") }
+const bold = Style { bold: true }
+
+// This runs several times for each key, so it changes the state only inside a handler.
+pub fn show(edit app: App) {
+  ui.intercept_keys(event => {
+    :key(key, mods) = event else return false
+    if app.dialog is not none { return false }
+    app.run(keys.floor_command(key, mods) else return false)
+    true
   })
 
-  if ui.is_pressed(:char('q'), help: "quit") { ui.quit() }
-  ui.key_help()
+  if ui.is_pressed(:char('?')) { app.run(:open(:help)) }
+  if ui.is_pressed(:char('q')) { ui.quit() }
+
+  heading(app)
+  ui.canvas((edit frame) => floor.draw(edit frame, app.editor.setup, app.editor.selected, app.zoom))
+  status_line(app)
+
+  match app.dialog {
+    some(:instruments) => instrument_dialog(edit app)
+    some(:help) => help_dialog(edit app)
+    none => {}
+  }
+}
+
+fn heading(app: App) {
+  setup = app.editor.setup
+  ui.row(gap: 2, () => {
+    ui.label(setup.title, style: bold, width: :fill)
+    ui.label("{metres(setup.room.width)} × {metres(setup.room.depth)} m")
+  })
+}
+
+table hints(selected: Item?) -> Str {
+  none             => "p add a player"
+  some(:player(_)) => "arrows move  +- loudness  m add its microphone  Tab next"
+  some(:mic(_))    => "arrows move  [] turn  c pattern  g screen  Tab next"
+  some(:screen(_)) => "arrows move  [] turn  +- loss  Tab next"
+}
+
+fn status_line(app: App) {
+  match app.notice {
+    some(:done(message)) => ui.text(message, style: Style { color: :green })
+    some(:refused(message)) => ui.text(message, style: Style { color: :red, bold: true })
+    none => ui.row(gap: 2, () => {
+      ui.label(hints(app.editor.selected), style: faint, width: :fill)
+      ui.label("f {app.stride.centimetres} cm {app.stride.degrees}°  ? help", style: faint)
+    })
+  }
+}
+
+fn instrument_dialog(edit app: App) {
+  ui.dialog("instruments", "Add a player", width: :fixed(32), () => {
+    for kind in Instrument.all {
+      ui.label(" {kind.key}  {kind.label.pad_end(16)}{"{kind.loudness}".pad_start(4)} dB")
+      if ui.is_pressed(:char(kind.key)) { app.run(:add_player(kind)) }
+    }
+
+    ui.label(" Esc cancel", style: faint)
+    if ui.is_pressed(:escape) { app.dialog = none }
+  })
+}
+
+fn help_dialog(edit app: App) {
+  ui.dialog("help", "Keys", width: :fixed(70), () => {
+    for (names, meaning) in keys.help {
+      ui.row(padding: (1, 0), () => {
+        ui.label(names, style: bold, width: :fixed(17))
+        ui.label(meaning)
+      })
+    }
+
+    ui.label(" Esc close", style: faint)
+    for key in [tui.Key.escape, :enter, :char('?'), :char('q')] {
+      if ui.is_pressed(key) { app.dialog = none }
+    }
+  })
 }

@@ -1,5 +1,54 @@
-test "the screen shows the room's size and the keys" {
-  var setup = Setup {}, session = ui.Session.new((80, 24))
-  frame = session.render((edit provider) => with ui.View = edit provider { show(edit setup) })
-  expect frame.text().contains("8.00 × 6.00 m") and frame.text().contains("quit")
+import ./geometry { Point }
+import ./samples { trio }
+import ./setup { Setup }
+
+// The interface with no terminal.
+type Desk { app: App, session: ui.Session = ui.Session.new((80, 24)) }
+
+fn Desk.new(take band: Setup) -> Desk { Desk { app: App.new(band) } }
+
+// Types these keys, and returns the text on the screen.
+fn Desk.press(edit self, typed: Str) -> Text {
+  @session.send_keys(typed)
+  @session.render((edit provider) => with ui.View = edit provider { show(edit @app) }).text()
+}
+
+test "an empty room says how to begin" {
+  var desk = Desk.new(Setup {})
+  screen = desk.press("")
+  expect screen.contains("8.00 × 6.00 m") and screen.contains("p add a player")
+  expect desk.press("m").contains("↑1")
+}
+
+test "a player, its microphone and a screen are placed by single keys" {
+  var desk = Desk.new(Setup {})
+  expect desk.press("p").contains("Melodica")
+  _ = desk.press("m++\x1b[Dk" + "m]]cfl" + "gf[-")
+  band = desk.app.editor.setup
+  expect band.players
+    == [setup.Player { name: "Melodica", at: Point { x: 390, y: 290 }, loudness: 86 }]
+  expect band.mics[0].at == Point { x: 391, y: 320 } and band.mics[0].aim == 10
+  expect band.mics[0].pattern == :supercardioid and band.mics[0].wanted == "Melodica"
+  expect band.screens[0].facing == 345 and band.screens[0].loss == 9
+}
+
+test "Tab and Shift-Tab select, and a removal can be undone" {
+  var desk = Desk.new(trio())
+  expect not desk.press("\t\t\x1b[Zx").contains("●Bass")
+  expect desk.press("u").contains("●Bass")
+  expect not desk.press("U").contains("●Bass")
+}
+
+test "a refusal is shown until the next key" {
+  var desk = Desk.new(trio())
+  expect desk.press("ffhhhhh").contains("Drums can't be outside the room.")
+  expect desk.app.editor.setup.players[0].at.x == 0
+  expect not desk.press("l").contains("outside")
+}
+
+test "keys don't reach the floor while a dialog is open" {
+  var desk = Desk.new(trio())
+  expect desk.press("?xl").contains("take the suggested turn")
+  expect not desk.press("\x1b").contains("take the suggested turn")
+  expect desk.app.editor.setup == trio()
 }

@@ -1,0 +1,85 @@
+// The state of the interface, and what each command does to it.
+import ./editor { Editor }
+import ./edits
+import ./floor { Zoom }
+import ./placing { Instrument }
+import ./setup { Setup }
+
+// How far one key moves or turns something.
+pub table Stride | centimetres: Int | degrees: Int {
+  normal         | 10               | 5
+  fine           | 1                | 1
+  coarse         | 50               | 15
+}
+
+pub type Dialog = instruments | help
+
+pub type Notice = done(Text) | refused(Text)
+
+pub data App {
+  editor: Editor,
+  stride: Stride = :normal,
+  zoom: Zoom = 0,
+  dialog: Dialog? = none,
+  notice: Notice? = none,
+}
+
+pub fn App.new(take setup: Setup) -> App { App { editor: Editor.new(setup) } }
+
+// A number in a command is a count of strides, places, decibels or zoom levels.
+pub type Command =
+  | open(Dialog)
+  | add_player(Instrument)
+  | add_mic
+  | add_screen
+  | remove
+  | select(Int)
+  | move(right: Int, down: Int)
+  | turn(Int)
+  | change_level(Int)
+  | next_pattern
+  | next_wanted
+  | aim_at_wanted
+  | take_suggested_turn
+  | next_stride
+  | zoom(Int)
+  | undo
+  | redo
+
+// A command that's refused changes nothing, and the notice says why.
+pub fn App.run(edit self, command: Command) {
+  (@notice, @dialog) = (none, none)
+  @attempt(command) catch refusal { @notice = :refused(refusal.message) }
+}
+
+fn App.attempt(edit self, command: Command) {
+  (selected, stride) = (@editor.selected, @stride)
+  match command {
+    :open(dialog) => @dialog = dialog
+    :add_player(kind) => @editor.apply((edit draft) => placing.add_player(edit draft, kind))
+    :add_mic => @editor.apply((edit draft) => placing.add_mic(edit draft, selected))
+    :add_screen => @editor.apply((edit draft) => placing.add_screen(edit draft, selected))
+    :remove => {
+      @editor.remove_selected()
+      @notice = :done("Removed. Press u to bring it back.")
+    }
+    :select(places) => @editor.select_next(places)
+    :move(right, down) => @editor.change_selected((edit draft, item) => {
+      edits.move_by(edit draft, item, right * stride.centimetres, down * stride.centimetres)
+    })
+    :turn(strides) => @editor.change_selected((edit draft, item) => {
+      edits.turn_by(edit draft, item, strides * stride.degrees)
+    })
+    :change_level(decibels) => @editor.change_selected((edit draft, item) => {
+      edits.change_level(edit draft, item, decibels)
+    })
+    :next_pattern => @editor.change_selected(edits.next_pattern)
+    :next_wanted => @editor.change_selected(edits.next_wanted)
+    :aim_at_wanted => @editor.change_selected(edits.aim_at_wanted)
+    :take_suggested_turn => @editor.change_selected(edits.take_suggested_turn)
+    :next_stride => @stride = Stride.all[(Int(stride) + 1) % Stride.all.size]
+    :zoom(levels) => if Zoom.of(@zoom + levels) is some(zoom) { @zoom = zoom }
+    :undo => @editor.undo()
+    :redo => @editor.redo()
+  }
+}

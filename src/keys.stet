@@ -1,0 +1,46 @@
+// What each key does.
+import extra/tui { Key, Mods }
+import ./app { Command }
+
+pub table floor_command(key: Key, mods: Mods) -> Command? {
+  :char('p')               | :plain => :open(:instruments)
+  :char('m')               | :plain => :add_mic
+  :char('g')               | :plain => :add_screen
+  :char('x') or :delete    | :plain => :remove
+  :tab                     | :plain => :select(1)
+  :tab                     | :shift => :select(-1)
+  :left or :char('h')      | :plain => :move(-1, 0)
+  :down or :char('j')      | :plain => :move(0, 1)
+  :up or :char('k')        | :plain => :move(0, -1)
+  :right or :char('l')     | :plain => :move(1, 0)
+  :char('[')               | :plain => :turn(-1)
+  :char(']')               | :plain => :turn(1)
+  :char('+') or :char('=') | :plain => :change_level(1)
+  :char('-')               | :plain => :change_level(-1)
+  :char('c')               | :plain => :next_pattern
+  :char('w')               | :plain => :next_wanted
+  :char('a')               | :plain => :aim_at_wanted
+  :char('t')               | :plain => :take_suggested_turn
+  :char('f')               | :plain => :next_stride
+  :char('z')               | :plain => :zoom(1)
+  :char('Z')               | :plain => :zoom(-1)
+  :char('u')               | :plain => :undo
+  :char('U')               | :plain => :redo
+  _                        | _      => none
+}
+
+pub const help: List<(Text, Text)> = [
+  ("p  m  g", "add a player, a microphone or a screen (gobo)"),
+  ("Tab  Shift-Tab", "select the next or the previous thing"),
+  ("arrows  h j k l", "move it"),
+  ("[  ]", "turn it anticlockwise or clockwise"),
+  ("f", "change how far those keys move and turn"),
+  ("+  -", "change a player's loudness or a screen's loss"),
+  ("c", "change a microphone's pickup pattern"),
+  ("w  a", "change its wanted player, or aim at that player"),
+  ("t", "take the suggested turn"),
+  ("x  Delete", "remove it"),
+  ("u  U", "undo or redo"),
+  ("z  Z", "zoom in or out"),
+  ("q", "quit"),
+]
