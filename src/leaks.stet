@@ -64,6 +64,20 @@ pub fn mics_by_worst_leak(setup: Setup) -> List<Size> {
   })
 }
 
+// One player's leak into a microphone that's on someone else.
+pub data Spill { mic: Mic, leak: Arrival, over_wanted: Decibels }
+
+// Returns where this player leaks, the worst first.
+pub fn spills_from(setup: Setup, player: Size) -> List<Spill> {
+  spills = setup.mics.filter_map(mic => {
+    hearing = hear(setup, mic)
+    leak = try hearing.leaks.first_where(one => one.player == player)
+    some(Spill { mic, leak, over_wanted: leak.level - (try hearing.wanted).level })
+  })
+
+  spills.sorted_by(spill => -spill.over_wanted)
+}
+
 // The time since the sound was played.
 pub fn Arrival.time(self, setup: Setup) -> Milliseconds {
   travel_time(@path.distance, speed_of_sound(setup.room.temperature))

@@ -34,6 +34,11 @@ test "microphones are ranked by their worst leak" {
   expect mics_by_worst_leak(Setup {}).is_empty()
 }
 
+test "a player's leaks are listed by microphone, without its own or the room's" {
+  expect spills_from(trio(), 0).map(spill => (spill.mic.channel, spill.over_wanted)) == [(3, -7.04)]
+  expect spills_from(trio(), 1).map(spill => spill.mic.channel) == [2, 1, 3]
+}
+
 test "levels and times agree with a plain model" (sketch: Sketch) {
   band = sketch.setup()
   for mic in band.mics {

@@ -2,6 +2,7 @@
 import extra/term_ui as ui
 import extra/tui { Style }
 import ./app { App }
+import ./details
 import ./floor { faint }
 import ./geometry { metres }
 import ./keys
@@ -23,7 +24,7 @@ pub fn show(edit app: App) {
   if ui.is_pressed(:char('q')) { ui.quit() }
 
   heading(app)
-  ui.canvas((edit frame) => floor.draw(edit frame, app.editor.setup, app.editor.selected, app.zoom))
+  floor_page(app)
   status_line(app)
 
   match app.dialog {
@@ -38,6 +39,14 @@ fn heading(app: App) {
   ui.row(gap: 2, () => {
     ui.label(setup.title, style: bold, width: :fill)
     ui.label("{metres(setup.room.width)} × {metres(setup.room.depth)} m")
+  })
+}
+
+fn floor_page(app: App) {
+  (setup, selected) = (app.editor.setup, app.editor.selected)
+  ui.row(height: :fill, gap: 1, () => {
+    ui.canvas((edit frame) => floor.draw(edit frame, setup, selected, app.zoom))
+    ui.column(width: :fixed(30), () => details.show(setup, selected))
   })
 }
 

@@ -52,3 +52,32 @@ test "keys don't reach the floor while a dialog is open" {
   expect not desk.press("\x1b").contains("take the suggested turn")
   expect desk.app.editor.setup == trio()
 }
+
+// Returns whether some row of the screen has these words, however they're spaced.
+fn shows(screen: Str, phrase: Str) -> Bool {
+  screen.lines().any(line => line.words().list().join(" ").contains(phrase))
+}
+
+test "a microphone's panel ranks its leaks, and t takes the turn that it suggests" {
+  var desk = Desk.new(trio())
+  screen = desk.press("\t\t\t\t\t")
+  expect shows(screen, "Voice 99.0 0.58")
+  expect shows(screen, "Drums -7.0 11.65") and shows(screen, "■ Bass -40.0 5.83")
+  expect shows(screen, "Turn 45° anticlockwise") and shows(screen, "worst leak -7.0 → -16.3 dB")
+
+  turned = desk.press("t")
+  expect shows(turned, "Drums -16.3 11.65") and shows(turned, "No turn would help.")
+}
+
+test "a player's panel lists its microphones' delays, and where it leaks" {
+  var desk = Desk.new(trio())
+  screen = desk.press("")
+  expect shows(screen, "1 Mic 1 0.30 168") and shows(screen, "2 Mic 2 1.50 0")
+  expect shows(screen, "3 Mic 3 -7.0 11.65")
+}
+
+test "a screen's panel lists the paths that cross it" {
+  var desk = Desk.new(trio())
+  expect shows(desk.press("\x1b[Z"), "Bass in 3 Mic 3")
+  expect shows(desk.press("fflll"), "no path crosses it")
+}

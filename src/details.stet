@@ -1,0 +1,142 @@
+// The panel beside the plot, which describes whatever is selected.
+import extra/term_ui as ui
+import extra/tui { Style }
+import ./delays { delay_for }
+import ./floor { faint, mic_style, player_style, screen_style, wanted_style, worst_style }
+import ./geometry { Segment, metres }
+import ./leaks { Hearing, hear, spills_from }
+import ./setup { Item, Mic, Setup }
+import ./turns { suggest_turn }
+import ./words
+
+pub fn show(setup: Setup, selected: Item?) {
+  match selected {
+    some(:player(index)) => player_details(setup, index)
+    some(:mic(index)) => mic_details(setup, setup.mics[index])
+    some(:screen(index)) => screen_details(setup, index)
+    none => ui.text("""
+      The room is empty.
+
+      Press p to add a player, m to put a microphone on that player, and g to roll in a screen.
+      """)
+  }
+}
+
+// A name, with two numbers at the right.
+fn columns(name: Str, first: Str, second: Str, style: Style = Style {}) {
+  ui.row(style: style, () => {
+    ui.label(name, width: :fill)
+    ui.label(" {first.pad_start(6)} {second.pad_start(6)}")
+  })
+}
+
+fn mic_details(setup: Setup, mic: Mic) {
+  hearing = hear(setup, mic)
+  ui.label("{mic.channel} {mic.name}", style: mic_style)
+  ui.label("{mic.pattern.label}, aimed at {mic.aim}°")
+  ui.label("at {words.place(mic.at)}")
+  if not mic.notes.is_empty() { ui.label(mic.notes, style: faint) }
+  if delay_for(setup, mic) is some(delay) and delay.samples > 0 {
+    ui.label("Delay {delay.samples.with_noun("sample", "samples")} for ch {delay.farthest.channel}")
+  }
+
+  ui.label("")
+  if hearing.wanted is some(wanted) {
+    columns("Wanted", "dB", "ms", faint)
+    columns(
+      setup.players[wanted.player].name,
+      words.level(wanted.level),
+      "{wanted.time(setup)}",
+      wanted_style,
+    )
+    ui.label("")
+  }
+
+  if hearing.separation() is not none { turn_advice(setup, mic) }
+  leak_list(setup, hearing)
+}
+
+fn turn_advice(setup: Setup, mic: Mic) {
+  if suggest_turn(setup, mic) is some(turn) {
+    ui.label("t: {words.turn(turn)}", style: Style { bold: true })
+    ui.label("worst leak {words.change(turn.before.over_worst, turn.after.over_worst)}")
+    ui.label("all leaks  {words.change(turn.before.over_all, turn.after.over_all)}")
+  } else {
+    ui.label("No turn would help.", style: faint)
+  }
+
+  ui.label("")
+}
+
+fn leak_list(setup: Setup, hearing: Hearing) {
+  if hearing.leaks.is_empty() { return ui.label("Nobody else is playing.", style: faint) }
+  is_on_player = hearing.wanted is not none
+  columns(if is_on_player { "Leaks, vs wanted" } else { "Room mic hears" }, "dB", "ms", faint)
+  for rank, leak in hearing.leaks {
+    screened = if leak.path.screen_loss > 0 { "■ " } else { "" }
+    style = if rank == 0 and is_on_player { worst_style } else { Style {} }
+    name = screened + setup.players[leak.player].name
+    columns(name, words.leak_level(hearing, leak), "{leak.time(setup)}", style)
+  }
+}
+
+fn player_details(setup: Setup, index: Size) {
+  player = setup.players[index]
+  ui.label(player.name, style: player_style)
+  ui.label("{player.loudness} dB at 1 m")
+  ui.label("at {words.place(player.at)}")
+  ui.label("")
+
+  own = setup.mics_on(player).sorted_by(mic => mic.channel)
+  if own.is_empty() {
+    ui.label("No microphone yet.", style: faint)
+  } else {
+    columns("Microphones", "m", "delay", faint)
+  }
+
+  for mic in own {
+    delay = delay_for(setup, mic) else panic("it's on this player")
+    columns(
+      "{mic.channel} {mic.name}",
+      words.distance(player.at.distance_to(mic.at)),
+      "{delay.samples}",
+    )
+  }
+
+  spills = spills_from(setup, index)
+  if spills.is_empty() { return }
+  ui.label("")
+  columns("Leaks into", "dB", "ms", faint)
+  for spill in spills {
+    columns(
+      "{spill.mic.channel} {spill.mic.name}",
+      words.difference(spill.over_wanted),
+      "{spill.leak.time(setup)}",
+    )
+  }
+}
+
+fn screen_details(setup: Setup, index: Size) {
+  screen = setup.screens[index]
+  ui.label("Screen {index + 1}", style: screen_style)
+  ui.label("{metres(screen.width)} m wide, facing {screen.facing}°")
+  ui.label("at {words.place(screen.at)}")
+  ui.label("")
+
+  ui.label("Takes {screen.loss} dB off", style: faint)
+  span = screen.span()
+  var is_idle = true
+  for player in setup.players {
+    for mic in setup.mics_by_channel() {
+      if not Segment { from: player.at, to: mic.at }.crosses(span) { continue }
+      is_idle = false
+      if mic.wanted == some(player.name) {
+        ui.label("{player.name} in its own ch {mic.channel}!", style: worst_style)
+      } else {
+        ui.label("{player.name} in {mic.channel} {mic.name}")
+      }
+    }
+  }
+
+  if is_idle { ui.label("nothing: no path crosses it") }
+}
