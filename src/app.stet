@@ -12,12 +12,19 @@ pub table Stride | centimetres: Int | degrees: Int {
   coarse         | 50               | 15
 }
 
+pub table Page | title: Str {
+  floor        | "1 Floor"
+  leaks        | "2 Leaks"
+  channels     | "3 Channels"
+}
+
 pub type Dialog = instruments | help
 
 pub type Notice = done(Text) | refused(Text)
 
 pub data App {
   editor: Editor,
+  page: Page = :floor,
   stride: Stride = :normal,
   zoom: Zoom = 0,
   dialog: Dialog? = none,
@@ -28,6 +35,7 @@ pub fn App.new(take setup: Setup) -> App { App { editor: Editor.new(setup) } }
 
 // A number in a command is a count of strides, places, decibels or zoom levels.
 pub type Command =
+  | show(Page)
   | open(Dialog)
   | add_player(Instrument)
   | add_mic
@@ -55,6 +63,7 @@ pub fn App.run(edit self, command: Command) {
 fn App.attempt(edit self, command: Command) {
   (selected, stride) = (@editor.selected, @stride)
   match command {
+    :show(page) => @page = page
     :open(dialog) => @dialog = dialog
     :add_player(kind) => @editor.apply((edit draft) => placing.add_player(edit draft, kind))
     :add_mic => @editor.apply((edit draft) => placing.add_mic(edit draft, selected))

@@ -1,8 +1,21 @@
 // What each key does.
 import extra/tui { Key, Mods }
-import ./app { Command }
+import ./app { Command, Page }
 
-pub table floor_command(key: Key, mods: Mods) -> Command? {
+// The selection can't be seen on the other pages, so only the floor has keys that change it.
+pub fn command(page: Page, key: Key, mods: Mods) -> Command? {
+  on_any_page(key, mods) else if page == :floor { on_the_floor(key, mods) } else { none }
+}
+
+table on_any_page(key: Key, mods: Mods) -> Command? {
+  :char('1') | :plain => :show(:floor)
+  :char('2') | :plain => :show(:leaks)
+  :char('3') | :plain => :show(:channels)
+  :char('?') | :plain => :open(:help)
+  _          | _      => none
+}
+
+table on_the_floor(key: Key, mods: Mods) -> Command? {
   :char('p')               | :plain => :open(:instruments)
   :char('m')               | :plain => :add_mic
   :char('g')               | :plain => :add_screen
@@ -42,5 +55,6 @@ pub const help: List<(Text, Text)> = [
   ("x  Delete", "remove it"),
   ("u  U", "undo or redo"),
   ("z  Z", "zoom in or out"),
+  ("1  2  3", "show the floor, all the leaks or the channel list"),
   ("q", "quit"),
 ]

@@ -1,12 +1,13 @@
-// The screen: the floor plot, a line of hints and any dialog.
+// The screen: one of three pages, a line of hints and any dialog.
 import extra/term_ui as ui
 import extra/tui { Style }
-import ./app { App }
+import ./app { App, Page }
 import ./details
 import ./floor { faint }
 import ./geometry { metres }
 import ./keys
 import ./placing { Instrument }
+import ./reports
 import ./setup { Item }
 
 const bold = Style { bold: true }
@@ -16,15 +17,19 @@ pub fn show(edit app: App) {
   ui.intercept_keys(event => {
     :key(key, mods) = event else return false
     if app.dialog is not none { return false }
-    app.run(keys.floor_command(key, mods) else return false)
+    app.run(keys.command(app.page, key, mods) else return false)
     true
   })
 
-  if ui.is_pressed(:char('?')) { app.run(:open(:help)) }
   if ui.is_pressed(:char('q')) { ui.quit() }
 
   heading(app)
-  floor_page(app)
+  match app.page {
+    :floor => floor_page(app)
+    :leaks => reports.leak_page(app.editor.setup)
+    :channels => reports.channel_page(app.editor.setup)
+  }
+
   status_line(app)
 
   match app.dialog {
@@ -39,6 +44,11 @@ fn heading(app: App) {
   ui.row(gap: 2, () => {
     ui.label(setup.title, style: bold, width: :fill)
     ui.label("{metres(setup.room.width)} × {metres(setup.room.depth)} m")
+    ui.row(() => {
+      for page in Page.all {
+        ui.label(" {page.title} ", style: Style { reverse: page == app.page })
+      }
+    })
   })
 }
 
@@ -50,11 +60,12 @@ fn floor_page(app: App) {
   })
 }
 
-table hints(selected: Item?) -> Str {
-  none             => "p add a player"
-  some(:player(_)) => "arrows move  +- loudness  m add its microphone  Tab next"
-  some(:mic(_))    => "arrows move  [] turn  c pattern  g screen  Tab next"
-  some(:screen(_)) => "arrows move  [] turn  +- loss  Tab next"
+table hints(page: Page, selected: Item?) -> Str {
+  :floor | none             => "p add a player"
+  :floor | some(:player(_)) => "arrows move  +- loudness  m add its microphone  Tab next"
+  :floor | some(:mic(_))    => "arrows move  [] turn  c pattern  g screen  Tab next"
+  :floor | some(:screen(_)) => "arrows move  [] turn  +- loss  Tab next"
+  _      | _                => "arrows scroll  1 back to the floor"
 }
 
 fn status_line(app: App) {
@@ -62,7 +73,7 @@ fn status_line(app: App) {
     some(:done(message)) => ui.text(message, style: Style { color: :green })
     some(:refused(message)) => ui.text(message, style: Style { color: :red, bold: true })
     none => ui.row(gap: 2, () => {
-      ui.label(hints(app.editor.selected), style: faint, width: :fill)
+      ui.label(hints(app.page, app.editor.selected), style: faint, width: :fill)
       ui.label("f {app.stride.centimetres} cm {app.stride.degrees}°  ? help", style: faint)
     })
   }

@@ -81,3 +81,26 @@ test "a screen's panel lists the paths that cross it" {
   expect shows(desk.press("\x1b[Z"), "Bass in 3 Mic 3")
   expect shows(desk.press("fflll"), "no path crosses it")
 }
+
+test "the leak page starts with the worst microphone" {
+  var desk = Desk.new(trio())
+  lines = desk.press("2").lines().map(line => line.words().list().join(" "))
+  expect lines[2].starts_with("3 Mic 3, on Voice")
+  expect lines[3].starts_with("Drums -7.0 11.65 10.78")
+  expect lines[4].starts_with("Bass -40.0 -10 5.83")
+  expect lines[5].starts_with("Turn 45° anticlockwise, to 135°: worst leak -7.0 → -16.3 dB")
+}
+
+test "the channel page lists the delays" {
+  var desk = Desk.new(trio())
+  screen = desk.press("3")
+  expect shows(screen, "1 Mic 1 Drums cardioid 0.30 168 3.50 2")
+  expect shows(screen, "Delays are for 48000 Hz and 20 °C.")
+}
+
+test "on the other pages, the arrows scroll and move nothing" {
+  var desk = Desk.new(trio())
+  desk.session.resize((80, 10))
+  expect not desk.press("2\x1b[B\x1b[Bx").contains("on Voice")
+  expect desk.app.editor.setup == trio()
+}

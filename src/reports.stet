@@ -1,0 +1,109 @@
+// The pages that cover every microphone at once.
+import extra/term_ui as ui
+import extra/tui { Style }
+import ./channels
+import ./floor { faint, mic_style, worst_style }
+import ./leaks { hear, mics_by_worst_leak }
+import ./setup { Mic, Setup }
+import ./turns { suggest_turn }
+import ./words
+
+data Column { title: Str, width: ui.Length, align: ui.Align = :right }
+
+const leak_columns = [
+  Column { title: "", width: :fixed(2) },
+  Column { title: "Leak", width: :fill, align: :left },
+  Column { title: "dB vs wanted", width: :fixed(12) },
+  Column { title: "Screens dB", width: :fixed(10) },
+  Column { title: "Arrives ms", width: :fixed(10) },
+  Column { title: "After own mic", width: :fixed(13) },
+]
+
+const channel_columns = [
+  Column { title: "Ch", width: :fixed(3) },
+  Column { title: "Microphone", width: :fill, align: :left },
+  Column { title: "Player", width: :fill, align: :left },
+  Column { title: "Pattern", width: :fixed(13), align: :left },
+  Column { title: "Dist m", width: :fixed(6) },
+  Column { title: "Samples", width: :fixed(7) },
+  Column { title: "ms", width: :fixed(7) },
+  Column { title: "To ch", width: :fixed(5) },
+  Column { title: "Phase", width: :fixed(6), align: :left },
+]
+
+fn table_row(columns: [Column], cells: [Text], style: Style = Style {}) {
+  ui.row(gap: 1, style: style, () => {
+    for index, column in columns {
+      ui.label(cells[index], align: column.align, width: column.width)
+    }
+  })
+}
+
+fn table_heading(columns: [Column]) {
+  table_row(columns, columns.map(column => Text(column.title)), Style { bold: true })
+}
+
+pub fn leak_page(setup: Setup) {
+  order = mics_by_worst_leak(setup)
+  table_heading(leak_columns)
+  if order.is_empty() { ui.label("There are no microphones yet.", style: faint) }
+  ui.scroll_list("leaks", order.size, rank => leaks_into(setup, setup.mics[order[rank]]))
+}
+
+fn leaks_into(setup: Setup, mic: Mic) {
+  hearing = hear(setup, mic)
+  purpose = if mic.wanted is some(name) {
+    "on {name}"
+  } else {
+    "on no player, so levels are in dB SPL"
+  }
+
+  ui.label("{mic.channel} {mic.name}, {purpose}", style: mic_style)
+  for rank, leak in hearing.leaks {
+    cells: List<Text> = [
+      "",
+      setup.players[leak.player].name,
+      words.leak_level(hearing, leak),
+      if leak.path.screen_loss > 0 { "-{leak.path.screen_loss}" } else { "" },
+      "{leak.time(setup)}",
+      if leak.lag(setup) is some(lag) { "{lag}" } else { "" },
+    ]
+
+    table_row(
+      leak_columns,
+      cells,
+      if rank == 0 and mic.wanted is not none { worst_style } else { Style {} },
+    )
+  }
+
+  if suggest_turn(setup, mic) is some(turn) {
+    change = words.change(turn.before.over_worst, turn.after.over_worst)
+    ui.label("   {words.turn(turn)}, to {turn.aim}°: worst leak {change}", style: Style {
+      bold: true,
+    })
+  }
+
+  ui.label("")
+}
+
+pub fn channel_page(setup: Setup) {
+  mics = setup.mics_by_channel()
+  table_heading(channel_columns)
+  if mics.is_empty() { ui.label("There are no microphones yet.", style: faint) }
+  ui.scroll_list("channels", mics.size, index => {
+    line = channels.line(setup, mics[index])
+    table_row(channel_columns, [
+      "{line.mic.channel}",
+      line.mic.name,
+      line.player,
+      line.mic.pattern.label,
+      line.distance,
+      line.delay_samples,
+      line.delay_ms,
+      line.waits_for,
+      line.polarity,
+    ])
+  })
+
+  ui.label(channels.conditions(setup))
+}
