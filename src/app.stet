@@ -2,6 +2,7 @@
 import ./editor { Editor }
 import ./edits
 import ./floor { Zoom }
+import ./form { Form }
 import ./placing { Instrument }
 import ./setup { Setup }
 
@@ -18,7 +19,7 @@ pub table Page | title: Str {
   channels     | "3 Channels"
 }
 
-pub type Dialog = instruments | help
+pub type Dialog = instruments | help | form(Form)
 
 pub type Notice = done(Text) | refused(Text)
 
@@ -37,6 +38,8 @@ pub fn App.new(take setup: Setup) -> App { App { editor: Editor.new(setup) } }
 pub type Command =
   | show(Page)
   | open(Dialog)
+  | edit_room
+  | edit_selected
   | add_player(Instrument)
   | add_mic
   | add_screen
@@ -65,6 +68,8 @@ fn App.attempt(edit self, command: Command) {
   match command {
     :show(page) => @page = page
     :open(dialog) => @dialog = dialog
+    :edit_room => @dialog = :form(Form.new(@editor.setup, none))
+    :edit_selected => @dialog = :form(Form.new(@editor.setup, @editor.selection()))
     :add_player(kind) => @editor.apply((edit draft) => placing.add_player(edit draft, kind))
     :add_mic => @editor.apply((edit draft) => placing.add_mic(edit draft, selected))
     :add_screen => @editor.apply((edit draft) => placing.add_screen(edit draft, selected))
@@ -90,5 +95,18 @@ fn App.attempt(edit self, command: Command) {
     :zoom(levels) => if Zoom.of(@zoom + levels) is some(zoom) { @zoom = zoom }
     :undo => @editor.undo()
     :redo => @editor.redo()
+  }
+}
+
+// The form stays open until all of it is accepted.
+pub fn App.submit_form(edit self) {
+  some(:form(form)) = copy @dialog else panic("no form is open")
+  selected = @editor.selected
+  @dialog = none
+  @editor.apply((edit draft) => {
+    form.fill_in(edit draft)
+    selected
+  }) catch refusal {
+    @dialog = :form(Form { ..form, problem: refusal.message })
   }
 }

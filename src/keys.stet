@@ -11,6 +11,7 @@ table on_any_page(key: Key, mods: Mods) -> Command? {
   :char('1') | :plain => :show(:floor)
   :char('2') | :plain => :show(:leaks)
   :char('3') | :plain => :show(:channels)
+  :char('r') | :plain => :edit_room
   :char('?') | :plain => :open(:help)
   _          | _      => none
 }
@@ -19,6 +20,7 @@ table on_the_floor(key: Key, mods: Mods) -> Command? {
   :char('p')               | :plain => :open(:instruments)
   :char('m')               | :plain => :add_mic
   :char('g')               | :plain => :add_screen
+  :enter                   | :plain => :edit_selected
   :char('x') or :delete    | :plain => :remove
   :tab                     | :plain => :select(1)
   :tab                     | :shift => :select(-1)
@@ -52,9 +54,11 @@ pub const help: List<(Text, Text)> = [
   ("c", "change a microphone's pickup pattern"),
   ("w  a", "change its wanted player, or aim at that player"),
   ("t", "take the suggested turn"),
+  ("Enter", "type its name, notes and exact numbers"),
   ("x  Delete", "remove it"),
   ("u  U", "undo or redo"),
   ("z  Z", "zoom in or out"),
+  ("r", "set the title, room, temperature and sample rate"),
   ("1  2  3", "show the floor, all the leaks or the channel list"),
   ("q", "quit"),
 ]

@@ -35,6 +35,7 @@ pub fn show(edit app: App) {
   match app.dialog {
     some(:instruments) => instrument_dialog(edit app)
     some(:help) => help_dialog(edit app)
+    some(:form(_)) => form_dialog(edit app)
     none => {}
   }
 }
@@ -61,10 +62,10 @@ fn floor_page(app: App) {
 }
 
 table hints(page: Page, selected: Item?) -> Str {
-  :floor | none             => "p add a player"
-  :floor | some(:player(_)) => "arrows move  +- loudness  m add its microphone  Tab next"
-  :floor | some(:mic(_))    => "arrows move  [] turn  c pattern  g screen  Tab next"
-  :floor | some(:screen(_)) => "arrows move  [] turn  +- loss  Tab next"
+  :floor | none             => "p add a player  r set up the room"
+  :floor | some(:player(_)) => "←→ move  +- loudness  m add its mic  Enter edit  Tab next"
+  :floor | some(:mic(_))    => "←→ move  [] turn  c pattern  g screen  Enter edit  Tab next"
+  :floor | some(:screen(_)) => "←→ move  [] turn  +- loss  Enter edit  Tab next"
   _      | _                => "arrows scroll  1 back to the floor"
 }
 
@@ -105,4 +106,33 @@ fn help_dialog(edit app: App) {
       if ui.is_pressed(key) { app.dialog = none }
     }
   })
+}
+
+table form_title(item: Item?) -> Str {
+  none             => "Room"
+  some(:player(_)) => "Player"
+  some(:mic(_))    => "Microphone"
+  some(:screen(_)) => "Screen"
+}
+
+fn form_dialog(edit app: App) {
+  var is_submitted = false, is_canceled = false
+  if edit app.dialog is some(:form(form)) {
+    ui.dialog("form", form_title(form.item), width: :fixed(64), () => {
+      for edit entry in form.entries {
+        ui.row(gap: 1, padding: (1, 0), () => {
+          style = Style { reverse: ui.has_focus(entry.field.name) }
+          ui.label("{entry.field.label} {entry.field.unit}", style: style, width: :fixed(19))
+          if ui.text_input(entry.field.name, edit entry.text) { is_submitted = true }
+        })
+      }
+
+      ui.label(" {form.problem}", style: Style { color: :red, bold: true })
+      ui.label(" ↑↓ choose  Ctrl-U clear  Enter accept  Esc cancel", style: faint)
+      is_canceled = ui.is_pressed(:escape)
+    })
+  }
+
+  if is_submitted { app.submit_form() }
+  if is_canceled { app.dialog = none }
 }
