@@ -1,4 +1,5 @@
 // Everything that the engineer has placed or chosen. Levels and delays are worked out from this.
+import json { Json }
 import ./geometry { Bearing, Point, Segment }
 import ./pattern { Pattern }
 
@@ -46,6 +47,8 @@ pub data Setup {
   mics: List<Mic> = [],
   screens: List<Screen> = [],
 }
+
+pub Setup is Json { is_saved = true }
 
 // Returns the position in `players` of the one that this microphone is for.
 pub fn Setup.wanted_by(self, mic: Mic) -> Size? {

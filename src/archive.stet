@@ -1,0 +1,79 @@
+// The folder that holds one setup.
+import io
+import ./setup { Setup }
+import ./setup_file
+
+pub type Archive {
+  pub readonly folder: Path,
+  // What the folder holds, or the empty setup if it's new. It's none after a save has failed.
+  saved: Setup?,
+  // The setup file as this run last read or wrote it, and as each save since then has tried to.
+  known_files: List<List<u8>>,
+}
+
+// How long to wait for another run's save.
+const lock_wait = 5s
+
+fn read_if_there(path: Path) -> List<u8>? {
+  io.read(path) catch io.Error { reason: :missing, .. } { return none }
+}
+
+// A folder that has no setup yet gives an empty one, and isn't touched until it's saved.
+pub fn recall(folder: Path) -> (Archive, Setup) {
+  bytes = read_if_there("{folder}/setup.json")
+    else return (Archive { folder, saved: Setup {}, known_files: [] }, Setup {})
+
+  setup = setup_file.decode(bytes)
+  (Archive { folder, saved: setup, known_files: [bytes] }, setup)
+}
+
+pub fn Archive.holds(self, setup: Setup) -> Bool { @saved == some(setup) }
+
+// `as_copy` means that someone else's work was in the way, so the archive is now a new subfolder.
+pub type Saved = in_place | as_copy
+
+pub fn Archive.save(edit self, setup: Setup) -> Saved {
+  io.make_folders(@folder)
+  _lock = io.lock("{@folder}/", lock_wait)
+  if @has_unseen_work() {
+    @write_copy(setup)
+    return :as_copy
+  }
+
+  @write(setup)
+  :in_place
+}
+
+// Keeps changes that the engineer never chose to save, without replacing the setup that they did.
+pub fn Archive.rescue(edit self, setup: Setup) {
+  io.make_folders(@folder)
+  _lock = io.lock("{@folder}/", lock_wait)
+  if io.exists("{@folder}/setup.json") or @has_unseen_work() {
+    @write_copy(setup)
+  } else {
+    @write(setup)
+  }
+}
+
+fn Archive.has_unseen_work(self) -> Bool {
+  read_if_there("{@folder}/setup.json") is some(bytes) and not @known_files.has(bytes)
+}
+
+fn Archive.write_copy(edit self, setup: Setup) {
+  var number = 1
+  while io.exists("{@folder}/copy-{number}") { number += 1 }
+  io.make_folders("{@folder}/copy-{number}")
+  @folder = "{@folder}/copy-{number}"
+  @write(setup)
+}
+
+fn Archive.write(edit self, setup: Setup) {
+  // A save that fails may still have replaced the file.
+  bytes = setup_file.encode(setup).into_bytes()
+  @known_files.push(bytes)
+  @saved = none
+
+  io.save("{@folder}/setup.json", bytes)
+  @known_files = [bytes]
+  @saved = setup
+}

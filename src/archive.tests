@@ -1,0 +1,64 @@
+import sim
+import system { FakeDisk }
+import tasks
+import ./samples { trio }
+
+with Fs, Disk, FileInfo, FileControl = FakeDisk.new()
+
+fn titled(title: Str) -> Setup { Setup { ..trio(), title } }
+
+fn opened() -> Archive { recall("band").0 }
+
+fn save_anew(title: Str) {
+  var archive = opened()
+  _ = archive.save(titled(title))
+}
+
+test "a new folder is empty until it's saved, and then recalls the last save" {
+  var archive = opened()
+  expect archive.holds(Setup {}) and Fs.files.is_empty()
+  expect archive.save(titled("First")) == :in_place and archive.save(trio()) == :in_place
+  expect archive.holds(trio()) and recall("band").1 == trio()
+}
+
+test "someone else's save is left alone, and later saves go on in the copy" {
+  var mine = opened()
+  save_anew("Theirs")
+  expect mine.save(titled("Mine")) == :as_copy and mine.save(titled("Mine again")) == :in_place
+  expect recall("band").1.title == "Theirs" and recall("band/copy-1").1.title == "Mine again"
+}
+
+test "three runs that save at once all keep their work" {
+  archive = opened()
+  simulate(only: [], () => {
+    _ = tasks.map(["A", "B", "C"], title => {
+      var own = copy archive
+      own.save(titled(title))
+    })
+  })
+
+  titles = [recall("band").1.title, recall("band/copy-1").1.title, recall("band/copy-2").1.title]
+  expect titles.sorted() == ["A", "B", "C"]
+}
+
+test "a rescue never replaces a saved setup" {
+  var archive = opened()
+  archive.rescue(titled("First"))
+  archive.rescue(titled("Second"))
+  expect recall("band").1.title == "First" and recall("band/copy-1").1.title == "Second"
+}
+
+test "whatever the disk does, the old setup or the new one is recalled, and saving again works" {
+  save_anew("Old")
+  var archive = opened()
+  simulate(() => {
+    _ = archive.save(titled("New")) catch _ {}
+  })
+
+  was_saved = archive.holds(titled("New"))
+  Disk.restart(Sim.below(9))
+
+  recalled = recall("band").1
+  expect recalled == titled("New") or (recalled == titled("Old") and not was_saved)
+  expect archive.save(titled("Newer")) == :in_place
+}

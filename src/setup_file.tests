@@ -1,0 +1,32 @@
+import ./samples { Sketch, trio }
+import ./setup { Refusal }
+
+test "a setup reads back as it was" (sketch: Sketch) {
+  band = Setup { ..sketch.setup(), title: `Ras "Café" \ 1974` }
+  expect decode(encode(band)) == band
+}
+
+// Later versions have to keep reading this.
+test "a file from the first version is recalled" {
+  band = decode(
+    `{"title":"Old","notes":"","room":{"width":500,"depth":400,"temperature":29},`
+      + `"sample_rate":44100,"players":[{"name":"Bass","at":{"x":1,"y":2},"loudness":100}],`
+      + `"mics":[{"channel":4,"name":"Ribbon","at":{"x":1,"y":32},"aim":5,"pattern":"figure_8",`
+      + `"wanted":"Bass","notes":"pad in"}],`
+      + `"screens":[{"at":{"x":200,"y":200},"facing":90,"width":120,"loss":10}]}`
+  )
+  expect band.room.temperature == 29 and band.sample_rate == 44_100
+  expect band.mics[0].pattern == :figure_8 and band.wanted_by(band.mics[0]) == 0
+  expect band.screens[0].facing == 90
+}
+
+test "a damaged file is refused" {
+  (good, bad) = each(
+    (`"aim": 180`, `"aim": 360`),
+    (`"x": 600`, `"x": 900`),
+    (`"wanted": "Voice"`, `"wanted": "Tuba"`),
+    (`"title"`, `"heading"`),
+    ("]\n}", ""),
+  )
+  expect decode(encode(trio()).replace(good, bad)) fails Refusal { .. }
+}
