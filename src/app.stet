@@ -1,10 +1,11 @@
 // The state of the interface, and what each command does to it.
+import ./archive { Archive }
 import ./editor { Editor }
 import ./edits
 import ./floor { Zoom }
 import ./form { Form }
 import ./placing { Instrument }
-import ./setup { Setup }
+import ./setup { Setup, refused }
 
 // How far one key moves or turns something.
 pub table Stride | centimetres: Int | degrees: Int {
@@ -19,20 +20,26 @@ pub table Page | title: Str {
   channels     | "3 Channels"
 }
 
-pub type Dialog = instruments | help | form(Form)
+pub type Dialog = instruments | help | form(Form) | save_before_quitting
 
 pub type Notice = done(Text) | refused(Text)
 
 pub data App {
   editor: Editor,
+  archive: Archive,
   page: Page = :floor,
   stride: Stride = :normal,
   zoom: Zoom = 0,
   dialog: Dialog? = none,
   notice: Notice? = none,
+  has_quit: Bool = false,
 }
 
-pub fn App.new(take setup: Setup) -> App { App { editor: Editor.new(setup) } }
+pub fn App.new(take archive: Archive, take setup: Setup) -> App {
+  App { editor: Editor.new(setup), archive }
+}
+
+pub fn App.is_saved(self) -> Bool { @archive.holds(@editor.setup) }
 
 // A number in a command is a count of strides, places, decibels or zoom levels.
 pub type Command =
@@ -56,8 +63,12 @@ pub type Command =
   | zoom(Int)
   | undo
   | redo
+  | save
+  | quit
+  | save_and_quit
+  | discard_and_quit
 
-// A command that's refused changes nothing, and the notice says why.
+// If the command is refused, the notice says why.
 pub fn App.run(edit self, command: Command) {
   (@notice, @dialog) = (none, none)
   @attempt(command) catch refusal { @notice = :refused(refusal.message) }
@@ -95,6 +106,23 @@ fn App.attempt(edit self, command: Command) {
     :zoom(levels) => if Zoom.of(@zoom + levels) is some(zoom) { @zoom = zoom }
     :undo => @editor.undo()
     :redo => @editor.redo()
+    :save => @save()
+    :quit => if @is_saved() { @has_quit = true } else { @dialog = :save_before_quitting }
+    :save_and_quit => {
+      @save()
+      @has_quit = true
+    }
+    :discard_and_quit => @has_quit = true
+  }
+}
+
+// A save that had to go elsewhere fails too, so that the program stays open to say where.
+fn App.save(edit self) {
+  saved = @archive.save(@editor.setup) catch e { fail refused("Not saved: {e}") }
+  folder = @archive.folder.display()
+  match saved {
+    :in_place => @notice = :done("Saved in {folder}.")
+    :as_copy => fail refused("Someone else's work is in that folder, so yours is now in {folder}.")
   }
 }
 

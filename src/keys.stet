@@ -12,6 +12,8 @@ table on_any_page(key: Key, mods: Mods) -> Command? {
   :char('2') | :plain => :show(:leaks)
   :char('3') | :plain => :show(:channels)
   :char('r') | :plain => :edit_room
+  :char('s') | :plain => :save
+  :char('q') | :plain => :quit
   :char('?') | :plain => :open(:help)
   _          | _      => none
 }
@@ -60,5 +62,5 @@ pub const help: List<(Text, Text)> = [
   ("z  Z", "zoom in or out"),
   ("r", "set the title, room, temperature and sample rate"),
   ("1  2  3", "show the floor, all the leaks or the channel list"),
-  ("q", "quit"),
+  ("s  q", "save, or quit"),
 ]

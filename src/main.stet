@@ -1,25 +1,34 @@
-// micplot
+// micplot FOLDER
 //
 // Plans where players, microphones and screens stand in a recording room.
 import cli
 import io
 import screen_io { ScreenIo }
+import system
 import terminal
 import extra/term_ui as ui
 import ./app { App }
-import ./setup { Setup }
+import ./archive
+import ./setup { Refusal }
+import ./setup_file
 import ./view
 
-// Plans a recording room.
-data Options is cli.Cli {}
+// Plans a recording room's players, microphones and screens. The setup in FOLDER is recalled, or a
+// new one is begun. Press ? for the keys.
+data Options { folder: cli.File }
+
+Options is cli.Cli { folder as "FOLDER" }
 
 // How long the program has to finish after a signal such as SIGTERM.
 const time_to_stop = 5s
 
+// The mouse is left to the terminal, for copying numbers. Esc and a quick second key are two keys.
+const screen_options = ui.Options { uses_mouse: false, uses_alt: false }
+
 // Takes over the terminal, runs the view until it ends, and then puts the terminal back.
 fn run_on_screen(edit app: App) -> ui.Ending {
   (ending, received) = terminal.full_screen(time_to_stop, screen => with ScreenIo = screen.io() {
-    ui.run(edit app, (edit draft, edit provider) => with ui.View = edit provider {
+    ui.run(edit app, screen_options, (edit draft, edit provider) => with ui.View = edit provider {
       view.show(edit draft)
     })
   })
@@ -29,15 +38,36 @@ fn run_on_screen(edit app: App) -> ui.Ending {
   ending
 }
 
+// Keeps the changes that the engineer had no chance to save.
+fn rescue(edit app: App) {
+  if app.is_saved() { return }
+  app.archive.rescue(app.editor.setup) catch e {
+    Console.print(setup_file.encode(app.editor.setup))
+    return io.print_error("micplot: can't save the setup, so it's printed above: {e}")
+  }
+
+  io.print_error("micplot: the unsaved changes are in {app.archive.folder.display()}")
+}
+
 fn main() -> u8 {
-  _ = cli.read<Options>("micplot") catch e { return cli.report(e) }
-  var app = App.new(Setup {})
+  options = cli.read<Options>("micplot") catch e { return cli.report(e) }
+  (folder, recalled) = archive.recall(options.folder.path()) catch e {
+    reason: LogLine = match e {
+      io.Error(problem) => "{problem}"
+      Refusal(refusal) => "{system.unquoted_line(refusal.message)}"
+    }
+
+    return io.report(1, "micplot: can't recall setup.json: {reason}")
+  }
+
+  var app = App.new(folder, recalled)
   ending = run_on_screen(edit app) catch e {
+    rescue(edit app)
     return io.report(1, "micplot: can't use the terminal: {e}")
   }
 
-  match ending {
-    :quit => 0
-    :interrupted => 130  // as a shell reports Ctrl-C
-  }
+  // Quitting asks about unsaved changes first.
+  if ending is :quit { return 0 }
+  rescue(edit app)
+  130  // as a shell reports Ctrl-C
 }

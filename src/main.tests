@@ -1,37 +1,130 @@
-// These tests run the real main on a fake terminal. Time is simulated, so waiting takes no time.
-import sockets { FakeSignals }
-import system { FakeEnv, FakeLog, FakeStdin, FakeStdout }
-import unix { FakeTerminal }
+// These tests run the real main on a simulated machine.
+import extra/tui
+import server/scenarios {
+  HostProcess, becomes_true, read_file, run_command, set_disk_fault, start_command, write_file,
+}
+import ./samples { trio }
+import ./setup { Setup }
 
-with Env = FakeEnv.new(),
-  Log = FakeLog.new(),
-  Signals = FakeSignals.new(),
-  Stdin = FakeStdin { input: [], stays_open: true },
-  Stdout, Console = FakeStdout.new(),
-  Terminal = FakeTerminal.new()
-
-test "q quits, and the terminal is put back" {
-  // If the q were lost, the program would rightly keep running.
-  run_as_written()
-  Stdin.after(2s, "q")
-  expect main() == 0 and Terminal.mode is :normal
-  expect Stdout.out.contains("8.00")
+fn screen(run: HostProcess) -> Text {
+  var pane = tui.Pane.new(80, 24, 0)
+  _ = pane.push(run.terminal_output().bytes)
+  pane.frame(0).text()
 }
 
-test "Ctrl-C isn't a success" {
-  run_as_written()
-  Stdin.after(1s, "\x03")
-  expect main() == 130
+// Types the keys, and waits for the screen to show the text.
+fn press(run: HostProcess, keys: Str, expected: Str) {
+  run.type_text(keys)
+  expect becomes_true(10s, () => screen(run).contains(expected))
 }
 
-test "the terminal is put back after SIGTERM" {
-  run_as_written()  // If the signal were lost, the program would rightly keep running.
-  Signals.after(1s, :term)
-  _ = main()
-  expect Terminal.mode is :normal and Signals.exit_signal == :term
+fn has_left_full_screen(run: HostProcess) -> Bool { run.terminal_output().contains("\x1b[?1049l") }
+
+fn start() -> HostProcess {
+  run = start_command("band", has_terminal: true)
+  press(run, "", "1 Floor")
+  run
 }
 
-test "it says so if there's no terminal" {
-  Terminal.attached = false
-  expect main() == 1 and Log.lines.any(line => line.contains("can't use the terminal"))
+fn saved_in(folder: Str) -> Setup {
+  setup_file.decode(read_file("{folder}/setup.json") else panic("{folder} has no setup"))
+}
+
+fn store_trio() { write_file("band/setup.json", setup_file.encode(trio())) }
+
+test "a setup is made, saved and recalled" with scenarios {
+  scenarios.run(main, autostart: false, () => {
+    first = start()
+    press(first, "pdmms", "Saved in band")
+    first.type_text("q")
+    expect first.wait_for_exit(1s) == 0 and has_left_full_screen(first)
+
+    press(start(), "3", "Drums 2")
+  })
+}
+
+test "quitting with changes asks whether to save them" with scenarios {
+  scenarios.run(main, autostart: false, () => {
+    store_trio()
+    run = start()
+    press(run, "+q", "Save before quitting?")
+    (key, loudness) = each(("s", 111), ("d", 110))
+    run.type_text(key)
+    expect run.wait_for_exit(1s) == 0
+    expect saved_in("band").players[0].loudness == loudness
+  })
+}
+
+test "Ctrl-C or a signal keeps the changes beside the saved setup" with scenarios {
+  scenarios.run(main, autostart: false, () => {
+    store_trio()
+    run = start()
+    press(run, "+", "111 dB")
+    code = each(130, 143, 129)
+    match code {
+      130 => run.type_text("\x03")
+      143 => run.signal(:term)
+      else => run.signal(:hup)
+    }
+
+    expect run.wait_for_exit(10s) == code and has_left_full_screen(run)
+    expect saved_in("band") == trio() and saved_in("band/copy-1").players[0].loudness == 111
+  })
+}
+
+test "two engineers on one folder both keep their work" with scenarios {
+  scenarios.run(main, autostart: false, () => {
+    store_trio()
+    (first, second) = (start(), start())
+    press(first, "+s", "Saved in band")
+    press(second, "-qs", "band/copy-1")
+    expect second.exit_code() is none
+    expect saved_in("band").players[0].loudness == 111
+    expect saved_in("band/copy-1").players[0].loudness == 109
+  })
+}
+
+test "after a failed save, it stays open to try again" with scenarios {
+  scenarios.run(main, autostart: false, () => {
+    store_trio()
+    run = start()
+    set_disk_fault(:full)
+    press(run, "+qs", "Not saved")
+    set_disk_fault(:ok)
+    press(run, "s", "Saved in band")
+    expect saved_in("band").players[0].loudness == 111
+  })
+}
+
+test "a kill, a power cut or a bad disk leaves the old setup or the new one" with scenarios {
+  scenarios.run(main, autostart: false, () => {
+    store_trio()
+    run = start()
+    press(run, "+", "111 dB")
+    simulate(() => {
+      run.type_text("s")
+      scenarios.wait(10s)
+    })
+
+    var changed = trio()
+    changed.players[0].loudness = 111
+    expect saved_in("band") == changed
+      or (saved_in("band") == trio() and not screen(run).contains("Saved in"))
+  })
+}
+
+test "a file that isn't a setup is refused, and left alone" with scenarios {
+  scenarios.run(main, autostart: false, () => {
+    write_file("band/setup.json", "shopping list")
+    result = run_command("band")
+    expect result.exit_code == 1 and result.stderr.contains("can't recall setup.json")
+    expect read_file("band/setup.json") == "shopping list"
+  })
+}
+
+test "it says so if there's no terminal" with scenarios {
+  scenarios.run(main, autostart: false, () => {
+    result = run_command("band")
+    expect result.exit_code == 1 and result.stderr.contains("can't use the terminal")
+  })
 }

@@ -21,8 +21,6 @@ pub fn show(edit app: App) {
     true
   })
 
-  if ui.is_pressed(:char('q')) { ui.quit() }
-
   heading(app)
   match app.page {
     :floor => floor_page(app)
@@ -36,14 +34,18 @@ pub fn show(edit app: App) {
     some(:instruments) => instrument_dialog(edit app)
     some(:help) => help_dialog(edit app)
     some(:form(_)) => form_dialog(edit app)
+    some(:save_before_quitting) => quit_dialog(edit app)
     none => {}
   }
+
+  if app.has_quit { ui.quit() }
 }
 
 fn heading(app: App) {
   setup = app.editor.setup
   ui.row(gap: 2, () => {
     ui.label(setup.title, style: bold, width: :fill)
+    if not app.is_saved() { ui.label("unsaved (s)", style: Style { color: :yellow }) }
     ui.label("{metres(setup.room.width)} × {metres(setup.room.depth)} m")
     ui.row(() => {
       for page in Page.all {
@@ -105,6 +107,15 @@ fn help_dialog(edit app: App) {
     for key in [tui.Key.escape, :enter, :char('?'), :char('q')] {
       if ui.is_pressed(key) { app.dialog = none }
     }
+  })
+}
+
+fn quit_dialog(edit app: App) {
+  ui.dialog("quit", "Save before quitting?", width: :fixed(44), () => {
+    ui.label(" s save   d discard   Esc keep working")
+    if ui.is_pressed(:char('s')) { app.run(:save_and_quit) }
+    if ui.is_pressed(:char('d')) { app.run(:discard_and_quit) }
+    if ui.is_pressed(:escape) { app.dialog = none }
   })
 }
 

@@ -1,11 +1,15 @@
+import system { FakeDisk }
+import ./archive
 import ./geometry { Point }
 import ./samples { trio }
 import ./setup { Setup }
 
+with Fs, Disk, FileInfo, FileControl = FakeDisk.new()
+
 // The interface with no terminal.
 type Desk { app: App, session: ui.Session = ui.Session.new((80, 24)) }
 
-fn Desk.new(take band: Setup) -> Desk { Desk { app: App.new(band) } }
+fn Desk.new(take band: Setup) -> Desk { Desk { app: App.new(archive.recall("band").0, band) } }
 
 // Types these keys, and returns the text on the screen.
 fn Desk.press(edit self, typed: Str) -> Text {
@@ -121,4 +125,17 @@ test "the room can't shrink past what's in it, and Esc drops the form" {
   expect desk.press("r\t\t\x155\r").contains("Bass can't be outside the room.")
   expect not desk.press("\x1b").contains("Temperature")
   expect desk.app.editor.setup == trio()
+}
+
+test "the heading says when there's something to save" {
+  var desk = Desk.new(trio())
+  expect not desk.press("s").contains("unsaved")
+  expect desk.press("l").contains("unsaved")
+  expect not desk.press("u").contains("unsaved")
+}
+
+test "Esc goes back to work from the question about saving" {
+  var desk = Desk.new(trio())
+  expect desk.press("q").contains("Save before quitting?")
+  expect not desk.press("\x1b").contains("Save before quitting?") and not desk.session.has_quit()
 }
