@@ -68,6 +68,18 @@ pub type Command =
   | save_and_quit
   | discard_and_quit
 
+// The setup itself has been read, so a sheet that can't be is no reason to stop.
+pub fn App.warn_of_stale_sheets(edit self) {
+  is_stale = @archive.has_stale_sheets(@editor.setup) catch e {
+    @notice = :refused("Can't read the saved sheets: {e}")
+    return
+  }
+
+  if is_stale {
+    @notice = :refused("The saved sheets don't match this setup. Press s to replace them.")
+  }
+}
+
 // If the command is refused, the notice says why.
 pub fn App.run(edit self, command: Command) {
   (@notice, @dialog) = (none, none)

@@ -1,5 +1,6 @@
-// The folder that holds one setup.
+// The folder that holds one setup, and the sheets that are made from it.
 import io
+import ./channel_sheet
 import ./setup { Setup }
 import ./setup_file
 
@@ -13,6 +14,16 @@ pub type Archive {
 
 // How long to wait for another run's save.
 const lock_wait = 5s
+
+table Sheet    | file: Str {
+  channel_list | "channels.csv"
+}
+
+fn Sheet.contents(self, setup: Setup) -> Text {
+  match self {
+    :channel_list => channel_sheet.encode(setup)
+  }
+}
 
 fn read_if_there(path: Path) -> List<u8>? {
   io.read(path) catch io.Error { reason: :missing, .. } { return none }
@@ -28,6 +39,14 @@ pub fn recall(folder: Path) -> (Archive, Setup) {
 }
 
 pub fn Archive.holds(self, setup: Setup) -> Bool { @saved == some(setup) }
+
+// Returns whether a saved setup's sheets are missing or differ, as after a save that was cut short.
+pub fn Archive.has_stale_sheets(self, setup: Setup) -> Bool {
+  if @known_files.is_empty() { return false }
+  Sheet.all.any(sheet => {
+    read_if_there("{@folder}/{sheet.file}") != some(sheet.contents(setup).into_bytes())
+  })
+}
 
 // `as_copy` means that someone else's work was in the way, so the archive is now a new subfolder.
 pub type Saved = in_place | as_copy
@@ -56,7 +75,10 @@ pub fn Archive.rescue(edit self, setup: Setup) {
 }
 
 fn Archive.has_unseen_work(self) -> Bool {
-  read_if_there("{@folder}/setup.json") is some(bytes) and not @known_files.has(bytes)
+  if read_if_there("{@folder}/setup.json") is some(bytes) { return not @known_files.has(bytes) }
+
+  // The setup is always written first, so a sheet that's here without one isn't this program's.
+  Sheet.all.any(sheet => io.exists("{@folder}/{sheet.file}"))
 }
 
 fn Archive.write_copy(edit self, setup: Setup) {
@@ -75,5 +97,6 @@ fn Archive.write(edit self, setup: Setup) {
 
   io.save("{@folder}/setup.json", bytes)
   @known_files = [bytes]
+  for sheet in Sheet.all { io.save("{@folder}/{sheet.file}", sheet.contents(setup)) }
   @saved = setup
 }

@@ -60,5 +60,13 @@ test "whatever the disk does, the old setup or the new one is recalled, and savi
 
   recalled = recall("band").1
   expect recalled == titled("New") or (recalled == titled("Old") and not was_saved)
+  if was_saved { expect not archive.has_stale_sheets(recalled) }
   expect archive.save(titled("Newer")) == :in_place
+}
+
+test "another program's channel list isn't replaced" {
+  io.make_folders("band")
+  io.save("band/channels.csv", "theirs")
+  var archive = opened()
+  expect archive.save(trio()) == :as_copy and io.read_text("band/channels.csv") == "theirs"
 }

@@ -61,6 +61,7 @@ fn main() -> u8 {
   }
 
   var app = App.new(folder, recalled)
+  app.warn_of_stale_sheets()
   ending = run_on_screen(edit app) catch e {
     rescue(edit app)
     return io.report(1, "micplot: can't use the terminal: {e}")

@@ -128,3 +128,15 @@ test "it says so if there's no terminal" with scenarios {
     expect result.exit_code == 1 and result.stderr.contains("can't use the terminal")
   })
 }
+
+test "a channel list that's out of date is pointed out, and a save mends it" with scenarios {
+  scenarios.run(main, autostart: false, () => {
+    store_trio()
+    write_file("band/channels.csv", "from an earlier save")
+    run = start()
+    press(run, "", "don't match this setup")
+    press(run, "s", "Saved in band")
+    expect read_file("band/channels.csv") is some(list) and list.contains(",168,3.50,2,")
+    expect not screen(start()).contains("don't match")
+  })
+}
