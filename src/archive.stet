@@ -1,6 +1,7 @@
 // The folder that holds one setup, and the sheets that are made from it.
 import io
 import ./channel_sheet
+import ./plot_sheet
 import ./setup { Setup }
 import ./setup_file
 
@@ -17,11 +18,13 @@ const lock_wait = 5s
 
 table Sheet    | file: Str {
   channel_list | "channels.csv"
+  floor_plot   | "floor-plot.svg"
 }
 
 fn Sheet.contents(self, setup: Setup) -> Text {
   match self {
     :channel_list => channel_sheet.encode(setup)
+    :floor_plot => plot_sheet.encode(setup)
   }
 }
 

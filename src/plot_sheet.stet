@@ -1,0 +1,214 @@
+// The floor plot as an SVG page, with all that's needed to set the room up again by tape measure.
+import markup
+import extra/tui { Run, display_width, truncate, wrap }
+import ./channels
+import ./geometry { Point, metres }
+import ./setup { Mic, Player, Room, Screen, Setup }
+import ./words
+
+const page_width = 1000.0
+const margin = 60.0
+const plot_top = 120.0
+const largest_plot = (page_width - 2.0 * margin, 760.0)
+const line_height = 22.0
+const title_columns = 52
+const name_width = 170.0
+const pattern_radius = 26.0
+
+const style: Html = """
+  <style>
+    text \{ font-family: sans-serif; font-size: 14px; fill: #222 }
+    .title \{ font-size: 26px; font-weight: bold }
+    .heading, .player, .mic \{ font-weight: bold }
+    .scale \{ font-size: 11px; fill: #777 }
+    .player \{ fill: #8a4b00 }
+    .mic \{ fill: #075985 }
+    .screen \{ fill: #6b21a8 }
+  </style>
+  """
+
+// The page as it's drawn from top to bottom. `scale` is in page units to the centimetre.
+type Page { scale: F64, bottom: F64, parts: List<Html> = [] }
+
+fn Page.locate(self, point: Point) -> (F64, F64) {
+  (margin + F64(point.x) * @scale, plot_top + F64(point.y) * @scale)
+}
+
+fn number(value: F64) -> Text { value.to_fixed(1) }
+
+fn Page.line(edit self, from: (F64, F64), to: (F64, F64), color: Str, width: F64) {
+  @parts.push("""
+    <line x1="{number(from.0)}" y1="{number(from.1)}" x2="{number(to.0)}" y2="{number(to.1)}" stroke="{color}" stroke-width="{width}"/>
+
+    """)
+}
+
+fn Page.text(edit self, at: (F64, F64), class: Str, content: Str, anchor: Str = "start") {
+  @parts.push("""
+    <text x="{number(at.0)}" y="{number(at.1)}" class="{class}" text-anchor="{anchor}">{content}</text>
+
+    """)
+}
+
+fn Page.disc(edit self, at: (F64, F64), radius: F64, color: Str) {
+  @parts.push(
+    "<circle cx=\"{number(at.0)}\" cy=\"{number(at.1)}\" r=\"{radius}\" fill=\"{color}\"/>\n"
+  )
+}
+
+pub fn encode(setup: Setup) -> Text {
+  room = setup.room
+  scale = min(largest_plot.0 / F64(room.width), largest_plot.1 / F64(room.depth))
+  var page = Page { scale, bottom: plot_top + F64(room.depth) * scale + line_height }
+  page.text((margin, 52.0), "title", truncate(setup.title, title_columns))
+  size = "The room is {metres(room.width)} × {metres(room.depth)} m."
+  page.text((margin, 78.0), "", "{size} {channels.conditions(setup)}")
+
+  page.draw_room(room)
+  for index, screen in setup.screens { page.draw_screen(index + 1, screen) }
+  for mic in setup.mics { page.draw_pattern(mic) }
+  for player in setup.players { page.disc(page.locate(player.at), 8.0, "#d97706") }
+  for mic in setup.mics { page.draw_mic(mic) }
+  for player in setup.players { page.name_player(setup, player) }
+  page.list_everything(setup)
+
+  height = number(page.bottom + margin)
+  whole: Html = """
+    <svg xmlns="http://www.w3.org/2000/svg" viewBox="0 0 {page_width} {height}">
+    {style}
+    <rect width="{page_width}" height="{height}" fill="white"/>
+    {page.parts}</svg>
+
+    """
+  whole.xml()
+}
+
+fn Page.draw_room(edit self, room: Room) {
+  (left, top) = @locate(Point { x: 0, y: 0 })
+  (right, bottom) = @locate(Point { x: room.width, y: room.depth })
+  spacing = [100, 500, 1000].first_where(step => F64(step) * @scale >= 30.0) else 5000
+  for x in 0..=room.width by spacing {
+    across = left + F64(x) * @scale
+    @line((across, top), (across, bottom), "#ddd", 1.0)
+    @text((across, top - 8.0), "scale", "{x / 100} m", "middle")
+  }
+
+  for y in 0..=room.depth by spacing {
+    down = top + F64(y) * @scale
+    @line((left, down), (right, down), "#ddd", 1.0)
+    @text((left - 8.0, down + 4.0), "scale", "{y / 100} m", "end")
+  }
+
+  for y in [top, bottom] { @line((left - 1.5, y), (right + 1.5, y), "#222", 3.0) }
+  for x in [left, right] { @line((x, top), (x, bottom), "#222", 3.0) }
+}
+
+// Returns the place that's this far from `from`, in degrees clockwise from the top.
+fn toward(from: (F64, F64), degrees: Int, distance: F64) -> (F64, F64) {
+  radians = F64(degrees).to_radians()
+  (from.0 + distance * radians.sin(), from.1 - distance * radians.cos())
+}
+
+// Centres a label on this place.
+fn Page.label(edit self, at: (F64, F64), class: Str, content: Str) {
+  @text((at.0, at.1 + 5.0), class, content, "middle")
+}
+
+fn Page.draw_screen(edit self, ordinal: Int, screen: Screen) {
+  @line(@locate(screen.span().from), @locate(screen.span().to), "#a855f7", 7.0)
+  @label(toward(@locate(screen.at), screen.facing, 18.0), "screen", "S{ordinal}")
+}
+
+fn Page.draw_pattern(edit self, mic: Mic) {
+  outline = List.filled_by(72, step => {
+    reach = pattern_radius * mic.pattern.response(F64(5 * step)).abs()
+    (x, y) = toward(@locate(mic.at), mic.aim + 5 * step, reach)
+    "{number(x)},{number(y)}"
+  })
+
+  @parts.push("""
+    <polygon points="{outline.join(" ")}" fill="#0ea5e9" fill-opacity="0.15" stroke="#38bdf8"/>
+
+    """)
+}
+
+// The channel number goes behind the microphone, away from its player.
+fn Page.draw_mic(edit self, mic: Mic) {
+  at = @locate(mic.at)
+  @line(at, toward(at, mic.aim, 16.0), "#075985", 2.5)
+  @disc(at, 4.0, "#075985")
+  @label(toward(at, mic.aim + 180, 15.0), "mic", "{mic.channel}")
+}
+
+// The name goes above the player, unless most of its microphones are there.
+fn Page.name_player(edit self, setup: Setup, player: Player) {
+  own = setup.mics_on(player)
+  is_crowded_above = 2 * own.count(mic => mic.at.y < player.at.y) > own.size
+  @label(
+    toward(@locate(player.at), if is_crowded_above { 180 } else { 0 }, 22.0),
+    "player",
+    player.name,
+  )
+}
+
+fn Page.list_everything(edit self, setup: Setup) {
+  if display_width(setup.title) > title_columns { @paragraph("heading", setup.title) }
+  @paragraph("", setup.notes)
+  @paragraph(
+    "",
+    "Places are measured from the left wall, and then from the top wall. Angles run clockwise from the top.",
+  )
+  if not setup.players.is_empty() { @heading("Players") }
+  for player in setup.players {
+    @entry("player", player.name, "at {words.place(player.at)} · {player.loudness} dB at 1 m")
+  }
+
+  if not setup.mics.is_empty() { @heading("Microphones") }
+  for line in channels.lines(setup) {
+    @entry("mic", "{line.mic.channel} {line.mic.name}", describe(line))
+    @paragraph("", line.mic.notes, indent: name_width)
+  }
+
+  if not setup.screens.is_empty() { @heading("Screens") }
+  for index, screen in setup.screens {
+    ends = "from {words.place(screen.span().from)} to {words.place(screen.span().to)}"
+    @entry(
+      "screen",
+      "S{index + 1}",
+      "{ends} · {metres(screen.width)} m wide · takes off {screen.loss} dB",
+    )
+  }
+}
+
+fn describe(line: channels.Line) -> Text {
+  var facts: List<Text> = [
+    "at {words.place(line.mic.at)}",
+    "{line.mic.pattern.label}, aimed at {line.mic.aim}°",
+  ]
+  if line.player != "" { facts.push("{line.distance} m from {line.player}") }
+  if line.waits_for != "" { facts.push("delay {line.delay_samples} samples") }
+  if line.polarity != "" { facts.push("{line.polarity} polarity") }
+  facts.join(" · ")
+}
+
+fn Page.heading(edit self, title: Str) {
+  @bottom += line_height / 2.0
+  @paragraph("heading", title)
+}
+
+// A long name gets a line to itself.
+fn Page.entry(edit self, class: Str, name: Str, facts: Str) {
+  @paragraph(class, name)
+  if display_width(name) <= 16 { @bottom -= line_height }
+  @paragraph("", facts, indent: name_width)
+}
+
+// SVG doesn't wrap text, so this goes by a generous width for each character.
+fn Page.paragraph(edit self, class: Str, content: Str, indent: F64 = 0.0) {
+  if content.is_empty() { return }
+  columns = ((largest_plot.0 - indent) / 7.5).to_int_clamped(1, 1000)
+  for row in wrap([Run { text: content }], columns) {
+    @bottom += line_height
+    @text((margin + indent, @bottom), class, row.map(run => copy run.text).join(""))
+  }
+}
