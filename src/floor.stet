@@ -129,12 +129,15 @@ fn marker(setup: Setup, item: Item) -> Marker {
 // and the labels take the space that's left. The selected thing goes first.
 fn draw_items(edit frame: Frame, viewport: Viewport, setup: Setup, selected: Item?) {
   var taken = Set<(Int, Int)>(), placed = List<(Marker, (Int, Int))>()
+  var first_in_cell = Map<(Int, Int), Point>()
   for item in setup.items().sorted_by(item => selected != some(item)) {
     var mark = marker(setup, item)
     mark.style.reverse = selected == some(item)
-    (column, row) = viewport.cell_at(setup.place_of(item))
+    place = setup.place_of(item)
+    (column, row) = viewport.cell_at(place)
     if not (0 <= column < frame.columns and 0 <= row < frame.rows) { continue }
-    nearby = [(0, 0), (1, 0), (-1, 0), (0, 1), (0, -1)].map(((x, y)) => (column + x, row + y))
+    nearby = offsets_from(first_in_cell.get_or_insert((column, row), place), place)
+      .map(((x, y)) => (column + x, row + y))
     if put_where_free(edit frame, edit taken, nearby, mark.symbol, mark.style) is some(cell) {
       placed.push((mark, cell))
     }
@@ -147,6 +150,15 @@ fn draw_items(edit frame: Frame, viewport: Viewport, setup: Setup, selected: Ite
     beside = [(column + 1, row), (column - width, row), (centred, row - 1), (centred, row + 1)]
     _ = put_where_free(edit frame, edit taken, beside, mark.label, mark.style)
   }
+}
+
+// Returns a cell and its neighbours, starting with the side of `occupant` that `place` is really
+// on.
+fn offsets_from(occupant: Point, place: Point) -> List<(Int, Int)> {
+  sides = [(1, 0), (-1, 0), (0, 1), (0, -1)].sorted_by(
+    ((x, y)) => x * (occupant.x - place.x) + y * (occupant.y - place.y)
+  )
+  [(0, 0)] + sides
 }
 
 // Writes the text at the first of these places where it fits, and returns that place.

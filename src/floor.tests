@@ -28,6 +28,14 @@ test "a microphone on a player's very spot hides neither" {
   expect text.count("●") == 3 and text.contains("↓")
 }
 
+test "a player in the same cell as its microphone is drawn on the side where it stands" {
+  var band = trio()
+  band.players[2].at.y = 301
+  lines = plot(band, :mic(2)).text().lines().map(line => line.char_list())
+  row = lines.find_where(line => line.has('↓')) else panic("the microphone is drawn")
+  expect lines[row + 1][lines[row].find('↓') else panic("it's there")] == '●'
+}
+
 test "the selection is in view at any size and zoom" (
   sketch: Sketch,
   zoom: Zoom,

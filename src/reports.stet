@@ -39,8 +39,12 @@ fn table_row(columns: [Column], cells: [Text], style: Style = Style {}) {
   })
 }
 
+// The list below keeps its last column for a scrollbar, so this leaves one too.
 fn table_heading(columns: [Column]) {
-  table_row(columns, columns.map(column => Text(column.title)), Style { bold: true })
+  ui.row(() => {
+    table_row(columns, columns.map(column => Text(column.title)), Style { bold: true })
+    ui.label(" ")
+  })
 }
 
 pub fn leak_page(setup: Setup) {

@@ -65,9 +65,9 @@ fn floor_page(app: App) {
 
 table hints(page: Page, selected: Item?) -> Str {
   :floor | none             => "p add a player  r set up the room"
-  :floor | some(:player(_)) => "←→ move  +- loudness  m add its mic  Enter edit  Tab next"
-  :floor | some(:mic(_))    => "←→ move  [] turn  c pattern  g screen  Enter edit  Tab next"
-  :floor | some(:screen(_)) => "←→ move  [] turn  +- loss  Enter edit  Tab next"
+  :floor | some(:player(_)) => "←↑↓→ move  +- loudness  m add its mic  Enter edit  Tab next"
+  :floor | some(:mic(_))    => "←↑↓→ move  [] turn  c pattern  w player  Enter edit  Tab"
+  :floor | some(:screen(_)) => "←↑↓→ move  [] turn  +- loss  Enter edit  Tab next"
   _      | _                => "arrows scroll  1 back to the floor"
 }
 
@@ -95,7 +95,7 @@ fn instrument_dialog(edit app: App) {
 }
 
 fn help_dialog(edit app: App) {
-  ui.dialog("help", "Keys", width: :fixed(70), () => {
+  ui.dialog("help", "Keys", width: :fixed(74), () => {
     for (names, meaning) in keys.help {
       ui.row(padding: (1, 0), () => {
         ui.label(names, style: bold, width: :fixed(17))

@@ -139,3 +139,12 @@ test "Esc goes back to work from the question about saving" {
   expect desk.press("q").contains("Save before quitting?")
   expect not desk.press("\x1b").contains("Save before quitting?") and not desk.session.has_quit()
 }
+
+test "at 80 columns, headings line up and no help is cut off" {
+  var desk = Desk.new(trio())
+  lines = desk.press("3").lines().map(line => Text(line))
+  expect lines[1].find_bytes("Pattern") == lines[2].find_bytes("cardioid")
+  for typed in ["1", "\t\t\t", "\x1b[Z\x1b[Z\x1b[Z\x1b[Z", "?"] {
+    expect not desk.press(typed).contains("…")
+  }
+}
