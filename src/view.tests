@@ -148,3 +148,21 @@ test "at 80 columns, headings line up and no help is cut off" {
     expect not desk.press(typed).contains("…")
   }
 }
+
+const strokes: List<Text> =
+  "p d m g x h j k l [ ] + - c w a t f z Z u U r 1 2 3 ? 0 9 . \x15".split(' ')
+      .map(stroke => Text(stroke))
+    + ["\r", "\t", "\x1b", "\x1b[Z", "\x1b[B", "\x7f", "pv", "s"]
+
+test "any keys at any size leave a setup that can be saved and recalled" (
+  choices: List<u8>,
+  columns: u8,
+  rows: u8,
+) {
+  var desk = Desk.new(trio())
+  desk.session.resize((columns, rows / 4))
+  for choice in choices { _ = desk.press(strokes[choice % strokes.size]) }
+
+  desk.app.run(:save)
+  expect archive.recall("band").1 == desk.app.editor.setup
+}

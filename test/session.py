@@ -1,0 +1,107 @@
+#!/usr/bin/env python3
+"""Types into the built program, $PROGRAM, on a pseudo-terminal, and reads the files it saves."""
+import csv
+import fcntl
+import json
+import math
+import os
+import pty
+import random
+import select
+import struct
+import subprocess
+import termios
+import time
+from xml.etree import ElementTree
+
+
+def session(folder, keys):
+    """Types the keys once the screen is up, and waits for the program to end cleanly."""
+    keyboard, terminal = pty.openpty()
+    fcntl.ioctl(terminal, termios.TIOCSWINSZ, struct.pack("4H", 40, 120, 0, 0))
+    started = time.monotonic()
+    program = subprocess.Popen(
+        [os.environ["PROGRAM"], folder], stdin=terminal, stdout=terminal, stderr=terminal
+    )
+    os.close(terminal)
+    output = b""
+    try:
+        while True:
+            assert select.select([keyboard], [], [], 60)[0], "it stopped answering"
+            try:
+                chunk = os.read(keyboard, 65536)
+            except OSError:  # On Linux, this means that the program has closed the terminal.
+                break
+            if not chunk:
+                break
+            output += chunk
+            if keys and b"Floor" in output:
+                os.write(keyboard, keys)
+                keys = b""
+        assert program.wait(10) == 0 and b"panic" not in output, output[-2000:]
+    finally:
+        program.kill()
+    print(f"{folder}: {time.monotonic() - started:.2f} s")
+
+
+def check_saved(folder):
+    """Works out each delay afresh from the setup, and returns the channel list's delays."""
+    with open(f"{folder}/setup.json", encoding="utf-8") as file:
+        setup = json.load(file)
+    with open(f"{folder}/channels.csv", encoding="utf-8-sig", newline="") as file:
+        delays = {int(row["Channel"]): row["Delay (samples)"] for row in csv.DictReader(file)}
+    assert list(delays) == sorted(mic["channel"] for mic in setup["mics"])
+
+    speed = 33130 * math.sqrt(1 + setup["room"]["temperature"] / 273.15)
+    for player in setup["players"]:
+        arrivals = {
+            mic["channel"]: math.dist(mic["at"].values(), player["at"].values())
+            / speed
+            * setup["sample_rate"]
+            for mic in setup["mics"]
+            if mic.get("wanted") == player["name"]
+        }
+        for channel, arrival in arrivals.items():
+            assert delays[channel].isdigit()
+            assert abs(arrival + int(delays[channel]) - max(arrivals.values())) <= 0.51
+
+    plot = ElementTree.parse(f"{folder}/floor-plot.svg").getroot()
+    assert {player["name"] for player in setup["players"]} <= {part.text for part in plot}
+    return delays
+
+
+def orchestra(players, mics, screens):
+    """A setup far larger than any band's, in the largest room."""
+    dice = random.Random(1)
+
+    def place():
+        return {"x": dice.randint(1100, 48900), "y": dice.randint(1100, 48900)}
+
+    return {
+        "room": {"width": 50000, "depth": 50000, "temperature": 30},
+        "sample_rate": 192000,
+        "players": [{"name": f"P{n}", "at": place(), "loudness": 90} for n in range(players)],
+        "mics": [
+            {"channel": n + 1, "name": "Mic", "at": place(), "aim": n % 360,
+             "pattern": "cardioid", "wanted": f"P{n % players}"}
+            for n in range(mics)
+        ],
+        "screens": [
+            {"at": place(), "facing": n % 360, "width": 2000, "loss": 10} for n in range(screens)
+        ],
+    }
+
+
+# Drums with microphones at 0.3 and 0.6 m, renamed to something that has to be escaped.
+session("band", "pd\r\x15<Sly> & \"Café\"\rmmpvmgsq".encode())
+assert check_saved("band") == {1: "42", 2: "0", 3: "0"}
+
+# It's recalled, and the far microphone goes back another 0.3 m.
+session("band", b"\t\t\tjjjqs")
+assert check_saved("band") == {1: "83", 2: "0", 3: "0"}
+
+os.mkdir("orchestra")
+with open("orchestra/setup.json", "w") as file:
+    json.dump(orchestra(players=100, mics=200, screens=50), file)
+session("orchestra", b"l\x1b[Zl" + b"\x1b[Z" * 50 + b"l]zzzzz2\x1b[6~3\x1b[6~sq")
+assert len(check_saved("orchestra")) == 200
