@@ -140,3 +140,14 @@ test "a channel list that's out of date is pointed out, and a save mends it" wit
     expect not screen(start()).contains("don't match")
   })
 }
+
+test "changes that can't be rescued are printed" with scenarios {
+  scenarios.run(main, autostart: false, () => {
+    store_trio()
+    run = start()
+    press(run, "+", "111 dB")
+    set_disk_fault(:full)
+    run.type_text("\x03")
+    expect run.wait_for_exit(10s) == 130 and run.terminal_output().contains(`"loudness": 111`)
+  })
+}
