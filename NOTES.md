@@ -18,3 +18,34 @@
 5. Every other player is listed as a leak into a microphone, with the loudest first.
 6. A saved setup comes back exactly as it was, and no save destroys work that I haven't seen.
 7. Nothing stands outside the room, and no two microphones share a channel.
+
+## Other rules
+- A player is a point that sounds the same in every direction. Loudness is dB SPL at one metre, and
+  falls by 6 dB as the distance doubles. Pitch plays no part.
+- Different players' leaks add by their power.
+- A pattern's null is 25 dB deep, and no deeper.
+- A microphone on a player's very spot hears it on axis, as loud as from one centimetre.
+- A microphone is on one player or on none. Those on the same player are a group. One on none is a
+  room microphone, which has no delay and no suggested turn. Removing a player makes its
+  microphones room microphones.
+- The channel list says to invert a microphone that hears its player through a rear lobe.
+- Leaks' arrival times are given before any delay is applied.
+- A suggested turn keeps the wanted player within 45° of the axis. It gains at least 0.5 dB on the
+  worst leak and 0.1 dB on all the leaks. Of those turns, it's the best against the worst leak,
+  then against all of them, and then the smallest.
+- The losses of several screens on one path add up. A path that runs along a screen, or starts or
+  ends on it, doesn't cross it. One that exactly touches an end crosses only if the screen lies to
+  its right, so that two screens joined end to end count once.
+- Places and a screen's ends are whole centimetres. Things may overlap.
+- A new room is 8 by 6 m, at 24 °C and 48 kHz. A side can be up to 500 m, a level 0 to 194 dB, the
+  temperature -50 to 60 °C and the sample rate 8 to 768 kHz, which keeps the arithmetic exact.
+- Players' names are unique. A new microphone takes the lowest free channel, and removing one
+  renumbers nothing. Screens are numbered by their order.
+- A new screen is 1.2 m wide and takes off 10 dB. It stands across the selected microphone's worst
+  leak if it fits there.
+- Nothing is saved until asked, except after an interruption. In a folder that has no setup yet,
+  that goes in the folder itself. If the disk refuses it, the setup is printed.
+- A setup file that's damaged, or has a field that this version doesn't know, is refused and left
+  alone.
+- Each save replaces both sheets, even if they were edited by hand. Recalling a setup warns if they
+  don't match it. Files with their names in a folder that has no setup count as someone else's work.

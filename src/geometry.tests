@@ -35,3 +35,8 @@ test "a path through the joint of two barriers crosses exactly one" {
   path = each(segment(10, 0, 10, 20), segment(10, 20, 10, 0), segment(0, 0, 20, 20))
   expect path.crosses(segment(0, 10, 10, 10)) != path.crosses(segment(10, 10, 20, 10))
 }
+
+test "a path that touches a barrier's end crosses it only if the barrier lies to its right" {
+  eastward = segment(0, 0, 20, 0)
+  expect eastward.crosses(segment(10, 0, 10, 5)) and not eastward.crosses(segment(10, 0, 10, -5))
+}
