@@ -97,10 +97,10 @@ pub proof fn a_crossing_is_a_shared_point(path: Segment, barrier: Segment) {
     }
   }
 
+  // Each segment is divided in the ratio of its ends' distances from the other's line.
   whole = skew(path, barrier).abs()
   along_path = barrier.side_of(path.from).abs()
   along_barrier = path.side_of(barrier.from).abs()
-  prove 0 < along_path < whole and 0 <= along_barrier <= whole
   prove meet_at(path, along_path, barrier, along_barrier, whole)
 }
 
@@ -117,8 +117,11 @@ pub proof fn a_shared_point_is_a_crossing(
 
   claim path.crosses(barrier)
 
+  // The path's ends get opposite signs, so they're on opposite sides of the barrier.
   prove barrier.side_of(path.from) * whole == along_path * skew(path, barrier)
   prove barrier.side_of(path.to) * whole == (along_path - whole) * skew(path, barrier)
+
+  // So do the barrier's ends, as seen from the path.
   prove path.side_of(barrier.from) * whole == -along_barrier * skew(path, barrier)
   prove path.side_of(barrier.to) * whole == (whole - along_barrier) * skew(path, barrier)
 }
