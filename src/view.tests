@@ -154,8 +154,11 @@ const strokes: List<Text> =
       .map(stroke => Text(stroke))
     + ["\r", "\t", "\x1b", "\x1b[Z", "\x1b[B", "\x7f", "pv", "s"]
 
+// Each key draws a frame, so a run is kept short. test/session.py tries a large room.
+type Choices = List<u8> where it.size <= 150
+
 test "any keys at any size leave a setup that can be saved and recalled" (
-  choices: List<u8>,
+  choices: Choices,
   columns: u8,
   rows: u8,
 ) {
