@@ -37,9 +37,9 @@ pub fn cosine_off_axis(player: Player, mic: Mic) -> F64 {
   ahead / 100.0 / metres_between(player, mic)
 }
 
-fn sensitivity(player: Player, mic: Mic) -> F64 {
-  cosine = cosine_off_axis(player, mic)
-  response = match mic.pattern {
+// This is negative in a rear lobe.
+pub fn response(mic: Mic, cosine: F64) -> F64 {
+  match mic.pattern {
     :omni => 1.0
     :subcardioid => 0.7 + 0.3 * cosine
     :cardioid => (1.0 + cosine) / 2.0
@@ -47,8 +47,10 @@ fn sensitivity(player: Player, mic: Mic) -> F64 {
     :hypercardioid => (1.0 + 3.0 * cosine) / 4.0
     :figure_8 => cosine
   }
+}
 
-  max(response.abs(), F64(10).pow(-25.0 / 20.0))
+fn sensitivity(player: Player, mic: Mic) -> F64 {
+  max(response(mic, cosine_off_axis(player, mic)).abs(), F64(10).pow(-25.0 / 20.0))
 }
 
 // Returns the player's level in the microphone, or none if rounding decides whether a screen is in

@@ -28,6 +28,34 @@ pub fn trio() -> Setup {
   }
 }
 
+// Nothing here is square, symmetrical, in order or a default, so a mix-up can't cancel out.
+// Channel 2 hears the drums through its rear lobe, and screen 2 hides them from channel 12.
+// The figures that tests expect of it were worked out apart from the program.
+pub fn quartet() -> Setup {
+  Setup {
+    title: "Quartet",
+    room: Room { width: 790, depth: 700, temperature: 31 },
+    sample_rate: 44_100,
+    players: [
+      Player { name: "Drums", at: Point { x: 150, y: 200 }, loudness: 105 },
+      Player { name: "Bass", at: Point { x: 700, y: 150 }, loudness: 100 },
+      Player { name: "Horn", at: Point { x: 720, y: 560 }, loudness: 97 },
+      Player { name: "Voice", at: Point { x: 430, y: 400 }, loudness: 82 },
+    ],
+    mics: [
+      Mic { ..mic(7, 450, 385, 200, "Voice"), name: "Vocal" },
+      Mic { ..mic(12, 260, 120, 234, "Drums"), name: "Kit far", pattern: :supercardioid },
+      Mic { ..mic(2, 170, 240, 150, "Drums"), name: "Kit near", pattern: :figure_8, notes: "Pad" },
+      Mic { ..mic(5, 690, 520, 143, "Horn"), name: "Bell", pattern: :hypercardioid },
+      Mic { ..mic(9, 80, 640, 45, none), name: "Room", pattern: :omni },
+    ],
+    screens: [
+      Screen { at: Point { x: 300, y: 310 }, facing: 125, width: 150, loss: 12 },
+      Screen { at: Point { x: 205, y: 160 }, facing: 54, width: 40, loss: 3 },
+    ],
+  }
+}
+
 // Places are on a coarse grid, so that things often line up or share a spot.
 pub type GridLine = Int where 0 <= it <= 12
 pub type ScreenWidth = Int where 1 <= it <= 200
