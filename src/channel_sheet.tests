@@ -1,4 +1,4 @@
-import ./samples { trio }
+import ./samples { quartet, trio }
 
 test "each microphone has a row, with its place and its delay" {
   rows = csv.rows(encode(trio()), ',').map(row => row.join("|"))
@@ -15,4 +15,19 @@ test "a name can't break a row or run as a formula" {
   (band.mics[0].name, band.mics[0].notes) = ("=1+1", `12", pad in`)
   row = csv.rows(encode(band), ',')[1]
   expect row.size == headings.size and row[1] == "'=1+1" and row.last() == `12", pad in`
+}
+
+test "each figure is under its heading, and a rear lobe is marked for inversion" {
+  sheet = encode(quartet())
+  expect sheet.starts_with("\u{feff}")
+  expect csv.rows(sheet, ',').map(row => row.join("|")) == [
+    "Channel|Microphone|Player|Pattern|From left wall (m)|From top wall (m)|Aim (degrees)|"
+      + "Distance (m)|Delay (samples)|Delay (ms)|Waits for channel|Polarity|Sample rate (Hz)|"
+      + "Temperature (C)|Notes",
+    "2|Kit near|Drums|figure-8|1.70|2.40|150|0.45|115|2.61|12|invert|44100|31|Pad",
+    "5|Bell|Horn|hypercardioid|6.90|5.20|143|0.50|0|0.00|||44100|31|",
+    "7|Vocal|Voice|cardioid|4.50|3.85|200|0.25|0|0.00|||44100|31|",
+    "9|Room||omni|0.80|6.40|45||||||44100|31|",
+    "12|Kit far|Drums|supercardioid|2.60|1.20|234|1.36|0|0.00|||44100|31|",
+  ]
 }

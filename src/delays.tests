@@ -1,6 +1,6 @@
 import ./geometry { Point }
 import ./model
-import ./setup { Channel, SampleRate }
+import ./setup { Channel }
 import ./samples { Sketch, mic, trio }
 
 // Returns each microphone's delay, and the channel that it waits for.
@@ -30,11 +30,11 @@ test "the longest delay in the largest, coldest room" {
   expect delays(band) == [(1_813_539, 2), (0, 2)]
 }
 
-test "delays agree with a plain model" (sketch: Sketch, sample_rate: SampleRate) {
-  band = Setup { ..sketch.setup(), sample_rate }
+test "delays agree with a plain model" (sketch: Sketch) {
+  band = sketch.setup()
   for player in band.players {
     group = band.mics.filter(one => one.wanted == some(player.name))
-    times = group.map(one => model.seconds_between(band, player, one) * F64(sample_rate))
+    times = group.map(one => model.seconds_between(band, player, one) * F64(band.sample_rate))
     for at, one in group {
       delay = delay_for(band, one) else panic("it's on a player")
       lined_up = times[at] + F64(delay.samples)

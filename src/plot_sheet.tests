@@ -141,3 +141,39 @@ test "the marks along the walls measure a room of any shape" (room: Room) {
     expect (from_wall - scale * 100.0 * figure(text.trim_suffix(" m"))).abs() < 0.11
   }
 }
+
+test "the page lists every measurement, delay and inversion under its own name" {
+  page = encode(quartet())
+  expect page.contains("The room is 7.90 × 7.00 m. Delays are for 44100 Hz and 31 °C.")
+
+  // The list is below the plot. A name's entry is what's beside it, down to the next name.
+  texts = labels(page, "").filter(((_, (x, y))) => x > 60.0 and y > 880.0)
+  names = ["player", "mic", "screen"]
+    .flat_map(class => labels(page, class))
+    .filter(((_, (_, y))) => y > 880.0)
+  var rows = List<Text>()
+  for index, (name, (_, top)) in names {
+    bottom = names.get(index + 1).map(((_, (_, y))) => y) else F64.infinity()
+    beside = texts.filter(((_, (_, y))) => top <= y < bottom).map(((text, _)) => Text(text.trim()))
+    rows.push("{name}: {beside.join(" ")}")
+  }
+
+  expect rows == [
+    "Drums: at 1.50, 2.00 m · 105 dB at 1 m",
+    "Bass: at 7.00, 1.50 m · 100 dB at 1 m",
+    "Horn: at 7.20, 5.60 m · 97 dB at 1 m",
+    "Voice: at 4.30, 4.00 m · 82 dB at 1 m",
+    "2 Kit near: at 1.70, 2.40 m · figure-8, aimed at 150° · 0.45 m from Drums"
+      + " · delay 115 samples · invert polarity Pad",
+    "5 Bell: at 6.90, 5.20 m · hypercardioid, aimed at 143° · 0.50 m from Horn",
+    "7 Vocal: at 4.50, 3.85 m · cardioid, aimed at 200° · 0.25 m from Voice",
+    "9 Room: at 0.80, 6.40 m · omni, aimed at 45°",
+    "12 Kit far: at 2.60, 1.20 m · supercardioid, aimed at 234° · 1.36 m from Drums",
+    "S1: from 3.43, 2.49 m to 2.57, 3.71 m · 1.50 m wide · takes off 12 dB",
+    "S2: from 1.93, 1.44 m to 2.17, 1.76 m · 0.40 m wide · takes off 3 dB",
+  ]
+
+  // None of it falls off the bottom of the page.
+  height = figure(attribute(page, "viewBox").trim_prefix("0 0 1000 "))
+  expect texts.all(((_, (_, y))) => y < height)
+}

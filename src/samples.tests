@@ -1,7 +1,7 @@
 // Setups that several modules' tests share.
 import ./geometry { Bearing, Point }
 import ./pattern { Pattern }
-import ./setup { Celsius, Mic, Player, Room, Screen, Setup, WholeDecibels }
+import ./setup { Celsius, Mic, Player, Room, SampleRate, Screen, Setup, WholeDecibels }
 
 pub fn mic(channel: Int, x: Int, y: Int, aim: Bearing, wanted: Text?) -> Mic {
   Mic { channel, name: "Mic {channel}", at: Point { x, y }, aim, pattern: :cardioid, wanted }
@@ -66,20 +66,24 @@ fn Spot.point(self) -> Point { Point { x: 100 + 37 * @column, y: 100 + 31 * @row
 // A valid setup, in a form that can be generated.
 pub data Sketch {
   temperature: Celsius,
+  sample_rate: SampleRate,
   players: List<(Spot, WholeDecibels)>,
   mics: List<(Spot, Bearing, Pattern, u8)>,
   screens: List<(Spot, Bearing, ScreenWidth, WholeDecibels)>,
 }
 
 pub fn Sketch.setup(self) -> Setup {
-  var setup = Setup { room: Room { temperature: @temperature } }
+  var setup = Setup { room: Room { temperature: @temperature }, sample_rate: @sample_rate }
   for at, (spot, loudness) in @players {
     setup.players.push(Player { name: "Player {at}", at: spot.point(), loudness })
   }
 
   for at, (spot, aim, pattern, choice) in @mics {
     wanted = setup.players.get(choice % (@players.size + 1)).map(player => copy player.name)
-    setup.mics.push(Mic { channel: at + 1, name: "Mic", at: spot.point(), aim, pattern, wanted })
+
+    // The channels have gaps, and aren't in the list's order.
+    channel = if at % 2 == 0 { 2 * @mics.size - at } else { at }
+    setup.mics.push(Mic { channel, name: "Mic", at: spot.point(), aim, pattern, wanted })
   }
 
   for (spot, facing, width, loss) in @screens {

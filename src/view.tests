@@ -1,7 +1,7 @@
 import system { FakeDisk }
 import ./archive
 import ./geometry { Point }
-import ./samples { trio }
+import ./samples { quartet, trio }
 import ./setup { Setup }
 
 with Fs, Disk, FileInfo, FileControl = FakeDisk.new()
@@ -100,6 +100,35 @@ test "the channel page lists the delays" {
   screen = desk.press("3")
   expect shows(screen, "1 Mic 1 Drums cardioid 0.30 168 3.50 2")
   expect shows(screen, "Delays are for 48000 Hz and 20 °C.")
+}
+
+// Returns the rows between the heading and the status line, from this column on. Blank rows are
+// left out, and words have one space between them.
+fn rows_of(screen: Str, first_column: Size = 0) -> List<Text> {
+  lines = screen.lines()
+  lines[1..lines.size - 1]
+    .map(line => {
+      var kept = ""
+      for column, char in line.char_list() {
+        if column >= first_column { kept.push_char(char) }
+      }
+
+      kept.words().list().join(" ")
+    })
+    .filter(row => row != "")
+}
+
+test "the channel page has all that's to be set on the desk" {
+  var desk = Desk.new(quartet())
+  expect rows_of(desk.press("3")) == [
+    "Ch Microphone Player Pattern Dist m Samples ms To ch Phase",
+    "2 Kit near Drums figure-8 0.45 115 2.61 12 invert",
+    "5 Bell Horn hypercardioid 0.50 0 0.00",
+    "7 Vocal Voice cardioid 0.25 0 0.00",
+    "9 Room omni",
+    "12 Kit far Drums supercardioid 1.36 0 0.00",
+    "Delays are for 44100 Hz and 31 °C.",
+  ]
 }
 
 test "on the other pages, the arrows scroll and move nothing" {
