@@ -30,7 +30,8 @@ pub fn trio() -> Setup {
 
 // Nothing here is square, symmetrical, in order or a default, so a mix-up can't cancel out.
 // Channel 2 hears the drums through its rear lobe, and screen 2 hides them from channel 12.
-// The figures that tests expect of it were worked out apart from the program.
+// The figures that tests expect of it were worked out apart from the program. It adds levels in
+// hundredths of a decibel, which decides the last digit of one that's near a tie.
 pub fn quartet() -> Setup {
   Setup {
     title: "Quartet",

@@ -131,6 +131,147 @@ test "the channel page has all that's to be set on the desk" {
   ]
 }
 
+// Returns the panel for the quartet's thing that's this many places from its first.
+fn panel(places: Size) -> List<Text> {
+  var desk = Desk.new(quartet())
+  rows_of(desk.press("\t".repeat(places)), first_column: 50)
+}
+
+test "a microphone's panel gives its delay, and the channel that it waits for" {
+  expect panel(4) == [
+    "2 Kit near",
+    "figure-8, aimed at 150°",
+    "at 1.70, 2.40 m",
+    "Pad",
+    "Delay 115 samples for ch 12",
+    "Wanted dB ms",
+    "Drums 112.0 1.28",
+    "t: Turn 155° anticlockwise",
+    "worst leak -35.8 → -47.2 dB",
+    "all leaks -35.1 → -44.2 dB",
+    "Leaks, vs wanted dB ms",
+    "Bass -35.8 15.38",
+    "■ Horn -44.3 18.20",
+    "■ Voice -52.8 8.73",
+  ]
+}
+
+test "a microphone's panel tells the worst leak from all of them" {
+  expect panel(6) == [
+    "7 Vocal",
+    "cardioid, aimed at 200°",
+    "at 4.50, 3.85 m",
+    "Wanted dB ms",
+    "Voice 93.3 0.72",
+    "t: Turn 28° clockwise",
+    "worst leak -10.7 → -15.8 dB",
+    "all leaks -10.1 → -12.7 dB",
+    "Leaks, vs wanted dB ms",
+    "Horn -10.7 9.20",
+    "■ Drums -19.2 10.08",
+    "Bass -29.0 9.81",
+  ]
+}
+
+test "a room microphone's panel has everyone's level, and no delay or turn" {
+  expect panel(7) == [
+    "9 Room",
+    "omni, aimed at 45°",
+    "at 0.80, 6.40 m",
+    "Room mic hears dB ms",
+    "Drums 92.0 12.74",
+    "Bass 82.0 22.60",
+    "Horn 80.8 18.45",
+    "Voice 69.4 12.14",
+  ]
+}
+
+test "a player's panel has its microphones by channel, and its worst leak first" {
+  expect panel(0) == [
+    "Drums",
+    "105 dB at 1 m",
+    "at 1.50, 2.00 m",
+    "Microphones m delay",
+    "2 Kit near 0.45 115",
+    "12 Kit far 1.36 0",
+    "Leaks into dB ms",
+    "7 Vocal -19.2 10.08",
+    "5 Bell -33.0 17.95",
+  ]
+}
+
+test "a screen's panel has each path that it reduces, and warns of a player's own" {
+  expect panel(9) == [
+    "Screen 1",
+    "1.50 m wide, facing 125°",
+    "at 3.00, 3.10 m",
+    "Takes 12 dB off",
+    "Drums in 5 Bell",
+    "Drums in 7 Vocal",
+    "Horn in 2 Kit near",
+    "Voice in 2 Kit near",
+    "Voice in 12 Kit far",
+  ]
+  expect panel(10)[3..] == ["Takes 3 dB off", "Drums in its own ch 12!"]
+}
+
+test "a screen's panel agrees with the leaks about a path that touches its end" {
+  // The screen runs from 5.40 to 6.60 m, and the path runs down the plot.
+  (x, is_reduced) = each((540, false), (660, true))
+  var band = trio()
+  (band.players[1].at.x, band.mics[2].at.x) = (x, x)
+  var desk = Desk.new(band)
+  expect shows(desk.press("\t\t\t\t\t"), "■ Bass") == is_reduced
+  expect shows(desk.press("\t\t"), "Bass in 3 Mic 3") == is_reduced
+}
+
+test "the leak page has every leak into every microphone" {
+  var desk = Desk.new(quartet())
+  desk.session.resize((80, 40))
+  expect rows_of(desk.press("2")) == [
+    "Leak dB vs wanted Screens dB Arrives ms After own mic",
+    "7 Vocal, on Voice",
+    "Horn -10.7 9.20 7.77",
+    "Drums -19.2 -12 10.08 8.80",
+    "Bass -29.0 9.81",
+    "Turn 28° clockwise, to 228°: worst leak -10.7 → -15.8 dB",
+    "5 Bell, on Horn",
+    "Bass -23.9 10.59",
+    "Drums -33.0 -12 17.95 16.68",
+    "Voice -37.9 8.19 7.48",
+    "Turn 21° anticlockwise, to 122°: worst leak -23.9 → -31.5 dB",
+    "12 Kit far, on Drums",
+    "Horn -30.4 18.21 16.78",
+    "Bass -30.6 12.62",
+    "Voice -47.2 -12 9.37 8.65",
+    "2 Kit near, on Drums",
+    "Bass -35.8 15.38",
+    "Horn -44.3 -12 18.20 16.77",
+    "Voice -52.8 -12 8.73 8.02",
+    "Turn 155° anticlockwise, to 355°: worst leak -35.8 → -47.2 dB",
+    "9 Room, on no player, so levels are in dB SPL",
+    "Drums 92.0 12.74 11.47",
+    "Bass 82.0 22.60",
+    "Horn 80.8 18.45 17.02",
+    "Voice 69.4 12.14 11.42",
+  ]
+}
+
+test "with more leaks than rows, the leak page scrolls to each" {
+  var band = Setup { ..trio(), mics: [trio().mics[2]] }
+  for x in 0..40 {
+    band.players.push(setup.Player {
+      name: "Horn {x}.",
+      at: Point { x: 20 * x, y: 30 },
+      loudness: 90,
+    })
+  }
+
+  var desk = Desk.new(band)
+  seen = desk.press("2") + desk.press("\x1b[6~") + desk.press("\x1b[6~")
+  expect band.players.all(player => seen.contains(player.name))
+}
+
 test "on the other pages, the arrows scroll and move nothing" {
   var desk = Desk.new(trio())
   desk.session.resize((80, 10))
