@@ -19,17 +19,20 @@ const leak_columns = [
   Column { title: "After own mic", width: :fixed(13) },
 ]
 
-const channel_columns = [
-  Column { title: "Ch", width: :fixed(3) },
-  Column { title: "Microphone", width: :fill, align: :left },
-  Column { title: "Player", width: :fill, align: :left },
-  Column { title: "Pattern", width: :fixed(13), align: :left },
-  Column { title: "Dist m", width: :fixed(6) },
-  Column { title: "Samples", width: :fixed(7) },
-  Column { title: "ms", width: :fixed(7) },
-  Column { title: "To ch", width: :fixed(5) },
-  Column { title: "Phase", width: :fixed(6), align: :left },
-]
+// `digits` is the length of the highest channel number, which has no limit.
+fn channel_columns(digits: Size) -> List<Column> {
+  [
+    Column { title: "Ch", width: :fixed(max(digits, 3)) },
+    Column { title: "Microphone", width: :fill, align: :left },
+    Column { title: "Player", width: :fill, align: :left },
+    Column { title: "Pattern", width: :fixed(13), align: :left },
+    Column { title: "Dist m", width: :fixed(6) },
+    Column { title: "Samples", width: :fixed(7) },
+    Column { title: "ms", width: :fixed(7) },
+    Column { title: "To ch", width: :fixed(max(digits, 5)) },
+    Column { title: "Phase", width: :fixed(6), align: :left },
+  ]
+}
 
 fn table_row(columns: [Column], cells: [Text], style: Style = Style {}) {
   ui.row(gap: 1, style: style, () => {
@@ -92,11 +95,12 @@ fn leaks_into(setup: Setup, mic: Mic) {
 
 pub fn channel_page(setup: Setup) {
   mics = setup.mics_by_channel()
-  table_heading(channel_columns)
+  columns = channel_columns(mics.last().map(mic => "{mic.channel}".size) else 0)
+  table_heading(columns)
   if mics.is_empty() { ui.label("There are no microphones yet.", style: faint) }
   ui.scroll_list("channels", mics.size, index => {
     line = channels.line(setup, mics[index])
-    table_row(channel_columns, [
+    table_row(columns, [
       "{line.mic.channel}",
       line.mic.name,
       line.player,

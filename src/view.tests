@@ -131,6 +131,15 @@ test "the channel page has all that's to be set on the desk" {
   ]
 }
 
+test "the channel page doesn't cut a long channel number short" {
+  var band = trio()
+  band.mics[1].channel = each(1001, 100_001)
+  var desk = Desk.new(band)
+  rows = rows_of(desk.press("3"))
+  expect rows[1] == "1 Mic 1 Drums cardioid 0.30 168 3.50 {band.mics[1].channel}"
+  expect rows[4] == "{band.mics[1].channel} Mic 2 Drums cardioid 1.50 0 0.00"
+}
+
 // Returns the panel for the quartet's thing that's this many places from its first.
 fn panel(places: Size) -> List<Text> {
   var desk = Desk.new(quartet())
