@@ -11,6 +11,34 @@ pub data Arrival { player: Size, path: SoundPath, level: Decibels }
 pub data Hearing { wanted: Arrival?, leaks: List<Arrival> }
 
 pub fn hear(setup: Setup, mic: Mic) -> Hearing {
+  // The wanted player is the one that the microphone names.
+  claim (result.wanted is none) == setup.players.all(player => mic.wanted != some(player.name))
+  claim if result.wanted is some(own) {
+    own.player < setup.players.size and mic.wanted == some(setup.players[own.player].name)
+  }
+
+  // Every other player of the setup is a leak, once, and nothing else is.
+  claim every player in 0..setup.players.size {
+    result.leaks.count(leak => leak.player == player)
+      == if result.wanted is some(own) and own.player == player { 0 } else { 1 }
+  }
+
+  claim every leak in result.leaks { leak.player < setup.players.size }
+
+  // The loudest leak comes first.
+  claim every i in 1..result.leaks.size { result.leaks[i - 1].level >= result.leaks[i].level }
+
+  // Each sound comes along its own player's path, and through this microphone's pattern and aim.
+  claim if result.wanted is some(own) {
+    identical(own.path, paths_to(setup, mic.at)[own.player])
+      and own.level == own.path.heard_by(mic.pattern, mic.aim)
+  }
+
+  claim every leak in result.leaks {
+    identical(leak.path, paths_to(setup, mic.at)[leak.player])
+      and leak.level == leak.path.heard_by(mic.pattern, mic.aim)
+  }
+
   rank(paths_to(setup, mic.at), setup.wanted_by(mic), mic.pattern, mic.aim)
 }
 
@@ -22,6 +50,13 @@ pub fn rank(paths: [SoundPath], wanted: Size?, pattern: Pattern, aim: Bearing) -
   // Everyone but the wanted player is a leak, once.
   claim every player in 0..paths.size {
     result.leaks.count(leak => leak.player == player) == if wanted == some(player) { 0 } else { 1 }
+  }
+
+  // The wanted player is kept apart.
+  claim if wanted is some(player) and player < paths.size {
+    result.wanted is some(own) and own.player == player
+  } else {
+    result.wanted is none
   }
 
   var own: Arrival? = none, leaks = List<Arrival>()

@@ -66,8 +66,22 @@ fn path(player: Player, place: Point, barriers: [Barrier]) -> SoundPath {
   }
 }
 
-// Returns a path for each player, in their order.
 pub fn paths_to(setup: Setup, place: Point) -> List<SoundPath> {
+  // Every player has a path, in their order, and it takes account of every screen.
+  claim result.size == setup.players.size
+  claim every index, player in setup.players {
+    line = Segment { from: player.at, to: place }
+    loss = setup.screens.sum(screen => if line.crosses(screen.span()) { screen.loss } else { 0 })
+    result[index].screen_loss == loss
+      and result[index].level.units == level_in_the_open(player, place).units - 100 * loss
+  }
+
+  // Its length and direction are that player's own.
+  claim every index, player in setup.players {
+    result[index].distance == player.at.distance_to(place)
+      and identical(result[index].direction, place.direction_to(player.at))
+  }
+
   barriers = setup.screens.map(screen => Barrier { span: screen.span(), loss: screen.loss })
   setup.players.map(player => path(player, place, barriers))
 }
