@@ -18,9 +18,26 @@ pub data Line {
   polarity: Text = "",
 }
 
-pub fn lines(setup: Setup) -> List<Line> { setup.mics_by_channel().map(mic => line(setup, mic)) }
+pub fn lines(setup: Setup) -> List<Line> {
+  // Every microphone has its line.
+  claim result.size == setup.mics.size
+  claim every mic in setup.mics { result.has(line(setup, mic)) }
+
+  setup.mics_by_channel().map(mic => line(setup, mic))
+}
 
 pub fn line(setup: Setup, mic: Mic) -> Line {
+  require setup.mics.has(mic)
+
+  // What's written out is the delay that's proved to line the group up.
+  claim result.mic == mic
+  claim if delay_for(setup, mic) is some(delay) {
+    result.delay_samples == "{delay.samples}"
+      and result.waits_for == if delay.samples == 0 { "" } else { "{delay.farthest.channel}" }
+  } else {
+    result == Line { mic }
+  }
+
   wanted = hear(setup, mic).wanted else return Line { mic }
   delay = delay_for(setup, mic) else panic("it's on a player")
   delay_ms = Milliseconds.from_ratio(1000 * delay.samples, setup.sample_rate, :half_up)

@@ -1,8 +1,9 @@
 // Changes to one thing on the floor. Each is made on a draft, which the editor then checks.
 import ./geometry { Point, turned }
+import ./leaks { hear }
 import ./pattern { Pattern }
 import ./placing { facing }
-import ./setup { Item, Setup, WholeDecibels, refused }
+import ./setup { Item, Mic, Setup, WholeDecibels, refused }
 import ./turns { suggest_turn }
 
 pub fn move_by(edit setup: Setup, item: Item, right: Int, down: Int) {
@@ -79,6 +80,22 @@ pub fn aim_at_wanted(edit setup: Setup, item: Item) {
 }
 
 pub fn take_suggested_turn(edit setup: Setup, item: Item) {
+  // The wanted player ends up further above the leaks, and nothing but that one aim changes.
+  claim if succeeds {
+    item is :mic(at)
+      and hear(old setup, (old setup).mics[at]).separation() is some(before)
+      and hear(setup, setup.mics[at]).separation() is some(after)
+      and after.over_worst > before.over_worst
+      and after.over_all > before.over_all
+  }
+
+  claim setup == Setup { ..old setup, mics: setup.mics }
+    and setup.mics.size == (old setup).mics.size
+  claim every at, mic in (old setup).mics {
+    setup.mics[at]
+      == if succeeds and item == :mic(at) { Mic { ..mic, aim: setup.mics[at].aim } } else { mic }
+  }
+
   index = mic_index(item)
   turn = suggest_turn(setup, setup.mics[index]) else fail refused("No turn would help.")
   setup.mics[index].aim = turn.aim

@@ -79,6 +79,11 @@ pub data Separation { over_worst: Decibels, over_all: Decibels }
 
 // Returns none if nobody is wanted, or nobody leaks.
 pub fn Hearing.separation(self) -> Separation? {
+  claim (result is none) == (@wanted is none or @leaks.is_empty())
+  claim if result is some(found) and @wanted is some(own) {
+    found.over_worst.units == own.level.units - @leaks[0].level.units
+  }
+
   wanted = try @wanted
   worst = try @leaks.first()
 

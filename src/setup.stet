@@ -52,6 +52,11 @@ pub Setup is Json { is_saved = true }
 
 // Returns the position in `players` of the one that this microphone is for.
 pub fn Setup.wanted_by(self, mic: Mic) -> Size? {
+  claim (result is none) == @players.all(player => mic.wanted != some(player.name))
+  claim if result is some(index) {
+    index < @players.size and mic.wanted == some(@players[index].name)
+  }
+
   name = try mic.wanted
   @players.find_where(player => player.name == name)
 }

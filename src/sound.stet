@@ -10,6 +10,10 @@ pub type Milliseconds = Decimal(2)
 
 // This is 331.3 m/s at freezing, and goes with the square root of the absolute temperature.
 pub fn speed_of_sound(temperature: Celsius) -> Speed {
+  // It's right to two micrometres a second. Freezing is 273.15 kelvin.
+  spec exact = 331_300_000 * 331_300_000 * (27_315 + 100 * temperature)
+  claim (result - 2) * (result - 2) * 27_315 < exact < (result + 2) * (result + 2) * 27_315
+
   squared = 331_300_000 * 331_300_000
   (squared + squared / 27_315 * 100 * temperature).isqrt()
 }

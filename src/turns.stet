@@ -41,6 +41,22 @@ pub fn suggest_turn(setup: Setup, mic: Mic) -> Turn? {
     turn.after.over_worst > turn.before.over_worst and turn.after.over_all > turn.before.over_all
   }
 
+  // In the players' own levels: some leak was closer to the wanted player than any is afterward.
+  claim if result is some(turn) {
+    was = hear(setup, mic)
+    now = hear(setup, Mic { ..mic, aim: turn.aim })
+    was.wanted is some(own_before) and now.wanted is some(own_after) and any worst in was.leaks {
+      every leak in now.leaks {
+        own_after.level.units - leak.level.units > own_before.level.units - worst.level.units
+      }
+    }
+  }
+
+  // No turn points the microphone away from its player.
+  claim if result is some(turn) and hear(setup, mic).wanted is some(own) {
+    not (own.path.off_axis(turn.aim) > 45.0)
+  }
+
   wanted = try setup.wanted_by(mic)
   paths = paths_to(setup, mic.at)
   before = try rank(paths, wanted, mic.pattern, mic.aim).separation()
