@@ -5,7 +5,7 @@ import ./edits
 import ./floor { Zoom }
 import ./form { Form }
 import ./placing { Instrument }
-import ./setup { Setup, refused }
+import ./setup { Setup, makes_sense, refused }
 
 // How far one key moves or turns something.
 pub table Stride | centimetres: Int | degrees: Int {
@@ -36,6 +36,8 @@ pub data App {
 }
 
 pub fn App.new(take archive: Archive, take setup: Setup) -> App {
+  proved require makes_sense(setup)
+
   App { editor: Editor.new(setup), archive }
 }
 

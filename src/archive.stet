@@ -2,7 +2,7 @@
 import io
 import ./channel_sheet
 import ./plot_sheet
-import ./setup { Setup }
+import ./setup { Setup, makes_sense }
 import ./setup_file
 
 pub type Archive {
@@ -34,6 +34,8 @@ fn read_if_there(path: Path) -> List<u8>? {
 
 // A folder that has no setup yet gives an empty one, and isn't touched until it's saved.
 pub fn recall(folder: Path) -> (Archive, Setup) {
+  claim if succeeds { makes_sense(result.1) }
+
   bytes = read_if_there("{folder}/setup.json")
     else return (Archive { folder, saved: Setup {}, known_files: [] }, Setup {})
 

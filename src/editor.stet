@@ -1,6 +1,6 @@
 // The setup that's being worked on, with its selection and its undo history.
 import ./edits
-import ./setup { Item, Refusal, Setup, refused }
+import ./setup { Item, Refusal, Setup, makes_sense, refused }
 
 data Version { setup: Setup, selected: Item? }
 
@@ -12,8 +12,14 @@ pub type Editor {
   past: List<Frozen<Version>> = [],
   future: List<Frozen<Version>> = [],
 }
+  // No change, undo or redo leads to a setup that makes no sense.
+  claim makes_sense(@setup)
+  claim every version in @past { makes_sense(version.setup) }
+  claim every version in @future { makes_sense(version.setup) }
 
 pub fn Editor.new(take setup: Setup) -> Editor {
+  proved require makes_sense(setup)
+
   selected = setup.items().first()
   Editor { setup, selected }
 }

@@ -91,13 +91,56 @@ pub data Refusal { message: Text }
 
 pub fn refused(take message: Text) -> Refusal { Refusal { message } }
 
-// Fails unless the setup makes sense. Every change, and every file that's read, goes through this.
+// Nothing is outside the room, no channel or player's name is shared, and no microphone is on a
+// player who isn't there.
+pub spec fn makes_sense(setup: Setup) -> Bool {
+  every player in setup.players { is_inside(setup.room, player.at) }
+    and every mic in setup.mics { is_inside(setup.room, mic.at) }
+    and every screen in setup.screens { stands_inside(setup.room, screen) }
+    and every i, mic in setup.mics {
+      every j in 0..i { setup.mics[j].channel != mic.channel }
+    }
+    and every i, player in setup.players {
+      every j in 0..i { setup.players[j].name != player.name }
+    }
+    and every mic in setup.mics {
+      mic.wanted is none or any player in setup.players { mic.wanted == some(player.name) }
+    }
+}
+
+spec fn is_inside(room: Room, point: Point) -> Bool {
+  point.x >= 0 and point.y >= 0 and point.x <= room.width and point.y <= room.depth
+}
+
+spec fn stands_inside(room: Room, screen: Screen) -> Bool {
+  is_inside(room, screen.at)
+    and screen.span() returns _
+    and is_inside(room, screen.span().from)
+    and is_inside(room, screen.span().to)
+}
+
+// Every change, and every file that's read, goes through this. It also refuses text that's blank or
+// can't be printed.
 pub fn Setup.check(self) {
+  claim if succeeds { makes_sense(self) }
+
   check_name(@title, "The title")
   check_printable(@notes, "The notes")
 
   var names = Set<Text>()
-  for player in @players {
+  for done, player in @players {
+    invariant every other in @players[..done] {
+      is_inside(@room, other.at) and names.has(other.name)
+    }
+
+    invariant every name in names {
+      any other in @players { other.name == name }
+    }
+
+    invariant every i in 0..done {
+      every j in 0..i { @players[j].name != @players[i].name }
+    }
+
     check_name(player.name, "A player's name")
     if names.has(player.name) {
       fail refused("Two players can't both be called {player.name}.")
@@ -108,7 +151,19 @@ pub fn Setup.check(self) {
   }
 
   var channels = Set<Channel>()
-  for mic in @mics {
+  for done, mic in @mics {
+    invariant every other in @mics[..done] {
+      is_inside(@room, other.at) and channels.has(other.channel)
+    }
+
+    invariant every other in @mics[..done] {
+      if other.wanted is some(name) { names.has(name) }
+    }
+
+    invariant every i in 0..done {
+      every j in 0..i { @mics[j].channel != @mics[i].channel }
+    }
+
     check_name(mic.name, "A microphone's name")
     check_printable(mic.notes, "The notes")
     if channels.has(mic.channel) {
@@ -124,6 +179,8 @@ pub fn Setup.check(self) {
   }
 
   for index, screen in @screens {
+    invariant every other in @screens[..index] { stands_inside(@room, other) }
+
     // The middle comes first, since the ends of a screen that's far outside may not be Points.
     name = "Screen {index + 1}"
     @room.check_contains(screen.at, name)

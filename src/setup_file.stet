@@ -1,6 +1,6 @@
 // The setup as it's saved: indented JSON, which a person can still read without this program.
 import json
-import ./setup { Setup, refused }
+import ./setup { Setup, makes_sense, refused }
 
 pub fn encode(setup: Setup) -> Text {
   // Nothing is lost or changed on the way through the file's text.
@@ -11,6 +11,8 @@ pub fn encode(setup: Setup) -> Text {
 
 // A field that this version doesn't know is refused, since the next save would drop it.
 pub fn decode(bytes: [u8]) -> Setup {
+  claim if succeeds { makes_sense(result) }
+
   setup = json.decode_saved<Setup>(bytes) catch problem { fail refused("{problem}") }
   setup.check()
   setup
