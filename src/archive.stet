@@ -28,6 +28,8 @@ fn Sheet.contents(self, setup: Setup) -> Text {
   }
 }
 
+fn setup_path(folder: Path) -> Path { "{folder}/setup.json" }
+
 fn read_if_there(path: Path) -> List<u8>? {
   io.read(path) catch io.Error { reason: :missing, .. } { return none }
 }
@@ -36,7 +38,7 @@ fn read_if_there(path: Path) -> List<u8>? {
 pub fn recall(folder: Path) -> (Archive, Setup) {
   claim if succeeds { makes_sense(result.1) }
 
-  bytes = read_if_there("{folder}/setup.json")
+  bytes = read_if_there(setup_path(folder))
     else return (Archive { folder, saved: Setup {}, known_files: [] }, Setup {})
 
   setup = setup_file.decode(bytes)
@@ -57,6 +59,16 @@ pub fn Archive.has_stale_sheets(self, setup: Setup) -> Bool {
 pub type Saved = in_place | as_copy
 
 pub fn Archive.save(edit self, setup: Setup) -> Saved {
+  // It writes only in a folder where it has just found nobody else's work, or in a new one.
+  claim never uses files except [files.read, io.make_folders, io.lock, Archive.write]
+  claim before Archive.write(archive, _) {
+    (last Archive.has_unseen_work(checked) returned false and checked.folder == archive.folder)
+      or (last io.exists(path) returned false and path == archive.folder)
+  }
+
+  // If it succeeds, this setup has been written.
+  claim if succeeds { Archive.write(_, setup) returned _ }
+
   io.make_folders(@folder)
   _lock = io.lock("{@folder}/", lock_wait)
   if @has_unseen_work() {
@@ -70,9 +82,19 @@ pub fn Archive.save(edit self, setup: Setup) -> Saved {
 
 // Keeps changes that the engineer never chose to save, without replacing the setup that they did.
 pub fn Archive.rescue(edit self, setup: Setup) {
+  // It writes only in a folder where it has found no setup at all, or in a new one.
+  claim never uses files except [files.read, io.make_folders, io.lock, Archive.write]
+  claim before Archive.write(archive, _) {
+    any io.exists(path) returned false {
+      path == setup_path(archive.folder) or path == archive.folder
+    }
+  }
+
+  claim if succeeds { Archive.write(_, setup) returned _ }
+
   io.make_folders(@folder)
   _lock = io.lock("{@folder}/", lock_wait)
-  if io.exists("{@folder}/setup.json") or @has_unseen_work() {
+  if io.exists(setup_path(@folder)) or @has_unseen_work() {
     @write_copy(setup)
   } else {
     @write(setup)
@@ -80,7 +102,15 @@ pub fn Archive.rescue(edit self, setup: Setup) {
 }
 
 fn Archive.has_unseen_work(self) -> Bool {
-  if read_if_there("{@folder}/setup.json") is some(bytes) { return not @known_files.has(bytes) }
+  // A setup file counts as seen only if it's one that this run has read or written.
+  claim if succeeds and not result {
+    any read_if_there(path) returned found {
+      path == setup_path(@folder)
+        and (found is none or (found is some(bytes) and @known_files.has(bytes)))
+    }
+  }
+
+  if read_if_there(setup_path(@folder)) is some(bytes) { return not @known_files.has(bytes) }
 
   // The setup is always written first, so a sheet that's here without one isn't this program's.
   Sheet.all.any(sheet => io.exists("{@folder}/{sheet.file}"))
@@ -95,12 +125,20 @@ fn Archive.write_copy(edit self, setup: Setup) {
 }
 
 fn Archive.write(edit self, setup: Setup) {
+  // The setup counts as saved only once its own text is in the folder's setup file.
+  claim @holds(setup) == succeeds
+  claim if succeeds {
+    any io.save(path, contents, _) returned _ {
+      path == setup_path(@folder) and contents == setup_file.encode(setup).bytes
+    }
+  }
+
   // A save that fails may still have replaced the file.
   bytes = setup_file.encode(setup).into_bytes()
   @known_files.push(bytes)
   @saved = none
 
-  io.save("{@folder}/setup.json", bytes)
+  io.save(setup_path(@folder), bytes)
   @known_files = [bytes]
   for sheet in Sheet.all { io.save("{@folder}/{sheet.file}", sheet.contents(setup)) }
   @saved = setup

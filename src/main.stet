@@ -19,6 +19,9 @@ data Options { folder: cli.File }
 
 Options is cli.Cli { folder as "FOLDER" }
 
+// Files are only read, or saved by the archive's own rules.
+claim never uses files except [files.read, archive.Archive.save, archive.Archive.rescue]
+
 // How long the program has to finish after a signal such as SIGTERM.
 const time_to_stop = 5s
 

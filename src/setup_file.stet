@@ -11,7 +11,14 @@ pub fn encode(setup: Setup) -> Text {
 
 // A field that this version doesn't know is refused, since the next save would drop it.
 pub fn decode(bytes: [u8]) -> Setup {
-  claim if succeeds { makes_sense(result) }
+  claim if succeeds {
+    makes_sense(result) and result == json.decode_saved<Setup>(bytes)
+  }
+
+  // A setup that passes the check is never refused.
+  claim if json.decode_saved<Setup>(bytes) returns written and written.check() returns _ {
+    succeeds
+  }
 
   setup = json.decode_saved<Setup>(bytes) catch problem { fail refused("{problem}") }
   setup.check()
