@@ -59,11 +59,11 @@ pub fn Archive.has_stale_sheets(self, setup: Setup) -> Bool {
 pub type Saved = in_place | as_copy
 
 pub fn Archive.save(edit self, setup: Setup) -> Saved {
-  // It writes only in a folder where it has just found nobody else's work, or in a new one.
+  // It writes only in a folder where it has just found nobody else's work, or no setup at all.
   claim never uses files except [files.read, io.make_folders, io.lock, Archive.write]
   claim before Archive.write(archive, _) {
     (last Archive.has_unseen_work(checked) returned false and checked.folder == archive.folder)
-      or (last io.exists(path) returned false and path == archive.folder)
+      or (last io.exists(path) returned false and path == setup_path(archive.folder))
   }
 
   // If it succeeds, this setup has been written.
@@ -82,12 +82,10 @@ pub fn Archive.save(edit self, setup: Setup) -> Saved {
 
 // Keeps changes that the engineer never chose to save, without replacing the setup that they did.
 pub fn Archive.rescue(edit self, setup: Setup) {
-  // It writes only in a folder where it has found no setup at all, or in a new one.
+  // It writes only in a folder where it has found no setup at all.
   claim never uses files except [files.read, io.make_folders, io.lock, Archive.write]
   claim before Archive.write(archive, _) {
-    any io.exists(path) returned false {
-      path == setup_path(archive.folder) or path == archive.folder
-    }
+    any io.exists(path) returned false { path == setup_path(archive.folder) }
   }
 
   claim if succeeds { Archive.write(_, setup) returned _ }
@@ -118,10 +116,18 @@ fn Archive.has_unseen_work(self) -> Bool {
 
 fn Archive.write_copy(edit self, setup: Setup) {
   var number = 1
-  while io.exists("{@folder}/copy-{number}") { number += 1 }
-  io.make_folders("{@folder}/copy-{number}")
-  @folder = "{@folder}/copy-{number}"
-  @write(setup)
+  loop {
+    folder: Path = "{@folder}/copy-{number}"
+    number += 1
+    if io.exists(folder) { continue }
+
+    // Another run may have been started on this very folder, and that run takes only its lock.
+    io.make_folders(folder)
+    _lock = io.lock("{folder}/", lock_wait)
+    if io.exists(setup_path(folder)) { continue }
+    @folder = folder
+    return @write(setup)
+  }
 }
 
 fn Archive.write(edit self, setup: Setup) {

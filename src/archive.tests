@@ -70,3 +70,47 @@ test "another program's channel list isn't replaced" {
   var archive = opened()
   expect archive.save(trio()) == :as_copy and io.read_text("band/channels.csv") == "theirs"
 }
+
+test "three runs that are interrupted at once all keep their work" {
+  archive = opened()
+  simulate(only: [], () => {
+    _ = tasks.map(["A", "B", "C"], title => {
+      var own = copy archive
+      own.rescue(titled(title))
+    })
+  })
+
+  titles = [recall("band").1.title, recall("band/copy-1").1.title, recall("band/copy-2").1.title]
+  expect titles.sorted() == ["A", "B", "C"]
+}
+
+test "a copy doesn't replace what another run is saving under the same name" {
+  archives = [opened(), recall("band/copy-1").0]
+  save_anew("Theirs")
+  simulate(only: [], () => {
+    folders = tasks.map([0, 1], run => {
+      var own = copy archives[run]
+      _ = own.save(titled("Run {run}"))
+      copy own.folder
+    })
+
+    expect folders.map(folder => copy recall(folder).1.title) == ["Run 0", "Run 1"]
+  })
+}
+
+test "a setup that can't be read isn't taken for a missing one" {
+  var archive = opened()
+  io.make_folders("band/setup.json")
+  expect recall("band") fails io.Error { .. }
+  expect archive.save(trio()) fails io.Error { .. }
+  expect not archive.holds(trio()) and Fs.files.is_empty()
+}
+
+test "either sheet is stale if it's missing or changed" {
+  save_anew("Old")
+  (archive, recalled) = recall("band")
+  expect not archive.has_stale_sheets(recalled)
+  sheet: Path = "band/{each("channels.csv", "floor-plot.svg")}"
+  if each(true, false) { io.remove(sheet) } else { io.save(sheet, "by hand") }
+  expect archive.has_stale_sheets(recalled)
+}
