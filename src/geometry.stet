@@ -17,7 +17,11 @@ pub type Metres = Decimal(2)
 pub fn metres(centimetres: Int) -> Text { "{Metres.units(centimetres)}" }
 
 // A positive number of degrees turns clockwise.
-pub fn turned(bearing: Bearing, degrees: Int) -> Bearing { (bearing + degrees).floor_mod(360) }
+pub fn turned(bearing: Bearing, degrees: Int) -> Bearing {
+  claim (bearing + degrees - result) % 360 == 0
+
+  (bearing + degrees).floor_mod(360)
+}
 
 // Whole numbers give the same distance on any machine, so a recalled setup has the same delays.
 pub fn Point.distance_to(self, other: Point) -> Micrometres {

@@ -17,6 +17,8 @@ pub fn hear(setup: Setup, mic: Mic) -> Hearing {
     own.player < setup.players.size and mic.wanted == some(setup.players[own.player].name)
   }
 
+  claim result.wanted?.player == setup.wanted_by(mic)
+
   // Every other player of the setup is a leak, once, and nothing else is.
   claim every player in 0..setup.players.size {
     result.leaks.count(leak => leak.player == player)

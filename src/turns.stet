@@ -41,6 +41,23 @@ pub fn suggest_turn(setup: Setup, mic: Mic) -> Turn? {
     turn.after.over_worst > turn.before.over_worst and turn.after.over_all > turn.before.over_all
   }
 
+  claim if result is some(turn) { gains_enough(turn.before, turn.after) }
+
+  // If any whole turn would do, one is suggested, and none is better.
+  claim if hear(setup, mic) returns was
+      and was.wanted is some(own)
+      and was.separation() returns some(before) {
+    every degrees in -179..181 {
+      aim = turned(mic.aim, degrees)
+      if not (own.path.off_axis(aim) > 45.0)
+          and hear(setup, Mic { ..mic, aim }) returns now
+          and now.separation() returns some(after)
+          and gains_enough(before, after) {
+        result is some(turn) and is_as_good(turn, degrees, after)
+      }
+    }
+  }
+
   // In the players' own levels: some leak was closer to the wanted player than any is afterward.
   claim if result is some(turn) {
     was = hear(setup, mic)
@@ -61,7 +78,16 @@ pub fn suggest_turn(setup: Setup, mic: Mic) -> Turn? {
   paths = paths_to(setup, mic.at)
   before = try rank(paths, wanted, mic.pattern, mic.aim).separation()
   var best: Turn? = none
-  for degrees in -179..=180 {
+  for degrees in -179..181 {
+    invariant every tried in -179..degrees {
+      aim = turned(mic.aim, tried)
+      if not (paths[wanted].off_axis(aim) > 45.0)
+          and rank(paths, wanted, mic.pattern, aim).separation() is some(after)
+          and gains_enough(before, after) {
+        best is some(turn) and is_as_good(turn, tried, after)
+      }
+    }
+
     aim = turned(mic.aim, degrees)
     if paths[wanted].off_axis(aim) > max_degrees_off_axis { continue }
     after = rank(paths, wanted, mic.pattern, aim).separation() else panic("the aim hid a player")
@@ -72,4 +98,17 @@ pub fn suggest_turn(setup: Setup, mic: Mic) -> Turn? {
   }
 
   best
+}
+
+// Half a decibel on the worst leak, and a tenth on all the leaks.
+spec fn gains_enough(before: Separation, after: Separation) -> Bool {
+  after.over_worst.units - before.over_worst.units >= 50
+    and after.over_all.units - before.over_all.units >= 10
+}
+
+// Whether `turn` is at least as good as a turn of these degrees that gives `rival`.
+spec fn is_as_good(turn: Turn, degrees: Int, rival: Separation) -> Bool {
+  if turn.after.over_worst != rival.over_worst { return turn.after.over_worst > rival.over_worst }
+  if turn.after.over_all != rival.over_all { return turn.after.over_all > rival.over_all }
+  turn.degrees.abs() <= degrees.abs()
 }
