@@ -1,4 +1,4 @@
-import ./samples { trio }
+import ./samples { quartet, trio }
 import ./setup { Refusal }
 
 test "a move changes only the place of the selected thing" {
@@ -52,4 +52,13 @@ test "a microphone takes the suggested turn, and can be aimed back at its player
   expect take_suggested_turn(edit band, :mic(2)) fails Refusal { .. }
   aim_at_wanted(edit band, :mic(2))
   expect band == trio()
+}
+
+test "a removal takes only the selected thing, and renumbers no channel" {
+  var band = quartet()
+  remove(edit band, :mic(2))
+  remove(edit band, :screen(1))
+  whole = quartet()
+  expect band
+    == Setup { ..whole, mics: whole.mics[..2] + whole.mics[3..], screens: [whole.screens[0]] }
 }

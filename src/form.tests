@@ -40,3 +40,51 @@ test "a number that's malformed or out of range is refused, by its field" {
   expect filled(:mic(0), [(:channel, each("0", "99999999999999999999"))]) fails Refusal { .. }
   expect filled(:mic(0), [(:x, "1e9")]) fails Refusal { .. }
 }
+
+test "every field that's typed over reaches the setup, and nothing else changes" {
+  var expected = trio()
+  (expected.title, expected.notes, expected.room.depth) = ("Tuesday", "Fans off", 650)
+  expect filled(none, [(:name, "Tuesday"), (:notes, "Fans off"), (:depth, "6.5")]) == expected
+
+  expected = trio()
+  (expected.mics[1].name, expected.mics[1].notes, expected.mics[1].channel) = ("Tom", "Pad", 17)
+  (expected.mics[1].aim, expected.mics[1].at) = (275, Point { x: 123, y: 456 })
+  expect expected == filled(:mic(1), [
+    (:name, "Tom"),
+    (:notes, "Pad"),
+    (:channel, "17"),
+    (:aim, "275"),
+    (:x, "1.23"),
+    (:y, "4.56"),
+  ])
+
+  expected = trio()
+  expected.screens[0] = Screen { at: Point { x: 123, y: 456 }, facing: 275, width: 85, loss: 7 }
+  expect expected == filled(:screen(0), [
+    (:width, "0.85"),
+    (:loss, "7"),
+    (:aim, "275"),
+    (:x, "1.23"),
+    (:y, "4.56"),
+  ])
+}
+
+test "a value just outside its range is refused, and its field is named" {
+  cases: List<(Item?, Field, Str)> = [
+    (none, :sample_rate, "7999"),
+    (none, :sample_rate, "768001"),
+    (none, :temperature, "-51"),
+    (none, :temperature, "61"),
+    (:player(0), :loudness, "195"),
+    (:screen(0), :loss, "-1"),
+    (:mic(0), :y, "1000.01"),
+  ]
+  for (item, field, text) in cases {
+    _ = filled(item, [(field, text)]) catch refusal {
+      expect refusal.message.starts_with("{field.label}: give")
+      continue
+    }
+
+    panic("{text} was accepted")
+  }
+}

@@ -1,3 +1,4 @@
+import ./geometry { Point }
 import ./model
 import ./samples { Sketch, trio }
 
@@ -57,4 +58,18 @@ test "levels and times agree with a plain model" (sketch: Sketch) {
       }
     }
   }
+}
+
+test "one loud leak ranks a microphone above several that are each a little quieter" {
+  // Both hear the drums from 1 m. One has two horns 2 m away, and the other has one 1.8 m away.
+  var band = Setup {
+    players: [setup.Player { name: "Drums", at: Point { x: 400, y: 100 }, loudness: 100 }],
+  }
+
+  for index, x in [100, 100, 680] {
+    band.players.push(setup.Player { name: "Horn {index}", at: Point { x, y: 100 }, loudness: 100 })
+  }
+
+  band.mics = [300, 500].map(x => Mic { ..samples.mic(x, x, 100, 0, "Drums"), pattern: :omni })
+  expect mics_by_worst_leak(band) == [1, 0]
 }

@@ -1,4 +1,4 @@
-import ./samples { trio }
+import ./samples { quartet, trio }
 
 test "players get their own names and their own floor" {
   var band = Setup {}
@@ -54,4 +54,11 @@ test "a screen fits in the smallest room" {
   var band = Setup { room: Room { width: 1, depth: 1 } }
   _ = add_screen(edit band, none)
   band.check()
+}
+
+test "a new screen is square to a leak that comes at a slant" {
+  var band = quartet()
+  _ = add_screen(edit band, :mic(0))
+  expect band.screens[2]
+    == Screen { at: Point { x: 585, y: 472 }, facing: 123, width: 120, loss: 10 }
 }

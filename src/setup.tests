@@ -38,3 +38,16 @@ test "a name has to be printable" {
   expect problem(Setup { title: "a\x1b[2J" }) == "The title can't hold control characters."
   expect problem(Setup { title: "Café ☀" }) == ""
 }
+
+test "no name or note can hold what would garble the terminal or the plot" {
+  text = each("a\x1b[2J", "two\nlines", "\u{ffff}")
+  var band = trio()
+  match each(0..4) {
+    0 => band.notes = text
+    1 => band.players[1].name = text
+    2 => band.mics[1].name = text
+    else => band.mics[1].notes = text
+  }
+
+  expect problem(band).ends_with("can't hold control characters.")
+}

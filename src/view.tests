@@ -43,6 +43,31 @@ test "Tab and Shift-Tab select, and a removal can be undone" {
   expect not desk.press("U").contains("●Bass")
 }
 
+test "w and a put a microphone on another player, and aim it there" {
+  var desk = Desk.new(trio()), expected = trio()
+  _ = desk.press("\t\t\tjwa")
+  expected.mics[0] = setup.Mic {
+    ..expected.mics[0],
+    at: Point { x: 200, y: 340 },
+    wanted: "Bass",
+    aim: 59,
+  }
+
+  expect desk.app.editor.setup == expected
+}
+
+test "z zooms in, and Z out again" {
+  var desk = Desk.new(trio())
+  expect not desk.press("zz").contains("●Voice")
+  expect desk.press("ZZ").contains("●Voice")
+}
+
+test "a form says which wall each measurement is from" {
+  var desk = Desk.new(trio())
+  screen = desk.press("\r")
+  expect shows(screen, "From left wall m 2.00") and shows(screen, "From top wall m 3.00")
+}
+
 test "a refusal is shown until the next key" {
   var desk = Desk.new(trio())
   expect desk.press("ffhhhhh").contains("Drums can't be outside the room.")
@@ -264,6 +289,18 @@ test "the leak page has every leak into every microphone" {
     "Horn 80.8 18.45 17.02",
     "Voice 69.4 12.14 11.42",
   ]
+}
+
+test "the worst leak is the one in red" {
+  var desk = Desk.new(quartet())
+  _ = desk.press(each("\t\t\t\t\t\t", "2"))
+  frame =
+    desk.session.render((edit provider) => with ui.View = edit provider { show(edit desk.app) })
+  red = frame.runs()
+    .flat_map(runs => runs.filter(run => run.style == floor.worst_style))
+    .map(run => copy run.text)
+    .join("")
+  expect red.contains("-10.7") and not red.contains("-19.2") and not red.contains("-29.0")
 }
 
 test "with more leaks than rows, the leak page scrolls to each" {
