@@ -1,7 +1,7 @@
 import sim
 import system { FakeDisk }
 import tasks
-import ./samples { trio }
+import ./samples { quartet, trio }
 
 with Fs, Disk, FileInfo, FileControl = FakeDisk.new()
 
@@ -113,4 +113,32 @@ test "either sheet is stale if it's missing or changed" {
   sheet: Path = "band/{each("channels.csv", "floor-plot.svg")}"
   if each(true, false) { io.remove(sheet) } else { io.save(sheet, "by hand") }
   expect archive.has_stale_sheets(recalled)
+}
+
+test "each save writes the whole of both sheets for that setup" {
+  save_anew("Old")
+  var archive = opened()
+  _ = archive.save(quartet())
+  expect io.read_text("band/channels.csv") == channel_sheet.encode(quartet())
+  expect io.read_text("band/floor-plot.svg") == plot_sheet.encode(quartet())
+  expect recall("band").1 == quartet()
+}
+
+test "someone else's plot isn't replaced, in the folder or in a copy's" {
+  io.make_folders("band/copy-1")
+  io.save("band/floor-plot.svg", "theirs")
+  io.save("band/copy-1/floor-plot.svg", "theirs too")
+  var archive = opened()
+  if each(true, false) { _ = archive.save(trio()) } else { archive.rescue(trio()) }
+  expect io.read_text("band/floor-plot.svg") == "theirs"
+  expect io.read_text("band/copy-1/floor-plot.svg") == "theirs too"
+  expect recall("band/copy-2").1 == trio()
+}
+
+test "if someone puts an earlier setup back, it isn't replaced" {
+  var mine = opened()
+  _ = mine.save(titled("First"))
+  _ = mine.save(titled("Second"))
+  save_anew("First")
+  expect mine.save(titled("Third")) == :as_copy and recall("band").1.title == "First"
 }

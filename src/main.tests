@@ -151,3 +151,22 @@ test "changes that can't be rescued are printed" with scenarios {
     expect run.wait_for_exit(10s) == 130 and run.terminal_output().contains(`"loudness": 111`)
   })
 }
+
+test "an interruption with nothing to save writes nothing" with scenarios {
+  scenarios.run(main, autostart: false, () => {
+    store_trio()
+    run = start()
+    run.type_text("\x03")
+    expect run.wait_for_exit(10s) == 130 and read_file("band/copy-1/setup.json") is none
+  })
+}
+
+test "a sheet that can't be read is pointed out, and the setup still opens" with scenarios {
+  scenarios.run(main, autostart: false, () => {
+    store_trio()
+    write_file("band/channels.csv/in-the-way", "")
+    run = start()
+    press(run, "", "Can't read the saved sheets")
+    press(run, "3", "Mic 1")
+  })
+}

@@ -45,11 +45,12 @@ def session(folder, keys):
 
 
 def check_saved(folder):
-    """Works out each delay afresh from the setup, and returns the channel list's delays."""
+    """Checks both sheets against the setup, and returns the channel list's delays."""
     with open(f"{folder}/setup.json", encoding="utf-8") as file:
         setup = json.load(file)
     with open(f"{folder}/channels.csv", encoding="utf-8-sig", newline="") as file:
-        delays = {int(row["Channel"]): row["Delay (samples)"] for row in csv.DictReader(file)}
+        rows = {int(row["Channel"]): row for row in csv.DictReader(file)}
+    delays = {channel: row["Delay (samples)"] for channel, row in rows.items()}
     assert list(delays) == sorted(mic["channel"] for mic in setup["mics"])
 
     speed = 33130 * math.sqrt(1 + setup["room"]["temperature"] / 273.15)
@@ -64,9 +65,18 @@ def check_saved(folder):
         for channel, arrival in arrivals.items():
             assert delays[channel].isdigit()
             assert abs(arrival + int(delays[channel]) - max(arrivals.values())) <= 0.51
+            milliseconds = 1000 * int(delays[channel]) / setup["sample_rate"]
+            assert abs(float(rows[channel]["Delay (ms)"]) - milliseconds) <= 0.0051
 
     plot = ElementTree.parse(f"{folder}/floor-plot.svg").getroot()
     assert {player["name"] for player in setup["players"]} <= {part.text for part in plot}
+
+    # A protractor on each microphone's pointer gives its aim.
+    pointers = [part for part in plot if part.get("stroke") == "#075985"]
+    assert len(pointers) == len(setup["mics"])
+    for mic, pointer in zip(setup["mics"], pointers):
+        x1, y1, x2, y2 = (float(pointer.get(name)) for name in ("x1", "y1", "x2", "y2"))
+        assert round(math.degrees(math.atan2(x2 - x1, y1 - y2))) % 360 == mic["aim"]
     return delays
 
 
