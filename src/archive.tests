@@ -142,3 +142,13 @@ test "if someone puts an earlier setup back, it isn't replaced" {
   save_anew("First")
   expect mine.save(titled("Third")) == :as_copy and recall("band").1.title == "First"
 }
+
+test "a save that fails after replacing the file doesn't take it for someone else's" {
+  save_anew("Old")
+  var archive = opened()
+  simulate(() => {
+    _ = archive.save(titled("New")) catch _ {}
+  })
+
+  expect archive.save(titled("Newer")) == :in_place and recall("band").1 == titled("Newer")
+}

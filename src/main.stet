@@ -53,6 +53,10 @@ fn rescue(edit app: App) {
 }
 
 fn main() -> u8 {
+  // Unless the engineer quit, there's an attempt to keep any unsaved changes.
+  claim after run_on_screen(_) returned ending { ending is :quit or rescue called }
+  claim after run_on_screen(_) failed _ { rescue called }
+
   options = cli.read<Options>("micplot") catch e { return cli.report(e) }
   (folder, recalled) = archive.recall(options.folder.path()) catch e {
     reason: LogLine = match e {
