@@ -127,5 +127,7 @@ pub proof fn a_shared_point_is_a_crossing(
 
   // So do the barrier's ends, as seen from the path.
   prove path.side_of(barrier.from) * whole == -along_barrier * skew(path, barrier)
+
+  // The prover can do without this one, but it's the other half of that reason.
   prove path.side_of(barrier.to) * whole == (whole - along_barrier) * skew(path, barrier)
 }

@@ -47,7 +47,7 @@ pub fn suggest_turn(setup: Setup, mic: Mic) -> Turn? {
   claim if hear(setup, mic) returns was
       and was.wanted is some(own)
       and was.separation() returns some(before) {
-    every degrees in -179..181 {
+    every degrees in -179..=180 {
       aim = turned(mic.aim, degrees)
       if not (own.path.off_axis(aim) > 45.0)
           and hear(setup, Mic { ..mic, aim }) returns now
@@ -78,16 +78,7 @@ pub fn suggest_turn(setup: Setup, mic: Mic) -> Turn? {
   paths = paths_to(setup, mic.at)
   before = try rank(paths, wanted, mic.pattern, mic.aim).separation()
   var best: Turn? = none
-  for degrees in -179..181 {
-    invariant every tried in -179..degrees {
-      aim = turned(mic.aim, tried)
-      if not (paths[wanted].off_axis(aim) > 45.0)
-          and rank(paths, wanted, mic.pattern, aim).separation() is some(after)
-          and gains_enough(before, after) {
-        best is some(turn) and is_as_good(turn, tried, after)
-      }
-    }
-
+  for degrees in -179..=180 {
     aim = turned(mic.aim, degrees)
     if paths[wanted].off_axis(aim) > max_degrees_off_axis { continue }
     after = rank(paths, wanted, mic.pattern, aim).separation() else panic("the aim hid a player")
