@@ -44,23 +44,43 @@ work goes in a subfolder such as tuesday/copy-1. Open that like any other setup.
 old setup and keep it, copy its folder.
 
 ## What's proved
+Each proof is about the calls that finish. None says that the program can't panic.
+
 - **Delays.** Every microphone on a player gets a whole number of samples that's never negative. It
   brings that microphone within half a sample of the player's farthest one, so no two are more than
-  a sample apart. The speed of sound, and matching a microphone to its player, are only tested.
-- **Screens.** A sound loses the loss of each screen that its path crosses, and other screens leave
-  it alone. A path counts as crossing only if it really meets the screen, and always does if it goes
-  through between the screen's ends. Working out those ends from the screen's middle, width and
-  angle is only tested.
-- **Leaks.** Each player but the wanted one is ranked once, and the loudest is first.
+  a sample apart. The proof covers the distances, the speed of sound and matching a microphone to
+  its player. It goes as far as the channel list's lines, where every microphone has one with that
+  number. The milliseconds and "invert" are only tested.
+- **Screens.** Each player's sound loses the loss of every screen in the setup that its path
+  crosses, and the other screens leave it alone. A path counts as crossing only if it really meets
+  the screen, and always does if it goes through between the screen's ends. Working out those ends
+  from the screen's middle, width and angle is only tested.
+- **Leaks.** For any microphone, each player of the setup but the wanted one is ranked once, by the
+  sound along that player's own path, and the loudest is first. The formulas for the fall with
+  distance, the angle, the pickup pattern and the time are only tested.
 - **Turns.** The figures given with a suggested turn are those of the turned microphone. The wanted
-  player gains on both the worst leak and all the leaks together, because each candidate is checked
-  for that on every call. That the best turn is found is only tested.
-- **Recall.** The text of a setup file reads back as the setup that was written.
+  player gains at least 0.5 dB on the worst leak and 0.1 dB on all the leaks together, and is within
+  45° of the axis, because each candidate is checked for that on every call. If any turn by whole
+  degrees would do that, the best is suggested. Taking it gives a gain on both, and changes nothing
+  but that aim. Adding the leaks together is only tested.
+- **The room.** No change, undo, redo or recalled file leads to a setup that has something outside
+  the room, a shared channel or player's name, or a microphone on a missing player. That's checked
+  at each change and when a file is read. The proof is that the check lets none of those through,
+  and that nothing goes round it. That it accepts sensible setups is only tested.
+- **Recall.** The text of a setup file reads back as the setup that was written, and isn't refused
+  if that setup passes the check. A save that succeeds has written that text to setup.json.
+- **Saving.** Only a save or a rescue changes files. A save writes only in a folder where it found
+  no setup.json, or one that this run remembers, and a rescue only where it found none. If the
+  session ends other than by quitting, the rescue step runs. What a run remembers, the lock between
+  looking and writing, and sparing someone else's sheets are only tested.
 
-The levels and times themselves are tested against a separate, plain model. The keys, the screen,
-the two sheets and saving are only tested, the last also with disk faults, power cuts and several
-runs at once. That nothing is outside the room and no channel is shared is checked at each change,
-and when a file is read.
+## What's only tested
+- Levels, times and the channel list's figures are compared with a separate, plain model.
+- Nothing on the terminal or in the two sheets is proved. Tests read back the aims, patterns and
+  places on both plots, and every row of the panels, pages and sheets for one irregular setup.
+- The keys and forms are tried one by one, and in random runs.
+- Saving is tried with disk faults, power cuts and several runs at once.
+- test/session.py types into the built program, and checks the files that it saves.
 
 ## Where things are in src/
 | Modules | What they do |
