@@ -1,0 +1,35 @@
+import system { FakeDisk }
+import ./samples { trio }
+
+with Fs, Disk, FileInfo, FileControl = FakeDisk.new()
+
+fn store(setup: Setup) {
+  var folder = archive.recall("band").0
+  _ = folder.save(setup)
+}
+
+// Recalls the trio from its folder, and turns the drums up.
+fn with_a_change() -> App {
+  store(trio())
+  (folder, recalled) = archive.recall("band")
+  var app = App.new(folder, recalled)
+  app.run(:change_level(1))
+  app
+}
+
+fn App.says(self, phrase: Str) -> Bool {
+  @notice is some(:done(message) | :refused(message)) and message.contains(phrase)
+}
+
+test "a save that goes elsewhere at the second try still stays open to say where" {
+  var app = with_a_change()
+  store(Setup { ..trio(), title: "Theirs" })
+  Fs.max_file_size = 100
+  app.run(:save)
+  expect app.says("Not saved")
+
+  Fs.max_file_size = 1_000_000
+  app.run(:save_and_quit)
+  expect not app.has_quit and app.says("yours is now in {app.archive.folder.display()}")
+  expect archive.recall(app.archive.folder).1 == app.editor.setup
+}
