@@ -69,6 +69,9 @@ pub fn Archive.save(edit self, setup: Setup) -> Saved {
   // If it succeeds, this setup has been written.
   claim if succeeds { Archive.write(_, setup) returned _ }
 
+  // Later saves go to another folder only if this one says so.
+  claim (succeeds and result is :as_copy) or @folder == old @folder
+
   io.make_folders(@folder)
   _lock = io.lock("{@folder}/", lock_wait)
   if @has_unseen_work() {
