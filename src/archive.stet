@@ -117,6 +117,7 @@ fn Archive.has_unseen_work(self) -> Bool {
   Sheet.all.any(sheet => io.exists("{@folder}/{sheet.file}"))
 }
 
+// The archive moves to the copy only once that's whole.
 fn Archive.write_copy(edit self, setup: Setup) {
   var number = 1
   loop {
@@ -128,8 +129,10 @@ fn Archive.write_copy(edit self, setup: Setup) {
     io.make_folders(folder)
     _lock = io.lock("{folder}/", lock_wait)
     if io.exists(setup_path(folder)) { continue }
-    @folder = folder
-    return @write(setup)
+    var moved = Archive { folder, saved: none, known_files: [] }
+    moved.write(setup)
+    self = moved
+    return
   }
 }
 
