@@ -33,3 +33,11 @@ test "a save that goes elsewhere at the second try still stays open to say where
   expect not app.has_quit and app.says("yours is now in {app.archive.folder.display()}")
   expect archive.recall(app.archive.folder).1 == app.editor.setup
 }
+
+test "it doesn't say \"Not saved\" if only a sheet didn't fit, since the old setup is gone" {
+  var app = with_a_change()
+  Fs.max_file_size = 3000
+  app.run(:save_and_quit)
+  expect archive.recall("band").1 == app.editor.setup
+  expect not app.has_quit and app.says("floor-plot.svg") and not app.says("Not saved")
+}
