@@ -1,3 +1,4 @@
+import sim
 import system { FakeDisk }
 import ./samples { trio }
 
@@ -40,4 +41,17 @@ test "it doesn't say \"Not saved\" if only a sheet didn't fit, since the old set
   app.run(:save_and_quit)
   expect archive.recall("band").1 == app.editor.setup
   expect not app.has_quit and app.says("floor-plot.svg") and not app.says("Not saved")
+}
+
+test "whatever the disk does, what's said of a save is true" {
+  var app = with_a_change()
+  simulate(() => app.run(:save))
+
+  (folder, recalled) = archive.recall("band")
+  if app.says("Not saved") { expect recalled == trio() }
+  if app.notice is some(:done(_)) {
+    expect recalled == app.editor.setup and not folder.has_stale_sheets(recalled)
+  } else {
+    expect app.notice is some(:refused(_)) and not app.is_saved()
+  }
 }
