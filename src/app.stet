@@ -132,7 +132,11 @@ fn App.attempt(edit self, command: Command) {
 
 // A save that had to go elsewhere fails too, so that the program stays open to say where.
 fn App.save(edit self) {
-  saved = @archive.save(@editor.setup) catch e { fail refused("Not saved: {e}") }
+  saved = @archive.save(@editor.setup) catch e {
+    if not @archive.may_hold(@editor.setup) { fail refused("Not saved: {e}") }
+    fail refused("The save didn't finish, but it may have replaced the old setup: {e}")
+  }
+
   folder = @archive.folder.display()
   match saved {
     :in_place => @notice = :done("Saved in {folder}.")

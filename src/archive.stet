@@ -47,6 +47,12 @@ pub fn recall(folder: Path) -> (Archive, Setup) {
 
 pub fn Archive.holds(self, setup: Setup) -> Bool { @saved == some(setup) }
 
+// A save that fails may have got as far as the setup file. This is false only if it's known not to.
+pub fn Archive.may_hold(self, setup: Setup) -> Bool {
+  found = read_if_there(setup_path(@folder)) catch _ { return true }
+  found == some(setup_file.encode(setup).into_bytes())
+}
+
 // Returns whether a saved setup's sheets are missing or differ, as after a save that was cut short.
 pub fn Archive.has_stale_sheets(self, setup: Setup) -> Bool {
   if @known_files.is_empty() { return false }
