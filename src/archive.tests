@@ -152,3 +152,11 @@ test "a save that fails after replacing the file doesn't take it for someone els
 
   expect archive.save(titled("Newer")) == :in_place and recall("band").1 == titled("Newer")
 }
+
+test "a rescue keeps the work while another run is stuck in its save" {
+  save_anew("Old")
+  var archive = opened()
+  _stuck = io.lock("band/")
+  archive.rescue(titled("Mine"))
+  expect recall("band").1.title == "Old" and recall("band/copy-1").1.title == "Mine"
+}
