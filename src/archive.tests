@@ -160,3 +160,27 @@ test "a rescue keeps the work while another run is stuck in its save" {
   archive.rescue(titled("Mine"))
   expect recall("band").1.title == "Old" and recall("band/copy-1").1.title == "Mine"
 }
+
+// After a signal, the program has only a few seconds left.
+test "whatever is in the folder and whoever has it locked, a rescue keeps the work at once" {
+  var archive = opened(), locks = List<io.Lock>(), theirs = List<Path>()
+  folders: List<Path> = ["band", "band/copy-1"]
+  for folder in folders {
+    if each(false, true) {
+      var other = recall(folder).0
+      _ = other.save(titled("Theirs"))
+      theirs.push(folder)
+    }
+
+    if each(false, true) {
+      io.make_folders(folder)
+      locks.push(io.lock("{folder}/"))
+    }
+  }
+
+  started = Clock.monotonic()
+  archive.rescue(titled("Mine"))
+  expect Clock.monotonic() - started < 1s
+  expect recall(archive.folder).1.title == "Mine"
+  expect theirs.all(folder => recall(folder).1.title == "Theirs")
+}
