@@ -99,8 +99,12 @@ pub fn Archive.rescue(edit self, setup: Setup) {
 
   claim if succeeds { Archive.write(_, setup) returned _ }
 
+  // After a signal, there's no time to wait for another run's save.
   io.make_folders(@folder)
-  _lock = io.lock("{@folder}/", lock_wait)
+  _lock = io.lock("{@folder}/", 0s) catch io.Error { reason: :busy, .. } {
+    return @write_copy(setup)
+  }
+
   if io.exists(setup_path(@folder)) or @has_unseen_work() {
     @write_copy(setup)
   } else {
