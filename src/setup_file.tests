@@ -30,3 +30,8 @@ test "a damaged file is refused" {
   )
   expect decode(encode(trio()).replace(good, bad)) fails Refusal { .. }
 }
+
+test "a file that has lost its sample rate isn't recalled at another" {
+  damaged = encode(Setup { ..trio(), sample_rate: 96_000 }).replace(`"sample_rate": 96000,`, "")
+  expect decode(damaged) fails Refusal { .. }
+}
