@@ -35,3 +35,40 @@ test "a file that has lost its sample rate isn't recalled at another" {
   damaged = encode(Setup { ..trio(), sample_rate: 96_000 }).replace(`"sample_rate": 96000,`, "")
   expect decode(damaged) fails Refusal { .. }
 }
+
+// Returns each way for one field, at any depth, to go missing or become null, with its name.
+fn losses(whole: json.Tree) -> List<(Text, json.Tree)> {
+  var found = List<(Text, json.Tree)>()
+  if whole is :list(items) {
+    for at, item in items {
+      for (name, rest) in losses(item) {
+        found.push((name, :list(items[..at] + [rest] + items[at + 1..])))
+      }
+    }
+  }
+
+  if whole is :object(fields) {
+    for at, field in fields.names {
+      var damaged = copy whole
+      for (name, rest) in losses(fields.values[at]) + [(Text(field), json.Tree.null)] {
+        _ = damaged.put(field, rest)
+        found.push((name, damaged))
+      }
+
+      _ = damaged.remove(field)
+      found.push((field, damaged))
+    }
+  }
+
+  found
+}
+
+test "no figure or list that a file has lost is made up" {
+  whole = json.Tree.read_json(encode(each(trio(), Setup {}))) else panic("it's JSON")
+  expect not losses(whole).is_empty()
+  for (name, damaged) in losses(whole) {
+    // Words can be left out, and a room microphone is written with no `wanted`.
+    if name is "title" | "notes" | "wanted" { continue }
+    expect decode(damaged.json()) fails Refusal { .. }
+  }
+}
