@@ -15,12 +15,27 @@ pub fn decode(bytes: [u8]) -> Setup {
     makes_sense(result) and result == json.decode_saved<Setup>(bytes)
   }
 
-  // A setup that passes the check is never refused.
-  claim if json.decode_saved<Setup>(bytes) returns written and written.check() returns _ {
+  // A file that this program wrote is never refused, if its setup passes the check.
+  claim if json.decode_saved<Setup>(bytes) returns written
+      and written.check() returns _
+      and bytes == encode(written).bytes {
     succeeds
   }
 
   setup = json.decode_saved<Setup>(bytes) catch problem { fail refused("{problem}") }
+  is_as_written = bytes == encode(setup).bytes
+  if not is_as_written {
+    check_complete(bytes) catch problem { fail refused("{problem}") }
+  }
+
   setup.check()
   setup
+}
+
+// A Setup's defaults are for a new room. In a file, they'd stand in for a figure that's been lost.
+fn check_complete(bytes: [u8]) {
+  file = json.parse(bytes)
+  for name in ["width", "depth", "temperature"] { _ = file.at("room").at(name).int() }
+  _ = file.at("sample_rate").int()
+  for name in ["players", "mics", "screens"] { _ = file.at(name).items() }
 }

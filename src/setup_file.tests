@@ -72,3 +72,8 @@ test "no figure or list that a file has lost is made up" {
     expect decode(damaged.json()) fails Refusal { .. }
   }
 }
+
+test "a file that an editor has rewritten is still recalled" {
+  text = encode(trio())
+  expect decode(each("\u{feff}{text}", text.replace("\n", "\r\n"), json.encode(trio()))) == trio()
+}
