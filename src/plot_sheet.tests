@@ -177,3 +177,15 @@ test "the page lists every measurement, delay and inversion under its own name" 
   height = figure(attribute(page, "viewBox").trim_prefix("0 0 1000 "))
   expect texts.all(((_, (_, y))) => y < height)
 }
+
+// The width of an average capital, as a share of the font's size. A monospace font is narrower.
+const character_width = 0.62
+
+test "a note in capitals isn't cut off at the edge of the page" {
+  var band = trio()
+  band.mics[0].notes = "RIBBON MICROPHONE ON THE LOW STAND, KEEP THE WINDOW AND THE DOOR SHUT, "
+    + "AND NEVER SWITCH ON PHANTOM POWER"
+  for (text, (x, _)) in labels(encode(band), "") {
+    expect x + 14.0 * character_width * F64(text.trim().char_count()) <= 1000.0
+  }
+}
