@@ -49,12 +49,14 @@ fn position(element: Str, x: Str, y: Str) -> (F64, F64) {
   (figure(attribute(element, x)), figure(attribute(element, y)))
 }
 
+fn content(element: Str) -> Str {
+  (element.cut('>').1 else panic("the tag isn't closed")).cut('<').0
+}
+
 // Returns each text of this class, and where it is.
 fn labels(page: Str, class: Str) -> List<(Text, (F64, F64))> {
-  elements(page, "class=\"{class}\"").map(element => {
-    content = (element.cut('>').1 else panic("the tag isn't closed")).cut('<').0
-    (Text(content), position(element, "x", "y"))
-  })
+  elements(page, "class=\"{class}\"")
+    .map(element => (Text(content(element)), position(element, "x", "y")))
 }
 
 // What a protractor would show, in degrees clockwise from the top of the page.
@@ -188,4 +190,42 @@ test "a note in capitals isn't cut off at the edge of the page" {
   for (text, (x, _)) in labels(encode(band), "") {
     expect x + 14.0 * character_width * F64(text.trim().char_count()) <= 1000.0
   }
+}
+
+type Letters = Int where 1 <= it <= 300
+
+test "whatever is written, and wherever things stand, all text is on the page" (letters: Letters) {
+  text = each("W", "WORD ", "音").repeat(letters)
+  var band = Setup { ..quartet(), title: text, notes: text }
+  x = each(0, band.room.width)
+  band.players[0] = Player { ..band.players[0], name: text, at: Point { x, y: 0 } }
+  band.mics[0] = Mic {
+    ..mic(Int.max_value(), x, 0, 90, text),
+    name: text,
+    notes: text,
+    pattern: :supercardioid,
+  }
+
+  page = encode(band)
+
+  for element in elements(page, "<text") {
+    size = match attribute(element, "class") {
+      "title" => 26.0
+      "scale" => 11.0
+      else => 14.0
+    }
+
+    share_on_left = match attribute(element, "text-anchor") {
+      "start" => 0.0
+      "middle" => 0.5
+      else => 1.0
+    }
+
+    width = size * character_width * F64(display_width(content(element).trim()))
+    left = position(element, "x", "y").0 - share_on_left * width
+    expect left >= 0.0 and left + width <= 1000.0
+  }
+
+  // In any other kind of font, the width of a text would depend on its letters.
+  expect page.count("font-family") == 1 and page.contains("font-family: monospace")
 }
