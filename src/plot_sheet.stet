@@ -15,9 +15,13 @@ const title_columns = 52
 const name_width = 170.0
 const pattern_radius = 26.0
 
+// SVG can't wrap or fit text, so the font is monospace, and none of its characters is wider than
+// this.
+const column_width = 8.7
+
 const style: Html = """
   <style>
-    text \{ font-family: sans-serif; font-size: 14px; fill: #222 }
+    text \{ font-family: monospace; font-size: 14px; fill: #222 }
     .title \{ font-size: 26px; font-weight: bold }
     .heading, .player, .mic \{ font-weight: bold }
     .scale \{ font-size: 11px; fill: #777 }
@@ -109,10 +113,15 @@ fn toward(from: (F64, F64), degrees: Int, distance: F64) -> (F64, F64) {
   (from.0 + distance * radians.sin(), from.1 - distance * radians.cos())
 }
 
-// Centres a label on this place.
+// Centres a label on this place, or as near as the page's edges allow. The list below the plot has
+// a long one in full.
 fn Page.label(edit self, at: (F64, F64), class: Str, content: Str) {
-  @text((at.0, at.1 + 5.0), class, content, "middle")
+  shown = truncate(content, columns_in(largest_plot.0))
+  half = column_width * F64(display_width(shown)) / 2.0
+  @text((at.0.clamp(half, page_width - half), at.1 + 5.0), class, shown, "middle")
 }
+
+fn columns_in(width: F64) -> Size { (width / column_width).floor().to_int_clamped(1, 1000) }
 
 fn Page.draw_screen(edit self, ordinal: Int, screen: Screen) {
   @line(@locate(screen.span().from), @locate(screen.span().to), "#a855f7", 7.0)
@@ -203,11 +212,9 @@ fn Page.entry(edit self, class: Str, name: Str, facts: Str) {
   @paragraph("", facts, indent: name_width)
 }
 
-// SVG doesn't wrap text, so this goes by a generous width for each character.
 fn Page.paragraph(edit self, class: Str, content: Str, indent: F64 = 0.0) {
   if content.is_empty() { return }
-  columns = ((largest_plot.0 - indent) / 7.5).to_int_clamped(1, 1000)
-  for row in wrap([Run { text: content }], columns) {
+  for row in wrap([Run { text: content }], columns_in(largest_plot.0 - indent)) {
     @bottom += line_height
     @text((margin + indent, @bottom), class, row.map(run => copy run.text).join(""))
   }
