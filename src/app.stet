@@ -84,6 +84,9 @@ pub fn App.warn_of_stale_sheets(edit self) {
 
 // If the command is refused, the notice says why.
 pub fn App.run(edit self, command: Command) {
+  // No command quits with unsaved changes, except the one that discards them.
+  claim if @has_quit and not old @has_quit { @is_saved() or command is :discard_and_quit }
+
   (@notice, @dialog) = (none, none)
   @attempt(command) catch refusal { @notice = :refused(refusal.message) }
 }

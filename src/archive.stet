@@ -30,7 +30,12 @@ fn Sheet.contents(self, setup: Setup) -> Text {
 
 fn setup_path(folder: Path) -> Path { "{folder}/setup.json" }
 
+fn sheet_path(folder: Path, sheet: Sheet) -> Path { "{folder}/{sheet.file}" }
+
 fn read_if_there(path: Path) -> List<u8>? {
+  // A file that can't be read isn't taken for a missing one.
+  claim if succeeds and result is none { io.read(path) failed io.Error { reason: :missing, .. } }
+
   io.read(path) catch io.Error { reason: :missing, .. } { return none }
 }
 
@@ -57,7 +62,7 @@ pub fn Archive.may_hold(self, setup: Setup) -> Bool {
 pub fn Archive.has_stale_sheets(self, setup: Setup) -> Bool {
   if @known_files.is_empty() { return false }
   Sheet.all.any(sheet => {
-    read_if_there("{@folder}/{sheet.file}") != some(sheet.contents(setup).into_bytes())
+    read_if_there(sheet_path(@folder, sheet)) != some(sheet.contents(setup).into_bytes())
   })
 }
 
@@ -74,6 +79,7 @@ pub fn Archive.save(edit self, setup: Setup) -> Saved {
 
   // If it succeeds, this setup has been written.
   claim if succeeds { Archive.write(_, setup) returned _ }
+  claim if succeeds { @holds(setup) }
 
   // Later saves go to another folder only if this one says so.
   claim (succeeds and result is :as_copy) or @folder == old @folder
@@ -124,7 +130,7 @@ fn Archive.has_unseen_work(self) -> Bool {
   if read_if_there(setup_path(@folder)) is some(bytes) { return not @known_files.has(bytes) }
 
   // The setup is always written first, so a sheet that's here without one isn't this program's.
-  Sheet.all.any(sheet => io.exists("{@folder}/{sheet.file}"))
+  Sheet.all.any(sheet => io.exists(sheet_path(@folder, sheet)))
 }
 
 // The archive moves to the copy only once that's whole.
@@ -155,6 +161,15 @@ fn Archive.write(edit self, setup: Setup) {
     }
   }
 
+  // It touches nothing but the setup file and the two sheets, in the folder that was looked at.
+  claim never uses files except [io.save]
+  claim @folder == old @folder
+  claim before io.save(path, contents, _) {
+    (path == setup_path(old @folder) and contents == setup_file.encode(setup).bytes)
+      or path == sheet_path(old @folder, :channel_list)
+      or path == sheet_path(old @folder, :floor_plot)
+  }
+
   // A save that fails may still have replaced the file.
   bytes = setup_file.encode(setup).into_bytes()
   @known_files.push(bytes)
@@ -162,6 +177,6 @@ fn Archive.write(edit self, setup: Setup) {
 
   io.save(setup_path(@folder), bytes)
   @known_files = [bytes]
-  for sheet in Sheet.all { io.save("{@folder}/{sheet.file}", sheet.contents(setup)) }
+  for sheet in Sheet.all { io.save(sheet_path(@folder, sheet), sheet.contents(setup)) }
   @saved = setup
 }
