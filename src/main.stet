@@ -43,6 +43,11 @@ fn run_on_screen(edit app: App) -> ui.Ending {
 
 // Keeps the changes that the engineer had no chance to save.
 fn rescue(edit app: App) {
+  // Unsaved changes are written to disk, or else printed.
+  claim (old app).is_saved()
+    or archive.Archive.rescue(_, (old app).editor.setup) returned _
+    or Console.print(setup_file.encode((old app).editor.setup)) called
+
   if app.is_saved() { return }
   app.archive.rescue(app.editor.setup) catch e {
     Console.print(setup_file.encode(app.editor.setup))

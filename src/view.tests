@@ -356,6 +356,12 @@ test "Esc goes back to work from the question about saving" {
   expect not desk.press("\x1b").contains("Save before quitting?") and not desk.session.has_quit()
 }
 
+test "a stray key doesn't answer the question about saving" {
+  var desk = Desk.new(trio())
+  screen = desk.press("q" + each("\r", " ", "\t", "q", "x", "y", "n"))
+  expect screen.contains("Save before quitting?") and not desk.session.has_quit()
+}
+
 test "at 80 columns, headings line up and no help is cut off" {
   var desk = Desk.new(trio())
   lines = desk.press("3").lines().map(line => Text(line))
