@@ -9,6 +9,12 @@
   help against both the worst leak and all the leaks together.
 - **How late is a leak, compared with what?** Both answers are shown: the time since it was played,
   and the time since it reached that player's own nearest microphone.
+- **Should a save spare a sheet that was edited by hand?** It doesn't: each save replaces both
+  sheets, so a column of gains that's added to channels.csv is lost. Recalling a setup warns if they
+  don't match it, but an edit made while the program is open gets no warning. That's the one
+  exception to rule 6. A save could keep the edited sheet under another name.
+- **Should recalling a setup mention its copies?** It doesn't. If the terminal was closed, nobody saw
+  the message that the changes went in copy-1, and the folder opens as it was last saved.
 
 ## Rules that must always hold
 1. A suggested delay is a whole number of samples, and is never negative.
@@ -23,6 +29,8 @@
 - A player is a point that sounds the same in every direction. Loudness is dB SPL at one metre, and
   falls by 6 dB as the distance doubles. Pitch plays no part.
 - Different players' leaks add by their power.
+- Levels are worked out in hundredths of a decibel and shown in tenths, so one that's near a tie can
+  be rounded the other way. It's still within 0.1 dB.
 - A pattern's null is 25 dB deep, and no deeper.
 - A microphone on a player's very spot hears it on axis, as loud as from one centimetre.
 - A microphone is on one player or on none. Those on the same player are a group. One on none is a
@@ -44,8 +52,15 @@
 - A new screen is 1.2 m wide and takes off 10 dB. It stands across the selected microphone's worst
   leak if it fits there.
 - Nothing is saved until asked, except after an interruption. In a folder that has no setup yet,
-  that goes in the folder itself. If the disk refuses it, the setup is printed.
-- A setup file that's damaged, or has a field that this version doesn't know, is refused and left
-  alone.
-- Each save replaces both sheets, even if they were edited by hand. Recalling a setup warns if they
-  don't match it. Files with their names in a folder that has no setup count as someone else's work.
+  that goes in the folder itself, unless another run is saving there. If the disk refuses it, the
+  setup is printed.
+- "Not saved" means that the folder's setup is as it was. A save that fails later, as at a sheet,
+  says that it may have replaced the old setup. One that fails in a copy's folder can leave that
+  unfinished, and the next takes a new number.
+- A setup file that's damaged, lacks a figure or a list, or has a field that this version doesn't
+  know, is refused and left alone. It may lack the title or notes, and a microphone with no "wanted"
+  is a room microphone.
+- Recalling a setup warns if its sheets aren't exactly what this version would write. Files with
+  their names in a folder that has no setup count as someone else's work.
+- In channels.csv, a name or note that a spreadsheet would run as a formula, such as +48V, gets a '
+  in front.

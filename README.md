@@ -69,17 +69,23 @@ Each proof is about the calls that finish. None says that the program can't pani
   and that nothing goes round it. That it accepts sensible setups is only tested.
 - **Recall.** The text of a setup file reads back as the setup that was written, and isn't refused
   if that setup passes the check. A save that succeeds has written that text to setup.json.
+  Refusing a file that has lost a figure is only tested.
 - **Saving.** Only a save or a rescue changes files. A save writes only in a folder where it found
-  no setup.json, or one that this run remembers, and a rescue only where it found none. If the
-  session ends other than by quitting, the rescue step runs. What a run remembers, the lock between
-  looking and writing, and sparing someone else's sheets are only tested.
+  no setup.json, or one that this run remembers, and a rescue only where it found none. Either
+  writes just setup.json and the two sheets there. A save moves to another folder only if it
+  succeeds and reports a copy. What a run remembers, the lock between looking and writing, sparing
+  someone else's sheets and the messages about a save are only tested.
+- **Unsaved changes.** No command quits with unsaved changes, except discarding them. If the session
+  ends other than by quitting, they're written to disk or else printed. Noticing that there are
+  any, which key gives which command, and finishing soon enough after a signal are only tested.
 
 ## What's only tested
 - Levels, times and the channel list's figures are compared with a separate, plain model.
 - Nothing on the terminal or in the two sheets is proved. Tests read back the aims, patterns and
   places on both plots, and every row of the panels, pages and sheets for one irregular setup.
 - The keys and forms are tried one by one, and in random runs.
-- Saving is tried with disk faults, power cuts and several runs at once.
+- Saving is tried with disk faults, power cuts and several runs at once. On a network disk, the lock
+  may not keep out a run on another machine.
 - test/session.py types into the built program, and checks the files that it saves.
 
 ## Where things are in src/
