@@ -1,7 +1,8 @@
 // These tests run the real main on a simulated machine.
 import extra/tui
 import server/scenarios {
-  HostProcess, becomes_true, read_file, run_command, set_disk_fault, start_command, write_file,
+  HostProcess, becomes_true, main_host, read_file, run_command, set_disk_fault, start_command,
+  write_file,
 }
 import ./samples { trio }
 import ./setup { Setup }
@@ -168,5 +169,45 @@ test "a sheet that can't be read is pointed out, and the setup still opens" with
     run = start()
     press(run, "", "Can't read the saved sheets")
     press(run, "3", "Mic 1")
+  })
+}
+
+// Makes and saves drums with two microphones and a singer with one, and leaves the program open.
+fn make_band() -> HostProcess {
+  run = start()
+  press(run, "pdmmpvms", "Saved in band")
+  run
+}
+
+// Adds a line to a file in the folder, and returns all that it then holds.
+fn edit_by_hand(name: Str) -> Text {
+  edited = (read_file("band/{name}") else panic("there's no {name}")) + "Gains: 32, 28, 40\n"
+  write_file("band/{name}", edited)
+  edited
+}
+
+fn files() -> List<Text> {
+  paths = main_host().edit_disk((edit disk) => disk.files.keys())
+  paths.filter_map(path => path.strip_prefix("band/").map(name => Text(name))).sorted()
+}
+
+test "a sheet that's edited while the program is open is kept, once" with scenarios {
+  scenarios.run(main, autostart: false, () => {
+    run = make_band()
+    edited = edit_by_hand("channels.csv")
+    press(run, "t", "unsaved")
+    press(run, "s", "Saved in band")
+    expect read_file("band/channels-kept-1.csv") == edited and edited.contains(",0,0.30,0,")
+    expect read_file("band/channels.csv") is some(list)
+      and list.contains(",328,0.30,0,")
+      and not list.contains("Gains")
+
+    four: List<Text> = ["channels-kept-1.csv", "channels.csv", "floor-plot.svg", "setup.json"]
+    expect files() == four
+    for key in ["g", "u"] {
+      press(run, key, "unsaved")
+      press(run, "s", "Saved in band")
+      expect files() == four
+    }
   })
 }
