@@ -170,6 +170,11 @@ fn Archive.write(edit self, setup: Setup) {
       or path == sheet_path(old @folder, :floor_plot)
   }
 
+  // No sheet is replaced while it has the only copy of something.
+  claim before io.save(path, _, _) {
+    path == setup_path(old @folder) or is_safe_to_replace(path, setup)
+  }
+
   // A save that fails may still have replaced the file.
   bytes = setup_file.encode(setup).into_bytes()
   @known_files.push(bytes)
@@ -179,4 +184,20 @@ fn Archive.write(edit self, setup: Setup) {
   @known_files = [bytes]
   for sheet in Sheet.all { io.save(sheet_path(@folder, sheet), sheet.contents(setup)) }
   @saved = setup
+}
+
+// The file was found to be missing, or to have nothing by hand, or all of it is now in a new file.
+spec fn is_safe_to_replace(path: Path, setup: Setup) -> Bool {
+  any read_if_there(looked_at) returned found {
+    looked_at == path
+      and (found is none
+        or (found is some(bytes)
+          and (is_sheet_of(setup, bytes)
+            or (any setup_file.decode(_) returned replaced { is_sheet_of(replaced, bytes) })
+            or (any io.save_new(_, kept, _) returned _ { kept == bytes }))))
+  }
+}
+
+spec fn is_sheet_of(setup: Setup, bytes: [u8]) -> Bool {
+  bytes == channel_sheet.encode(setup).bytes or bytes == plot_sheet.encode(setup).bytes
 }

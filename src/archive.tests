@@ -184,3 +184,129 @@ test "whatever is in the folder and whoever has it locked, a rescue keeps the wo
   expect recall(archive.folder).1.title == "Mine"
   expect theirs.all(folder => recall(folder).1.title == "Theirs")
 }
+
+// Two of these differ only in their titles, and so have the same channel list.
+type Band = trio | retitled | quartet
+
+table Band.setup(self) -> Setup {
+  :trio     => trio()
+  :retitled => titled("Retitled")
+  :quartet  => quartet()
+}
+
+// The sheets as the ticket names them, apart from the program's own table.
+table Paper | file: Str        | kept_as: Str {
+  list      | "channels.csv"   | "channels-kept-N.csv"
+  plot      | "floor-plot.svg" | "floor-plot-kept-N.svg"
+}
+
+fn Paper.kept(self, number: Int) -> Text { @kept_as.replace("N", "{number}") }
+
+table Paper.printed(self, setup: Setup) -> List<u8> {
+  :list | _ => channel_sheet.encode(setup).into_bytes()
+  :plot | _ => plot_sheet.encode(setup).into_bytes()
+}
+
+type KeptNumber = Int where 1 <= it <= 4
+
+// All but the first two are done by hand.
+type Step =
+  | save(Band)
+  | reopen
+  | add_to(Paper, List<u8>)
+  | overwrite(Paper, List<u8>)
+  | put_back(Paper, Band)
+  | delete(Paper)
+  | take_name(Paper, KeptNumber)
+  | free_name(Paper, KeptNumber)
+
+type Steps = List<Step> where it.size <= 20
+
+// What the files should be once `setup` is saved over `replaced`.
+fn after_saving(
+  take files: Map<Text, List<u8>>,
+  replaced: Setup,
+  setup: Setup,
+) -> Map<Text, List<u8>> {
+  for paper in Paper.all {
+    path = "band/{paper.file}"
+    if copy files.get(path) is some(there)
+        and there != paper.printed(replaced)
+        and there != paper.printed(setup) {
+      var number = 1
+      while files.has("band/{paper.kept(number)}") { number += 1 }
+      files["band/{paper.kept(number)}"] = there
+    }
+
+    files[path] = paper.printed(setup)
+  }
+
+  files["band/setup.json"] = setup_file.encode(setup).into_bytes()
+  files
+}
+
+test "whatever is done by hand between saves, each keeps just what it should" (steps: Steps) {
+  var archive = opened(), replaced = trio()
+  _ = archive.save(replaced)
+  for step in steps + [:save(:trio)] {
+    match step {
+      :save(band) => {
+        expected = after_saving(Fs.files, replaced, band.setup())
+        expect archive.save(band.setup()) == :in_place and Fs.files == expected
+        replaced = band.setup()
+      }
+      :reopen => archive = opened()
+      :add_to(paper, bytes) => {
+        path: Path = "band/{paper.file}"
+        io.save(path, (read_if_there(path) else []) + bytes)
+      }
+      :overwrite(paper, bytes) => io.save("band/{paper.file}", bytes)
+      :put_back(paper, band) => io.save("band/{paper.file}", paper.printed(band.setup()))
+      :delete(paper) => io.remove("band/{paper.file}")
+      :take_name(paper, number) => io.save("band/{paper.kept(number)}", "mine")
+      :free_name(paper, number) => io.remove("band/{paper.kept(number)}")
+    }
+  }
+}
+
+// Saves a setup, and then writes over both its sheets.
+fn opened_and_edited() -> Archive {
+  save_anew("Old")
+  archive = opened()
+  for paper in Paper.all { io.save("band/{paper.file}", "My {paper.name}") }
+  archive
+}
+
+// Returns whether each edit is whole, in its sheet or in a kept one.
+fn has_both_edits() -> Bool {
+  Paper.all.all(paper => {
+    [Text(paper.file), paper.kept(1), paper.kept(2)].any(name => {
+      Fs.files.get("band/{name}") is some(bytes) and bytes == "My {paper.name}".bytes
+    })
+  })
+}
+
+test "whatever the disk does, edits outlast a save and the next" {
+  var archive = opened_and_edited()
+  simulate(() => {
+    _ = archive.save(quartet()) catch _ {}
+  })
+
+  expect has_both_edits()
+  _ = archive.save(trio())
+  Disk.restart(Sim.below(9))
+  expect has_both_edits()
+}
+
+test "wherever the power is cut, edits outlast a save and the next" {
+  var archive = opened_and_edited()
+  changes = each(0..=40)
+  Disk.power_loss_after = changes
+  _ = archive.save(quartet()) catch _ {}
+  if changes == 40 { expect archive.holds(quartet()) }  // So no step is left out.
+
+  Disk.restart(each(0..10))
+  expect has_both_edits()
+  save_anew("Next")
+  expect has_both_edits()
+}

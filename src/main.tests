@@ -211,3 +211,18 @@ test "a sheet that's edited while the program is open is kept, once" with scenar
     }
   })
 }
+
+test "a kill, a power cut or a bad disk leaves an edit whole" with scenarios {
+  scenarios.run(main, autostart: false, () => {
+    run = make_band()
+    edited = edit_by_hand("channels.csv")
+    press(run, "t", "unsaved")
+    simulate(() => {
+      run.type_text("s")
+      scenarios.wait(10s)
+    })
+
+    expect read_file("band/channels.csv") == edited
+      or read_file("band/channels-kept-1.csv") == edited
+  })
+}
