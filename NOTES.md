@@ -9,10 +9,6 @@
   help against both the worst leak and all the leaks together.
 - **How late is a leak, compared with what?** Both answers are shown: the time since it was played,
   and the time since it reached that player's own nearest microphone.
-- **Should a save spare a sheet that was edited by hand?** It doesn't: each save replaces both
-  sheets, so a column of gains that's added to channels.csv is lost. Recalling a setup warns if they
-  don't match it, but an edit made while the program is open gets no warning. That's the one
-  exception to rule 6. A save could keep the edited sheet under another name.
 - **Should recalling a setup mention its copies?** It doesn't. If the terminal was closed, nobody saw
   the message that the changes went in copy-1, and the folder opens as it was last saved.
 
@@ -24,6 +20,9 @@
 5. Every other player is listed as a leak into a microphone, with the loudest first.
 6. A saved setup comes back exactly as it was, and no save destroys work that I haven't seen.
 7. Nothing stands outside the room, and no two microphones share a channel.
+8. No save destroys anything that I wrote in a sheet, even if the disk fills or the power fails
+   partway. It's in the sheet or in a kept one.
+9. Saving again and again, with no edit by hand and no failure, leaves no extra files.
 
 ## Other rules
 - A player is a point that sounds the same in every direction. Loudness is dB SPL at one metre, and
@@ -57,6 +56,8 @@
 - "Not saved" means that the folder's setup is as it was. A save that fails later, as at a sheet,
   says that it may have replaced the old setup. One that fails in a copy's folder can leave that
   unfinished, and the next takes a new number.
+- Sheets are kept before anything is replaced, so one that can't be read or kept stops the setup
+  from being saved too. Each try that fails after keeping a sheet can leave another kept one.
 - A setup file that's damaged, lacks a figure or a list, or has a field that this version doesn't
   know, is refused and left alone. It may lack the title or notes, and a microphone with no "wanted"
   is a room microphone.

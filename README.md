@@ -38,6 +38,16 @@ marks a leak that crosses a screen.
 | setup.json | The setup, which is what's recalled. Lengths are in centimetres, from the left and top walls. Angles are in degrees, clockwise from the top |
 | floor-plot.svg | The plot to scale, with every measurement and note, to print from a browser |
 | channels.csv | The channel list with its delays, for a spreadsheet |
+| channels-kept-N.csv, floor-plot-kept-N.svg | A sheet as it was before a save replaced it |
+
+You can write in the sheets. Before a save replaces one, it keeps it byte for byte, under the lowest
+free N from 1, unless it's exactly what this version writes for the old setup or the new one.
+Nothing is merged into the new sheet, and the program never changes or removes a kept one. There
+are two limits:
+
+- Your edit can't be told from an older version's sheet, or one left by a save that was cut short,
+  so those are kept too.
+- An edit that's made during the save itself can be lost.
 
 If you're interrupted with unsaved changes, or someone else has saved in the folder meanwhile, your
 work goes in a subfolder such as tuesday/copy-1. Open that like any other setup. To start from an

@@ -1,3 +1,4 @@
+import io
 import sim
 import system { FakeDisk }
 import ./samples { trio }
@@ -45,6 +46,7 @@ test "it doesn't say \"Not saved\" if only a sheet didn't fit, since the old set
 
 test "whatever the disk does, what's said of a save is true" {
   var app = with_a_change()
+  if each(false, true) { io.save("band/channels.csv", "Gains") }
   simulate(() => app.run(:save))
 
   (folder, recalled) = archive.recall("band")
@@ -54,4 +56,14 @@ test "whatever the disk does, what's said of a save is true" {
   } else {
     expect app.notice is some(:refused(_)) and not app.is_saved()
   }
+}
+
+test "a sheet that can't be read or kept isn't replaced, and nor is the setup" {
+  var app = with_a_change()
+  io.save("band/channels.csv", "Gains ".repeat(10_000))
+  before = copy Fs.files
+  if each(true, false) { Fs.denied = ["band/channels.csv"] } else { Fs.max_file_size = 50_000 }
+  app.run(:save_and_quit)
+  expect not app.has_quit and app.says("Not saved") and app.says("band/channels")
+  expect Fs.files == before
 }

@@ -16,10 +16,12 @@ pub type Archive {
 // How long to wait for another run's save.
 const lock_wait = 5s
 
-table Sheet    | file: Str {
-  channel_list | "channels.csv"
-  floor_plot   | "floor-plot.svg"
+table Sheet    | stem: Str    | extension: Str {
+  channel_list | "channels"   | "csv"
+  floor_plot   | "floor-plot" | "svg"
 }
+
+fn Sheet.kept_name(self, number: Int) -> Text { "{@stem}-kept-{number}.{@extension}" }
 
 fn Sheet.contents(self, setup: Setup) -> Text {
   match self {
@@ -30,7 +32,9 @@ fn Sheet.contents(self, setup: Setup) -> Text {
 
 fn setup_path(folder: Path) -> Path { "{folder}/setup.json" }
 
-fn sheet_path(folder: Path, sheet: Sheet) -> Path { "{folder}/{sheet.file}" }
+fn sheet_path(folder: Path, sheet: Sheet) -> Path { "{folder}/{sheet.stem}.{sheet.extension}" }
+
+fn file_in(folder: Path, name: Str) -> Path { "{folder}/{name}" }
 
 fn read_if_there(path: Path) -> List<u8>? {
   // A file that can't be read isn't taken for a missing one.
@@ -161,8 +165,8 @@ fn Archive.write(edit self, setup: Setup) {
     }
   }
 
-  // It touches nothing but the setup file and the two sheets, in the folder that was looked at.
-  claim never uses files except [io.save]
+  // It replaces nothing but the setup file and the two sheets, in the folder that was looked at.
+  claim never uses files except [files.read, io.save, io.save_new]
   claim @folder == old @folder
   claim before io.save(path, contents, _) {
     (path == setup_path(old @folder) and contents == setup_file.encode(setup).bytes)
@@ -170,15 +174,23 @@ fn Archive.write(edit self, setup: Setup) {
       or path == sheet_path(old @folder, :floor_plot)
   }
 
+  // Any other file that it makes is a kept sheet in that folder.
+  claim before io.save_new(path, _, _) {
+    any Sheet.kept_name(_, _) returned name { path == file_in(old @folder, name) }
+  }
+
   // No sheet is replaced while it has the only copy of something.
   claim before io.save(path, _, _) {
     path == setup_path(old @folder) or is_safe_to_replace(path, setup)
   }
 
+  // This comes first, while the setup file still tells which sheets are the program's own.
+  @saved = none
+  @keep_edited_sheets(setup)
+
   // A save that fails may still have replaced the file.
   bytes = setup_file.encode(setup).into_bytes()
   @known_files.push(bytes)
-  @saved = none
 
   io.save(setup_path(@folder), bytes)
   @known_files = [bytes]
@@ -200,4 +212,24 @@ spec fn is_safe_to_replace(path: Path, setup: Setup) -> Bool {
 
 spec fn is_sheet_of(setup: Setup, bytes: [u8]) -> Bool {
   bytes == channel_sheet.encode(setup).bytes or bytes == plot_sheet.encode(setup).bytes
+}
+
+// A sheet that isn't this version's, for the folder's setup or the new one, may have been edited.
+fn Archive.keep_edited_sheets(edit self, setup: Setup) {
+  replaced = setup_in(@folder)
+  for sheet in Sheet.all {
+    found = read_if_there(sheet_path(@folder, sheet)) else continue
+    if replaced is some(earlier) and found == sheet.contents(earlier).bytes { continue }
+    if found == sheet.contents(setup).bytes { continue }
+
+    var number = 1
+    while io.exists(file_in(@folder, sheet.kept_name(number))) { number += 1 }
+    io.save_new(file_in(@folder, sheet.kept_name(number)), found, lock_wait)
+  }
+}
+
+// This is none if the setup file is missing or damaged.
+fn setup_in(folder: Path) -> Setup? {
+  bytes = try read_if_there(setup_path(folder))
+  setup_file.decode(bytes) catch _ { return none }
 }

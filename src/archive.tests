@@ -310,3 +310,41 @@ test "wherever the power is cut, edits outlast a save and the next" {
   save_anew("Next")
   expect has_both_edits()
 }
+
+test "after a save that changed nothing on the disk, the next keeps no sheet" {
+  save_anew("Old")
+  var archive = opened()
+  Fs.max_file_size = 100
+  expect archive.save(quartet()) fails io.Error { .. }
+  Fs.max_file_size = 1_000_000
+  expect archive.save(titled("New")) == :in_place and Fs.files.size == 3
+}
+
+test "a sheet that's left by a save that was cut short is kept" {
+  save_anew("Old")
+  var archive = opened()
+  Fs.max_file_size = 3000
+  expect archive.save(quartet()) fails io.Error { .. }
+  Fs.max_file_size = 1_000_000
+  expect archive.save(trio()) == :in_place and Fs.files.size == 4
+  expect io.read_text("band/floor-plot-kept-1.svg") == plot_sheet.encode(titled("Old"))
+}
+
+test "a folder doesn't leave its name free for a kept sheet" {
+  var archive = opened_and_edited()
+  io.make_folders("band/channels-kept-1.csv")
+  _ = archive.save(trio())
+  expect io.read_text("band/channels-kept-2.csv") == "My list"
+}
+
+test "two runs that save the same setup at once keep each edit once" {
+  archive = opened_and_edited()
+  simulate(only: [], () => {
+    _ = tasks.map([0, 1], _ => {
+      var own = copy archive
+      own.save(titled("Old"))
+    })
+  })
+
+  expect has_both_edits() and Fs.files.size == 5
+}

@@ -179,6 +179,11 @@ fn make_band() -> HostProcess {
   run
 }
 
+fn quit(run: HostProcess) {
+  run.type_text("q")
+  expect run.wait_for_exit(1s) == 0
+}
+
 // Adds a line to a file in the folder, and returns all that it then holds.
 fn edit_by_hand(name: Str) -> Text {
   edited = (read_file("band/{name}") else panic("there's no {name}")) + "Gains: 32, 28, 40\n"
@@ -224,5 +229,14 @@ test "a kill, a power cut or a bad disk leaves an edit whole" with scenarios {
 
     expect read_file("band/channels.csv") == edited
       or read_file("band/channels-kept-1.csv") == edited
+  })
+}
+
+test "a missing sheet is just written" with scenarios {
+  scenarios.run(main, autostart: false, () => {
+    quit(make_band())
+    scenarios.remove_file("band/floor-plot.svg")
+    press(start(), "s", "Saved in band")
+    expect files() == ["channels.csv", "floor-plot.svg", "setup.json"]
   })
 }
