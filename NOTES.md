@@ -58,10 +58,13 @@
   unfinished, and the next takes a new number.
 - Sheets are kept before anything is replaced, so one that can't be read or kept stops the setup
   from being saved too. Each try that fails after keeping a sheet can leave another kept one.
+- A save names the sheets that it kept even if it then fails. The latest save's are printed again
+  when the program ends.
 - A setup file that's damaged, lacks a figure or a list, or has a field that this version doesn't
   know, is refused and left alone. It may lack the title or notes, and a microphone with no "wanted"
   is a room microphone.
-- Recalling a setup warns if its sheets aren't exactly what this version would write. Files with
-  their names in a folder that has no setup count as someone else's work.
+- Recalling a setup warns if its sheets aren't exactly what this version would write, and says that
+  saving will keep them. Files with their names in a folder that has no setup count as someone
+  else's work.
 - In channels.csv, a name or note that a spreadsheet would run as a formula, such as +48V, gets a '
   in front.

@@ -42,6 +42,7 @@ marks a leak that crosses a screen.
 
 You can write in the sheets. Before a save replaces one, it keeps it byte for byte, under the lowest
 free N from 1, unless it's exactly what this version writes for the old setup or the new one.
+The save names each sheet that it kept, and "save and quit" leaves the names on the terminal.
 Nothing is merged into the new sheet, and the program never changes or removes a kept one. There
 are two limits:
 

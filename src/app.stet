@@ -78,7 +78,8 @@ pub fn App.warn_of_stale_sheets(edit self) {
   }
 
   if is_stale {
-    @notice = :refused("The saved sheets don't match this setup. Press s to replace them.")
+    @notice =
+      :refused("The saved sheets don't match this setup. Saving (s) will keep the old ones.")
   }
 }
 
@@ -136,15 +137,25 @@ fn App.attempt(edit self, command: Command) {
 // A save that had to go elsewhere fails too, so that the program stays open to say where.
 fn App.save(edit self) {
   saved = @archive.save(@editor.setup) catch e {
-    if not @archive.may_hold(@editor.setup) { fail refused("Not saved: {e}") }
-    fail refused("The save didn't finish, but it may have replaced the old setup: {e}")
+    outcome = if @archive.may_hold(@editor.setup) {
+      "The save didn't finish, but it may have replaced the old setup"
+    } else {
+      "Not saved"
+    }
+
+    fail refused("{outcome}: {e}{@kept_lines()}")
   }
 
   folder = @archive.folder.display()
   match saved {
-    :in_place => @notice = :done("Saved in {folder}.")
+    :in_place => @notice = :done("Saved in {folder}.{@kept_lines()}")
     :as_copy => fail refused("Someone else's work is in that folder, so yours is now in {folder}.")
   }
+}
+
+// Each name has a line of its own, so that a long path can't cause it to be wrapped.
+fn App.kept_lines(self) -> Text {
+  @archive.kept.map(name => "\nThe old sheet is kept as {name}.").join("")
 }
 
 // The form stays open until all of it is accepted.

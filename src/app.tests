@@ -46,8 +46,14 @@ test "it doesn't say \"Not saved\" if only a sheet didn't fit, since the old set
 
 test "whatever the disk does, what's said of a save is true" {
   var app = with_a_change()
-  if each(false, true) { io.save("band/channels.csv", "Gains") }
+  is_edited = each(false, true)
+  if is_edited { io.save("band/channels.csv", "Gains") }
   simulate(() => app.run(:save))
+
+  // An edit that's no longer in its sheet can be found by the message.
+  is_named = app.says("kept as channels-kept-1.csv")
+  if is_named { expect io.read_text("band/channels-kept-1.csv") == "Gains" }
+  if is_edited and not is_named { expect io.read_text("band/channels.csv") == "Gains" }
 
   (folder, recalled) = archive.recall("band")
   if app.says("Not saved") { expect recalled == trio() }
@@ -66,4 +72,12 @@ test "a sheet that can't be read or kept isn't replaced, and nor is the setup" {
   app.run(:save_and_quit)
   expect not app.has_quit and app.says("Not saved") and app.says("band/channels")
   expect Fs.files == before
+}
+
+test "a save that fails still names the sheet that it kept" {
+  var app = with_a_change()
+  io.save("band/channels.csv", "Gains")
+  Fs.max_file_size = 3000
+  app.run(:save)
+  expect app.says("didn't finish") and app.says("kept as channels-kept-1.csv")
 }

@@ -11,6 +11,8 @@ pub type Archive {
   saved: Setup?,
   // The setup file as this run last read or wrote it, and as each save since then has tried to.
   known_files: List<List<u8>>,
+  // The names under which the latest save kept sheets, even if it went on to fail.
+  pub readonly kept: List<Text> = [],
 }
 
 // How long to wait for another run's save.
@@ -88,6 +90,7 @@ pub fn Archive.save(edit self, setup: Setup) -> Saved {
   // Later saves go to another folder only if this one says so.
   claim (succeeds and result is :as_copy) or @folder == old @folder
 
+  @kept.clear()
   io.make_folders(@folder)
   _lock = io.lock("{@folder}/", lock_wait)
   if @has_unseen_work() {
@@ -224,7 +227,9 @@ fn Archive.keep_edited_sheets(edit self, setup: Setup) {
 
     var number = 1
     while io.exists(file_in(@folder, sheet.kept_name(number))) { number += 1 }
-    io.save_new(file_in(@folder, sheet.kept_name(number)), found, lock_wait)
+    name = sheet.kept_name(number)
+    io.save_new(file_in(@folder, name), found, lock_wait)
+    @kept.push(name)
   }
 }
 

@@ -201,7 +201,7 @@ test "a sheet that's edited while the program is open is kept, once" with scenar
     run = make_band()
     edited = edit_by_hand("channels.csv")
     press(run, "t", "unsaved")
-    press(run, "s", "Saved in band")
+    press(run, "s", "channels-kept-1.csv")
     expect read_file("band/channels-kept-1.csv") == edited and edited.contains(",0,0.30,0,")
     expect read_file("band/channels.csv") is some(list)
       and list.contains(",328,0.30,0,")
@@ -212,7 +212,7 @@ test "a sheet that's edited while the program is open is kept, once" with scenar
     for key in ["g", "u"] {
       press(run, key, "unsaved")
       press(run, "s", "Saved in band")
-      expect files() == four
+      expect files() == four and not screen(run).contains("kept")
     }
   })
 }
@@ -238,5 +238,38 @@ test "a missing sheet is just written" with scenarios {
     scenarios.remove_file("band/floor-plot.svg")
     press(start(), "s", "Saved in band")
     expect files() == ["channels.csv", "floor-plot.svg", "setup.json"]
+  })
+}
+
+test "sheets that were edited before opening are kept under the lowest free names" with scenarios {
+  scenarios.run(main, autostart: false, () => {
+    quit(make_band())
+    (list, plot) = (edit_by_hand("channels.csv"), edit_by_hand("floor-plot.svg"))
+    write_file("band/channels-kept-1.csv", "one")
+    write_file("band/channels-kept-3.csv", "three")
+    run = start()
+    expect screen(run).contains("don't match this setup. Saving (s) will keep the old ones.")
+
+    press(run, "s", "Saved in band")
+    for (name, text) in [("channels-kept-2.csv", list), ("floor-plot-kept-1.svg", plot)] {
+      expect screen(run).contains(name) and read_file("band/{name}") == text
+    }
+
+    expect read_file("band/channels-kept-1.csv") == "one"
+    expect read_file("band/channels-kept-3.csv") == "three"
+    quit(run)
+    expect not screen(start()).contains("don't match")
+  })
+}
+
+test "after saving and quitting, the kept sheet's name is left on the terminal" with scenarios {
+  scenarios.run(main, autostart: false, () => {
+    run = make_band()
+    edited = edit_by_hand("channels.csv")
+    press(run, "tq", "Save before quitting?")
+    run.type_text(each("s", "ss"))
+    expect run.wait_for_exit(1s) == 0 and has_left_full_screen(run)
+    expect read_file("band/channels-kept-1.csv") == edited
+    expect screen(run).contains("micplot: the old sheet is kept as channels-kept-1.csv")
   })
 }

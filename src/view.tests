@@ -1,3 +1,4 @@
+import io
 import system { FakeDisk }
 import ./archive
 import ./geometry { Point }
@@ -348,6 +349,20 @@ test "the heading says when there's something to save" {
   expect not desk.press("s").contains("unsaved")
   expect desk.press("l").contains("unsaved")
   expect not desk.press("u").contains("unsaved")
+}
+
+test "kept sheets' names are whole on any page, however long the folder's name or the lists" {
+  folder: Path = "./{"x".repeat(each(1, 40, 60, 200))}"
+  var band = trio()
+  for x in 0..40 {
+    band.players.push(setup.Player { name: "Horn {x}", at: Point { x, y: 30 }, loudness: 90 })
+  }
+
+  var desk = Desk { app: App.new(archive.recall(folder).0, band) }
+  _ = desk.press("\x1b[Z\x1b[Zs" + each("1", "2", "3"))
+  for name in ["channels.csv", "floor-plot.svg"] { io.save("{folder}/{name}", "Mine") }
+  screen = desk.press("s")
+  expect shows(screen, "channels-kept-1.csv") and shows(screen, "floor-plot-kept-1.svg")
 }
 
 test "Esc goes back to work from the question about saving" {
