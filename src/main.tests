@@ -273,3 +273,22 @@ test "after saving and quitting, the kept sheet's name is left on the terminal" 
     expect screen(run).contains("micplot: the old sheet is kept as channels-kept-1.csv")
   })
 }
+
+test "work that was rescued after a hangup is pointed out at every opening" with scenarios {
+  scenarios.run(main, autostart: false, () => {
+    run = make_band()
+    press(run, "g", "Screen 1")
+    run.signal(:hup)
+    expect run.wait_for_exit(10s) == 129
+
+    again = start()
+    expect screen(again).contains("copy-1") and not screen(again).contains("■")
+    press(again, "s", "Saved in band")
+    quit(again)
+    expect screen(start()).contains("copy-1")
+
+    rescued = start_command("band/copy-1", has_terminal: true)
+    press(rescued, "", "■")
+    expect not screen(rescued).contains("copy")
+  })
+}
