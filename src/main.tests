@@ -292,3 +292,65 @@ test "work that was rescued after a hangup is pointed out at every opening" with
     expect not screen(rescued).contains("copy")
   })
 }
+
+test "however work went into a copy, the next opening names that copy" with scenarios {
+  scenarios.run(main, autostart: false, () => {
+    run = start()
+    press(run, "pd", "Drums")
+    write_file("band/{each("setup.json", "channels.csv")}", setup_file.encode(trio()))
+    match each("\x03", "s", "hup", "term") {
+      "hup" => run.signal(:hup)
+      "term" => run.signal(:term)
+      key => run.type_text(key)
+    }
+
+    scenarios.wait(10s)
+    expect saved_in("band/copy-1").players.size == 1
+    expect screen(start()).contains("copy-1")
+  })
+}
+
+// Something in the folder that may be a copy. `file` makes it, after its name.
+table Content | file: Str            | is_copy: Bool {
+  good        | "/setup.json"        | true
+  damaged     | "/setup.json"        | true
+  unfinished  | "/channels.csv"      | false
+  deeper      | "/copy-1/setup.json" | false
+  plain_file  | ""                   | false
+}
+
+const other_names: List<Text> = [
+  "copy-N.old", "copy--N", "copy-+N", "copy-N ", "copyN", "my-copy-N", "N", "copy-", "copy-old",
+]
+
+data Entry { number: u16, content: Content, other_name: u8? }
+
+type Entries = List<Entry> where it.size <= 12
+
+test "whatever is in the folder, opening counts its copies and names the highest" (
+  entries: Entries,
+  has_setup: Bool,
+) with scenarios {
+  scenarios.run(main, autostart: false, () => {
+    if has_setup { store_trio() }
+    var names = Set<Text>(), copies = List<Int>()
+    for entry in entries {
+      pattern = entry.other_name.map(at => copy other_names[at % other_names.size]) else "copy-N"
+      name = pattern.replace("N", "{entry.number}")
+      if names.has(name) { continue }
+      names.add(name)
+      text = if entry.content == :damaged { "\{" } else { setup_file.encode(trio()) }
+      write_file("band/{name}{entry.content.file}", text)
+      if entry.content.is_copy and entry.other_name is none { copies.push(entry.number) }
+    }
+
+    before = main_host().edit_disk((edit disk) => copy disk.files)
+    shown = screen(start())
+    words = shown.split_in(ascii_set(" .\n")).filter(word => word.starts_with("copy-"))
+    expect words.join(" ") == (copies.max().map(highest => "copy-{highest}") else "")
+    expect shown.contains("copies") == (copies.size > 1)
+    if copies.size > 1 { expect shown.contains(" {copies.size} copies") }
+    expect shown.contains("don't match") == has_setup and shown.contains("Drums") == has_setup
+    expect main_host().edit_disk((edit disk) => disk.files == before)
+  })
+}
