@@ -9,8 +9,6 @@
   help against both the worst leak and all the leaks together.
 - **How late is a leak, compared with what?** Both answers are shown: the time since it was played,
   and the time since it reached that player's own nearest microphone.
-- **Should recalling a setup mention its copies?** It doesn't. If the terminal was closed, nobody saw
-  the message that the changes went in copy-1, and the folder opens as it was last saved.
 
 ## Rules that must always hold
 1. A suggested delay is a whole number of samples, and is never negative.
@@ -23,6 +21,7 @@
 8. No save destroys anything that I wrote in a sheet, even if the disk fills or the power fails
    partway. It's in the sheet or in a kept one.
 9. Saving again and again, with no edit by hand and no failure, leaves no extra files.
+10. Work that went into a copy is pointed out when I next open the folder.
 
 ## Other rules
 - A player is a point that sounds the same in every direction. Loudness is dB SPL at one metre, and
@@ -66,5 +65,8 @@
 - Recalling a setup warns if its sheets aren't exactly what this version would write, and says that
   saving will keep them. Files with their names in a folder that has no setup count as someone
   else's work.
+- A copy is a subfolder directly in the folder, named copy- and any digits, that has a setup.json or
+  can't be looked into. A copy's own copies are mentioned when it's opened. If the folder can't be
+  listed, it opens and says so. These messages last until the first command.
 - In channels.csv, a name or note that a spreadsheet would run as a formula, such as +48V, gets a '
   in front.

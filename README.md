@@ -51,8 +51,9 @@ are two limits:
 - An edit that's made during the save itself can be lost.
 
 If you're interrupted with unsaved changes, or someone else has saved in the folder meanwhile, your
-work goes in a subfolder such as tuesday/copy-1. Open that like any other setup. To start from an
-old setup and keep it, copy its folder.
+work goes in a subfolder such as tuesday/copy-1. Open that like any other setup. Until you move or
+delete them, each opening of tuesday names its copy, or says how many there are and names the
+highest. To start from an old setup and keep it, copy its folder.
 
 ## What's proved
 Each proof is about the calls that finish. None says that the program can't panic.

@@ -70,17 +70,30 @@ pub type Command =
   | save_and_quit
   | discard_and_quit
 
-// The setup itself has been read, so a sheet that can't be is no reason to stop.
-pub fn App.warn_of_stale_sheets(edit self) {
-  is_stale = @archive.has_stale_sheets(@editor.setup) catch e {
-    @notice = :refused("Can't read the saved sheets: {e}")
-    return
+// Says what else is in the folder. The setup itself has been read, so nothing here stops it
+// opening.
+pub fn App.warn_on_opening(edit self) {
+  warnings = [@warning_of_copies(), @warning_of_sheets()].filter_map(warning => copy warning)
+  if not warnings.is_empty() { @notice = :refused(warnings.join("\n")) }
+}
+
+fn App.warning_of_copies(self) -> Text? {
+  copies = @archive.copies() catch e { return "Can't look for copies: {e}" }
+  highest = try copies.last()
+  if copies.size == 1 {
+    return "Work was saved in a copy. Open the subfolder {highest} to see it."
   }
 
-  if is_stale {
-    @notice =
-      :refused("The saved sheets don't match this setup. Saving (s) will keep the old ones.")
+  "Work was saved in {copies.size} copies. The highest is the subfolder {highest}."
+}
+
+fn App.warning_of_sheets(self) -> Text? {
+  is_stale = @archive.has_stale_sheets(@editor.setup) catch e {
+    return "Can't read the saved sheets: {e}"
   }
+
+  if not is_stale { return none }
+  "The saved sheets don't match this setup. Saving (s) will keep the old ones."
 }
 
 // If the command is refused, the notice says why.

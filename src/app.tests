@@ -81,3 +81,10 @@ test "a save that fails still names the sheet that it kept" {
   app.run(:save)
   expect app.says("didn't finish") and app.says("kept as channels-kept-1.csv")
 }
+
+test "whatever the disk does, opening names the copy or says that it couldn't look" {
+  var app = with_a_change()
+  Fs.files["band/copy-1/setup.json"] = []
+  simulate(() => app.warn_on_opening())
+  expect app.says("copy-1") or app.says("Can't look for copies")
+}

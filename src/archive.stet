@@ -72,6 +72,24 @@ pub fn Archive.has_stale_sheets(self, setup: Setup) -> Bool {
   })
 }
 
+// Returns the names of the subfolders that hold copies, with the highest number last.
+pub fn Archive.copies(self) -> List<Text> {
+  names = io.list_names(@folder) catch io.Error { reason: :missing, .. } { return [] }
+  names.filter(name => is_copy(@folder, name)).sorted_by(name => {
+    // A number may be too long for an Int.
+    digits = name[name.skip("copy-".size, "0")..]
+    (digits.size, digits)
+  })
+}
+
+fn is_copy(folder: Path, name: Str) -> Bool {
+  digits = name.strip_prefix("copy-") else return false
+  if digits.is_empty() or not digits.bytes.all(byte => byte.is_digit()) { return false }
+
+  // One that can't be looked into may still have work in it.
+  io.exists(setup_path(file_in(folder, name))) catch _ { true }
+}
+
 // `as_copy` means that someone else's work was in the way, so the archive is now a new subfolder.
 pub type Saved = in_place | as_copy
 

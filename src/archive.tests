@@ -348,3 +348,15 @@ test "two runs that save the same setup at once keep each edit once" {
 
   expect has_both_edits() and Fs.files.size == 5
 }
+
+test "copies are in the order of their numbers, however those are written" {
+  names: List<Text> = ["copy-0", "copy-009", "copy-10", "copy-{"9".repeat(30)}"]
+  for name in names { Fs.files["band/{name}/setup.json"] = [] }
+  expect opened().copies() == names
+}
+
+test "a copy that can't be looked into still counts" {
+  Fs.files["band/copy-1/setup.json"] = []
+  Fs.denied = ["band/copy-1/setup.json"]
+  expect opened().copies() == ["copy-1"]
+}

@@ -73,7 +73,7 @@ fn main() -> u8 {
   }
 
   var app = App.new(folder, recalled)
-  app.warn_of_stale_sheets()
+  app.warn_on_opening()
   ending = run_on_screen(edit app) catch e {
     rescue(edit app)
     return io.report(1, "micplot: can't use the terminal: {e}")

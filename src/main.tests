@@ -354,3 +354,22 @@ test "whatever is in the folder, opening counts its copies and names the highest
     expect main_host().edit_disk((edit disk) => disk.files == before)
   })
 }
+
+test "copies and sheets that don't match are both pointed out" with scenarios {
+  scenarios.run(main, autostart: false, () => {
+    quit(make_band())
+    for name in ["copy-2", "copy-old"] {
+      write_file("band/{name}/setup.json", setup_file.encode(trio()))
+    }
+
+    write_file("band/copy-10/setup.json", "damaged")
+    write_file("band/copy-11/gone", "")
+    scenarios.remove_file("band/copy-11/gone")
+    write_file("band/copy-12", "a plain file")
+    _ = edit_by_hand("channels.csv")
+    expect screen(start()).lines().last_items(2).map(line => Text(line.trim())) == [
+      "Work was saved in 2 copies. The highest is the subfolder copy-10.",
+      "The saved sheets don't match this setup. Saving (s) will keep the old ones.",
+    ]
+  })
+}
