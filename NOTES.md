@@ -66,7 +66,7 @@
   saving will keep them. Files with their names in a folder that has no setup count as someone
   else's work.
 - A copy is a subfolder directly in the folder, named copy- and any digits, that has a setup.json or
-  can't be looked into. A copy's own copies are mentioned when it's opened. If the folder can't be
-  listed, it opens and says so. These messages last until the first command.
+  can't be looked into. A link isn't one. A copy's own copies are mentioned when it's opened. If the
+  folder can't be listed, it opens and says so. These messages last until the first command.
 - In channels.csv, a name or note that a spreadsheet would run as a formula, such as +48V, gets a '
   in front.

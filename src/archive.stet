@@ -1,4 +1,5 @@
 // The folder that holds one setup, and the sheets that are made from it.
+import file_details
 import io
 import ./channel_sheet
 import ./plot_sheet
@@ -86,8 +87,12 @@ fn is_copy(folder: Path, name: Str) -> Bool {
   digits = name.strip_prefix("copy-") else return false
   if digits.is_empty() or not digits.bytes.all(byte => byte.is_digit()) { return false }
 
-  // One that can't be looked into may still have work in it.
-  io.exists(setup_path(file_in(folder, name))) catch _ { true }
+  // A subfolder that can't be looked into may still have work in it. A link isn't a subfolder.
+  path = file_in(folder, name)
+  (file_details.metadata(path, false)?.kind is some(:folder)
+      and io.exists(setup_path(path))) catch _ {
+    true
+  }
 }
 
 // `as_copy` means that someone else's work was in the way, so the archive is now a new subfolder.

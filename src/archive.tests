@@ -360,3 +360,10 @@ test "a copy that can't be looked into still counts" {
   Fs.denied = ["band/copy-1/setup.json"]
   expect opened().copies() == ["copy-1"]
 }
+
+test "a link isn't taken for a copy" {
+  Fs.files["band/copy-1/setup.json"] = []
+  targets: List<Path> = ["copy-1", "copy-2", "../nowhere"]
+  file_details.make_symlink(targets[each(0..3)], "band/copy-2")
+  expect opened().copies() == ["copy-1"]
+}
