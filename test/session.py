@@ -8,6 +8,7 @@ import os
 import pty
 import random
 import select
+import signal
 import struct
 import subprocess
 import termios
@@ -15,13 +16,17 @@ import time
 from xml.etree import ElementTree
 
 
-def session(folder, keys):
-    """Types the keys once the screen is up, and waits for the program to end cleanly."""
+def session(folder, keys, hang_up_at=None):
+    """Types the keys once the screen is up, and returns the output when the program has ended.
+
+    The terminal is closed if it shows `hang_up_at`. Otherwise the program has to end cleanly.
+    """
     keyboard, terminal = pty.openpty()
     fcntl.ioctl(terminal, termios.TIOCSWINSZ, struct.pack("4H", 40, 120, 0, 0))
     started = time.monotonic()
     program = subprocess.Popen(
-        [os.environ["PROGRAM"], folder], stdin=terminal, stdout=terminal, stderr=terminal
+        [os.environ["PROGRAM"], folder], stdin=terminal, stdout=terminal, stderr=terminal,
+        start_new_session=True, preexec_fn=lambda: fcntl.ioctl(0, termios.TIOCSCTTY, 0),
     )
     os.close(terminal)
     output = b""
@@ -38,10 +43,15 @@ def session(folder, keys):
             if keys and b"Floor" in output:
                 os.write(keyboard, keys)
                 keys = b""
-        assert program.wait(10) == 0 and b"panic" not in output, output[-2000:]
+            if hang_up_at and hang_up_at in output:
+                os.close(keyboard)
+                break
+        expected = -signal.SIGHUP if hang_up_at else 0
+        assert program.wait(10) == expected and b"panic" not in output, output[-2000:]
     finally:
         program.kill()
     print(f"{folder}: {time.monotonic() - started:.2f} s")
+    return output
 
 
 def check_saved(folder):
@@ -110,8 +120,24 @@ assert check_saved("band") == {1: "42", 2: "0", 3: "0"}
 session("band", b"\t\t\tjjjqs")
 assert check_saved("band") == {1: "83", 2: "0", 3: "0"}
 
+# The terminal closes on an unsaved change, and the next opening says where that went.
+session("band", b"+", hang_up_at=b"unsaved")
+assert b"copy-1" in session("band", b"q") and check_saved("band/copy-1") == check_saved("band")
+
 os.mkdir("orchestra")
 with open("orchestra/setup.json", "w") as file:
     json.dump(orchestra(players=100, mics=200, screens=50), file)
 session("orchestra", b"l\x1b[Zl" + b"\x1b[Z" * 50 + b"l]zzzzz2\x1b[6~3\x1b[6~sq")
 assert len(check_saved("orchestra")) == 200
+
+# Both its sheets are edited, with bytes that aren't text, and are kept by "save and quit".
+edited = {}
+for name in ("channels.csv", "floor-plot.svg"):
+    with open(f"orchestra/{name}", "r+b") as file:
+        edited[name.replace(".", "-kept-1.")] = file.read() + b"\xff\x00 Gains"
+        file.write(b"\xff\x00 Gains")
+left_on_terminal = session("orchestra", b"lqs").split(b"\x1b[?1049l")[-1]
+for name, contents in edited.items():
+    with open(f"orchestra/{name}", "rb") as file:
+        assert file.read() == contents and name.encode() in left_on_terminal
+assert len(check_saved("orchestra")) == 200 and len(os.listdir("orchestra")) == 5
