@@ -1,14 +1,7 @@
 # Notes
 
 ## Open questions about the spec
-- **Do heights matter?** The spec speaks of a floor plot, so everything stands at one height and
-  screens are taller than any path. A delay for an overhead microphone is therefore too short,
-  unless it's placed at its real distance from the drums.
-- **Is "the worst" leak to be reduced outright, or next to the wanted instrument?** Next to the
-  wanted instrument, since the engineer sets the gain again after a turn. A suggested turn has to
-  help against both the worst leak and all the leaks together.
-- **How late is a leak, compared with what?** Both answers are shown: the time since it was played,
-  and the time since it reached that player's own nearest microphone.
+None.
 
 ## Rules that must always hold
 1. A suggested delay is a whole number of samples, and is never negative.
@@ -26,16 +19,21 @@
 ## Other rules
 - A player is a point that sounds the same in every direction. Loudness is dB SPL at one metre, and
   falls by 6 dB as the distance doubles. Pitch plays no part.
+- Everything stands at one height, and screens are taller than any path. So an overhead microphone's
+  delay is too short, unless it's placed at its real distance from the drums. The owner will ask for
+  heights separately.
 - Different players' leaks add by their power.
 - Levels are worked out in hundredths of a decibel and shown in tenths, so one that's near a tie can
-  be rounded the other way. It's still within 0.1 dB.
+  be rounded the other way. It's still within 0.1 dB, which is good enough.
 - A pattern's null is 25 dB deep, and no deeper.
 - A microphone on a player's very spot hears it on axis, as loud as from one centimetre.
 - A microphone is on one player or on none. Those on the same player are a group. One on none is a
   room microphone, which has no delay and no suggested turn. Removing a player makes its
   microphones room microphones.
 - The channel list says to invert a microphone that hears its player through a rear lobe.
-- Leaks' arrival times are given before any delay is applied.
+- A leak's lateness is shown both since it was played, and since it reached that player's own
+  nearest microphone. Both are before any delay is applied.
+- A turn reduces "the worst" leak next to the wanted instrument, and not outright.
 - A suggested turn keeps the wanted player within 45° of the axis. It gains at least 0.5 dB on the
   worst leak and 0.1 dB on all the leaks. Of those turns, it's the best against the worst leak,
   then against all of them, and then the smallest.
