@@ -84,9 +84,13 @@ Each proof is about the calls that finish. None says that the program can't pani
   Refusing a file that has lost a figure is only tested.
 - **Saving.** Only a save or a rescue changes files. A save writes only in a folder where it found
   no setup.json, or one that this run remembers, and a rescue only where it found none. Either
-  writes just setup.json and the two sheets there. A save moves to another folder only if it
-  succeeds and reports a copy. What a run remembers, the lock between looking and writing, sparing
-  someone else's sheets and the messages about a save are only tested.
+  replaces just setup.json and the two sheets there, and adds nothing but kept sheets. A save moves
+  to another folder only if it succeeds and reports a copy. What a run remembers, the lock between
+  looking and writing, sparing someone else's sheets and the messages about a save are only tested.
+- **Edited sheets.** A sheet is written only after that save has found it missing, or found it to be
+  exactly a sheet that this version writes, or saved all that it read of it in a new file. Kept
+  sheets are never replaced or removed. Which number one gets, that no others are kept, and that
+  the new file outlasts a power cut are only tested.
 - **Unsaved changes.** No command quits with unsaved changes, except discarding them. If the session
   ends other than by quitting, they're written to disk or else printed. Noticing that there are
   any, which key gives which command, and finishing soon enough after a signal are only tested.
@@ -98,7 +102,9 @@ Each proof is about the calls that finish. None says that the program can't pani
 - The keys and forms are tried one by one, and in random runs.
 - Saving is tried with disk faults, power cuts and several runs at once. On a network disk, the lock
   may not keep out a run on another machine.
-- test/session.py types into the built program, and checks the files that it saves.
+- Saves with edits between them are compared with a plain model of the folder.
+- Finding a folder's copies, and what's said of them, are tried on generated folders.
+- test/session.py types into the built program, hangs up on it, and checks the files that it saves.
 
 ## Where things are in src/
 | Modules | What they do |

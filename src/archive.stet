@@ -42,6 +42,7 @@ fn file_in(folder: Path, name: Str) -> Path { "{folder}/{name}" }
 fn read_if_there(path: Path) -> List<u8>? {
   // A file that can't be read isn't taken for a missing one.
   claim if succeeds and result is none { io.read(path) failed io.Error { reason: :missing, .. } }
+  claim if succeeds and result is some(bytes) { io.read(path) returned bytes }
 
   io.read(path) catch io.Error { reason: :missing, .. } { return none }
 }
