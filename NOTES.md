@@ -56,7 +56,7 @@ None.
 - Sheets are kept before anything is replaced, so one that can't be read or kept stops the setup
   from being saved too. Each try that fails after keeping a sheet can leave another kept one.
 - A save names the sheets that it kept even if it then fails. The latest save's are printed again
-  when the program ends.
+  on quitting.
 - A setup file that's damaged, lacks a figure or a list, or has a field that this version doesn't
   know, is refused and left alone. It may lack the title or notes, and a microphone with no "wanted"
   is a room microphone.

@@ -70,8 +70,7 @@ pub type Command =
   | save_and_quit
   | discard_and_quit
 
-// Says what else is in the folder. The setup itself has been read, so nothing here stops it
-// opening.
+// The setup itself has been read, so a sheet or a copy that can't be is no reason to stop.
 pub fn App.warn_on_opening(edit self) {
   warnings = [@warning_of_copies(), @warning_of_sheets()].filter_map(warning => copy warning)
   if not warnings.is_empty() { @notice = :refused(warnings.join("\n")) }

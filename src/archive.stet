@@ -90,10 +90,9 @@ fn is_copy(folder: Path, name: Str) -> Bool {
 
   // A subfolder that can't be looked into may still have work in it. A link isn't a subfolder.
   path = file_in(folder, name)
-  (file_details.metadata(path, false)?.kind is some(:folder)
-      and io.exists(setup_path(path))) catch _ {
-    true
-  }
+  details = file_details.metadata(path, follow: false) catch _ { return true }
+  if details?.kind is not some(:folder) { return false }
+  io.exists(setup_path(path)) catch _ { true }
 }
 
 // `as_copy` means that someone else's work was in the way, so the archive is now a new subfolder.

@@ -79,11 +79,13 @@ fn main() -> u8 {
     return io.report(1, "micplot: can't use the terminal: {e}")
   }
 
-  // After "save and quit", there was no time to read this on the screen.
-  for name in app.archive.kept { io.print_error("micplot: the old sheet is kept as {name}") }
-
   // Quitting asks about unsaved changes first.
-  if ending is :quit { return 0 }
+  if ending is :quit {
+    // After "save and quit", there was no time to read this on the screen.
+    for name in app.archive.kept { io.print_error("micplot: the old sheet is kept as {name}") }
+    return 0
+  }
+
   rescue(edit app)
   130  // as a shell reports Ctrl-C
 }
