@@ -5,28 +5,40 @@ None.
 
 ## Rules that must always hold
 1. A suggested delay is a whole number of samples, and is never negative.
-2. With the suggested delays, every microphone on an instrument lines up with the farthest one.
-3. A screen reduces only the sound whose path crosses it.
-4. A suggested turn always improves the wanted instrument's level relative to the leaks.
+2. With the suggested delays, every microphone on an instrument lines up with the farthest one in
+   space.
+3. A screen reduces only the sound whose path crosses it. It never reduces sound that passes over
+   it, and always reduces sound that goes through it.
+4. A suggested turn, tilt included, always improves the wanted instrument's level relative to the
+   leaks.
 5. Every other player is listed as a leak into a microphone, with the loudest first.
 6. A saved setup comes back exactly as it was, and no save destroys work that I haven't seen.
-7. Nothing stands outside the room, and no two microphones share a channel.
+7. Nothing is beyond the walls, the floor or the ceiling, and no two microphones share a channel.
 8. No save destroys anything that I wrote in a sheet, even if the disk fills or the power fails
    partway. It's in the sheet or in a kept one.
 9. Saving again and again, with no edit by hand and no failure, leaves no extra files.
 10. Work that went into a copy is pointed out when I next open the folder.
+11. A setup saved before heights comes back with the same levels, times, delays and polarities.
 
 ## Other rules
 - A player is a point that sounds the same in every direction. Loudness is dB SPL at one metre, and
   falls by 6 dB as the distance doubles. Pitch plays no part.
-- Everything stands at one height, and screens are taller than any path. So an overhead microphone's
-  delay is too short, unless it's placed at its real distance from the drums. The owner will ask for
-  heights separately.
+- Levels, times, delays and polarity use true distances and angles in space.
+- The ceiling is from 1 to 500 m. Players and microphones are anywhere from the floor to the
+  ceiling. A screen stands on the floor, and is from 1 cm tall up to the ceiling. So the ceiling
+  can't come down past anything, even a screen that only reaches it because its height was assumed.
+- A tilt is in whole degrees, from -90 (straight down) to 90. The keys stop at those, and a form
+  refuses anything beyond.
+- A new player or room microphone is at 1.00 m, and a new microphone on a player is at that player's
+  height. All start level.
+- Aiming at a player sets the direction and the tilt, to the nearest degree. Straight above or below
+  the player, the direction is kept. On the player's very spot, both become 0.
 - Different players' leaks add by their power.
 - Levels are worked out in hundredths of a decibel and shown in tenths, so one that's near a tie can
   be rounded the other way. It's still within 0.1 dB, which is good enough.
 - A pattern's null is 25 dB deep, and no deeper.
-- A microphone on a player's very spot hears it on axis, as loud as from one centimetre.
+- A microphone on a player's very spot hears it on axis, as loud as from one centimetre. One above
+  or below the player isn't on that spot.
 - A microphone is on one player or on none. Those on the same player are a group. One on none is a
   room microphone, which has no delay and no suggested turn. Removing a player makes its
   microphones room microphones.
@@ -34,19 +46,30 @@ None.
 - A leak's lateness is shown both since it was played, and since it reached that player's own
   nearest microphone. Both are before any delay is applied.
 - A turn reduces "the worst" leak next to the wanted instrument, and not outright.
-- A suggested turn keeps the wanted player within 45° of the axis. It gains at least 0.5 dB on the
-  worst leak and 0.1 dB on all the leaks. Of those turns, it's the best against the worst leak,
-  then against all of them, and then the smallest.
+- A suggested turn changes the direction, the tilt or both, by whole degrees. It keeps the wanted
+  player within 45° of the axis, in space. It gains at least 0.5 dB on the worst leak and 0.1 dB on
+  all the leaks. Of those turns, it's the best against the worst leak, then against all of them,
+  then the smallest with its two changes added, and then the one with the smaller tilt change. Any
+  tie that's left goes anticlockwise, and then down.
+- It changes both only if no turn of one alone qualifies, or if it gains at least 0.5 dB more on the
+  worst leak than the best of those.
+- A screen reduces a path that crosses it as seen from above, and is no higher there than its top.
+  Its panel also lists the leaks that pass over it, each with the least height in whole centimetres
+  that would catch it. A player's path to its own microphone isn't a leak, so it isn't among those.
 - The losses of several screens on one path add up. A path that runs along a screen, or starts or
   ends on it, doesn't cross it. One that exactly touches an end crosses only if the screen lies to
   its right, so that two screens joined end to end count once.
 - Places and a screen's ends are whole centimetres. Things may overlap.
-- A new room is 8 by 6 m, at 24 °C and 48 kHz. A side can be up to 500 m, a level 0 to 194 dB, the
-  temperature -50 to 60 °C and the sample rate 8 to 768 kHz, which keeps the arithmetic exact.
+- A new room is 8 by 6 m and 3 m high, at 24 °C and 48 kHz. A side can be up to 500 m, a level 0 to
+  194 dB, the temperature -50 to 60 °C and the sample rate 8 to 768 kHz, which keeps the arithmetic
+  exact.
 - Players' names are unique. A new microphone takes the lowest free channel, and removing one
   renumbers nothing. Screens are numbered by their order.
-- A new screen is 1.2 m wide and takes off 10 dB. It stands across the selected microphone's worst
-  leak if it fits there.
+- A new screen is 1.2 m wide and takes off 10 dB. It's 2 m tall, or reaches a lower ceiling. It
+  stands across the selected microphone's worst leak if it fits there, even if that passes over it.
+- Both plots draw a pattern as it picks up at the microphone's own height, so a cardioid that points
+  straight down is a circle, and a figure-8 is a dot. A microphone straight above or below a player
+  leaves both the channel number and the name readable.
 - Nothing is saved until asked, except after an interruption. In a folder that has no setup yet,
   that goes in the folder itself, unless another run is saving there. If the disk refuses it, the
   setup is printed.
@@ -60,6 +83,10 @@ None.
 - A setup file that's damaged, lacks a figure or a list, or has a field that this version doesn't
   know, is refused and left alone. It may lack the title or notes, and a microphone with no "wanted"
   is a room microphone.
+- A setup file with no ceiling, height or tilt at all was saved before heights. It opens with a
+  3.00 m ceiling, players and microphones level at 1.00 m, and screens up to the ceiling. That isn't
+  an unsaved change, but until it's saved again, each opening says that its heights are assumed. A
+  file that has some of those figures and lacks others is damaged.
 - Recalling a setup warns if its sheets aren't exactly what this version would write, and says that
   saving will keep them. Files with their names in a folder that has no setup count as someone
   else's work.
