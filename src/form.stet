@@ -1,8 +1,8 @@
 // The exact details of the room or of one thing in it, as text that the engineer can type over.
 import ./edits
-import ./geometry { Bearing, Coordinate, Metres, Point, metres }
+import ./geometry { Bearing, Coordinate, Height, Metres, Point, Tilt, metres }
 import ./setup {
-  Celsius, Channel, Item, Length, Mic, Player, Refusal, Room, SampleRate, Screen, Setup,
+  Ceiling, Celsius, Channel, Item, Length, Mic, Player, Refusal, Room, SampleRate, Screen, Setup,
   WholeDecibels, refused,
 }
 
@@ -12,11 +12,14 @@ pub table Field | label: Str        | unit: Str | expected: Str {
   channel       | "Channel"         | ""        | "a whole number from 1"
   x             | "From left wall"  | "m"       | "metres inside the room, such as 2.35"
   y             | "From top wall"   | "m"       | "metres inside the room, such as 2.35"
+  height        | "Height"          | "m"       | "metres inside the room, such as 1.35"
   aim           | "Direction"       | "°"       | "whole degrees from 0 to 359"
+  tilt          | "Tilt"            | "°"       | "whole degrees from -90 (straight down) to 90"
   loudness      | "Loudness at 1 m" | "dB"      | "whole decibels from 0 to 194"
   loss          | "Loss"            | "dB"      | "whole decibels from 0 to 194"
   width         | "Width"           | "m"       | "metres from 0.01 to 500"
   depth         | "Depth"           | "m"       | "metres from 0.01 to 500"
+  ceiling       | "Ceiling"         | "m"       | "metres from 1 to 500"
   temperature   | "Temperature"     | "°C"      | "whole degrees from -50 to 60"
   sample_rate   | "Sample rate"     | "Hz"      | "a whole number from 8000 to 768000"
 }
@@ -35,6 +38,7 @@ pub fn Form.new(setup: Setup, item: Item?) -> Form {
       (:depth, metres(setup.room.depth)),
       (:temperature, "{setup.room.temperature}"),
       (:sample_rate, "{setup.sample_rate}"),
+      (:ceiling, metres(setup.room.ceiling)),
     ]
     some(:player(index)) => {
       player = setup.players[index]
@@ -54,6 +58,11 @@ pub fn Form.new(setup: Setup, item: Item?) -> Form {
   if item is some(placed) {
     at = setup.place_of(placed)
     entries += [Entry { field: :x, text: metres(at.x) }, Entry { field: :y, text: metres(at.y) }]
+    entries.push(Entry { field: :height, text: metres(setup.height_of(placed)) })
+  }
+
+  if item is some(:mic(index)) {
+    entries.push(Entry { field: :tilt, text: "{setup.mics[index].tilt}" })
   }
 
   Form { item, entries }
@@ -66,21 +75,29 @@ pub fn Form.fill_in(self, edit draft: Setup) {
       (draft.title, draft.notes) = (@text(:name), @text(:notes))
       draft.sample_rate = SampleRate.of(@number(:sample_rate)) else fail invalid(:sample_rate)
       temperature = Celsius.of(@number(:temperature)) else fail invalid(:temperature)
-      draft.room = Room { width: @length(:width), depth: @length(:depth), temperature }
+      ceiling = Ceiling.of(@centimetres(:ceiling)) else fail invalid(:ceiling)
+      draft.room = Room { width: @length(:width), depth: @length(:depth), ceiling, temperature }
     }
     some(:player(index)) => {
       name = @text(:name)
       edits.retarget(edit draft, draft.players[index].name, name)
-      draft.players[index] = Player { name, at: @place(), loudness: @decibels(:loudness) }
+      draft.players[index] = Player {
+        name,
+        at: @place(),
+        height: @height(),
+        loudness: @decibels(:loudness),
+      }
     }
     some(:mic(index)) => {
       edit mic = draft.mics[index]
       mic.channel = Channel.of(@number(:channel)) else fail invalid(:channel)
       (mic.name, mic.notes, mic.at, mic.aim) = (@text(:name), @text(:notes), @place(), @aim())
+      mic.height = @height()
+      mic.tilt = Tilt.of(@number(:tilt)) else fail invalid(:tilt)
     }
     some(:screen(index)) => {
       (width, loss) = (@length(:width), @decibels(:loss))
-      draft.screens[index] = Screen { at: @place(), facing: @aim(), width, loss }
+      draft.screens[index] = Screen { at: @place(), facing: @aim(), width, height: @height(), loss }
     }
   }
 }
@@ -107,6 +124,8 @@ fn Form.decibels(self, field: Field) -> WholeDecibels {
 }
 
 fn Form.aim(self) -> Bearing { Bearing.of(@number(:aim)) else fail invalid(:aim) }
+
+fn Form.height(self) -> Height { Height.of(@centimetres(:height)) else fail invalid(:height) }
 
 fn Form.place(self) -> Point {
   x = Coordinate.of(@centimetres(:x)) else fail invalid(:x)

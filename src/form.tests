@@ -78,6 +78,13 @@ test "a value just outside its range is refused, and its field is named" {
     (:player(0), :loudness, "195"),
     (:screen(0), :loss, "-1"),
     (:mic(0), :y, "1000.01"),
+    (none, :ceiling, "0.99"),
+    (none, :ceiling, "500.01"),
+    (:mic(0), :tilt, "91"),
+    (:mic(0), :tilt, "-91"),
+    (:mic(0), :tilt, "4.5"),
+    (:player(0), :height, "1000.01"),
+    (:screen(0), :height, "1.234"),
   ]
   for (item, field, text) in cases {
     _ = filled(item, [(field, text)]) catch refusal {
@@ -87,4 +94,16 @@ test "a value just outside its range is refused, and its field is named" {
 
     panic("{text} was accepted")
   }
+}
+
+test "the forms take the ceiling, each height and the tilt" {
+  var room = trio(), player = trio(), mic = trio(), screen = trio()
+  room.room.ceiling = 425
+  player.players[1].height = 40
+  (mic.mics[1].height, mic.mics[1].tilt) = (180, -90)
+  screen.screens[0].height = 69
+  expect filled(none, [(:ceiling, "4.25")]) == room
+  expect filled(:player(1), [(:height, "0.4")]) == player
+  expect filled(:mic(1), [(:height, "1.80"), (:tilt, "-90")]) == mic
+  expect filled(:screen(0), [(:height, "0.69")]) == screen
 }

@@ -1,4 +1,4 @@
-// Places and directions on the floor, as seen from above.
+// Places and directions, on the floor as seen from above, and in space.
 
 // Whole centimetres. This range keeps a squared distance in micrometres inside an Int.
 pub type Coordinate = Int where -100_000 <= it <= 100_000
@@ -8,6 +8,13 @@ pub data Point { x: Coordinate, y: Coordinate }
 
 // Whole degrees, clockwise from the top of the plot.
 pub type Bearing = Int where 0 <= it < 360
+
+// Whole centimetres above the floor. It reaches past the floor and any ceiling, as a Coordinate
+// does past the walls, so that a setup's check can refuse it in the same way.
+pub type Height = Int where -1_000 <= it <= 100_000
+
+// Whole degrees above level.
+pub type Tilt = Int where -90 <= it <= 90
 
 pub type Micrometres = Int where 0 <= it <= 3_037_000_499
 

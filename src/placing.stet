@@ -1,7 +1,7 @@
 // Adds players, microphones and screens, each at a sensible first place.
 import ./geometry { Bearing, Point, nearest }
 import ./leaks { hear }
-import ./setup { Channel, Item, Mic, Player, Room, Screen, Setup, WholeDecibels }
+import ./setup { Channel, Item, Length, Mic, Player, Room, Screen, Setup, WholeDecibels }
 
 // Typical levels at one metre, to start from.
 pub table Instrument | key: Char | label: Str   | loudness: WholeDecibels {
@@ -19,6 +19,7 @@ pub table Instrument | key: Char | label: Str   | loudness: WholeDecibels {
 
 const mic_spacing = 30
 const screen_width = 120
+const screen_height = 200
 const screen_loss = 10
 
 pub fn add_player(edit setup: Setup, instrument: Instrument) -> Item {
@@ -42,7 +43,8 @@ pub fn add_mic(edit setup: Setup, selected: Item?) -> Item {
     player = setup.players[index]
     at = in_front_of(setup.room, player.at, mic_spacing * (setup.mics_on(player).size + 1))
     name = unused_name(player.name, names)
-    Mic { channel, name, at, aim: facing(at, player.at), pattern: :cardioid, wanted: player.name }
+    (height, aim) = (player.height, facing(at, player.at))
+    Mic { channel, name, at, height, aim, pattern: :cardioid, wanted: player.name }
   } else {
     Mic { channel, name: unused_name("Room", names), at: open_floor(setup), aim: 0, pattern: :omni }
   }
@@ -61,15 +63,20 @@ pub fn add_screen(edit setup: Setup, selected: Item?) -> Item {
 
   at = open_floor(setup)
   width = min(screen_width, max(1, 2 * min(at.x, setup.room.width - at.x)))
-  setup.screens.push(in_the_way else Screen { at, facing: 0, width, loss: screen_loss })
+  setup.screens.push(in_the_way else new_screen(setup.room, at, 0, width))
   :screen(setup.screens.size - 1)
+}
+
+fn new_screen(room: Room, at: Point, direction: Bearing, width: Length) -> Screen {
+  height = min(screen_height, room.ceiling)
+  Screen { at, facing: direction, width, height, loss: screen_loss }
 }
 
 // Returns none if there's no leak, or if the screen wouldn't fit.
 fn across_worst_leak(setup: Setup, mic: Mic) -> Screen? {
   source = setup.players[(try hear(setup, mic).leaks.first()).player].at
   at = Point { x: (source.x + mic.at.x) / 2, y: (source.y + mic.at.y) / 2 }
-  screen = Screen { at, facing: facing(at, source), width: screen_width, loss: screen_loss }
+  screen = new_screen(setup.room, at, facing(at, source), screen_width)
   span = screen.span()
   if setup.room.contains(span.from) and setup.room.contains(span.to) { screen } else { none }
 }

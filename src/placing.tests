@@ -1,4 +1,4 @@
-import ./samples { quartet, trio }
+import ./samples { quartet, raised_quartet, trio }
 
 test "players get their own names and their own floor" {
   var band = Setup {}
@@ -60,5 +60,20 @@ test "a new screen is square to a leak that comes at a slant" {
   var band = quartet()
   _ = add_screen(edit band, :mic(0))
   expect band.screens[2]
-    == Screen { at: Point { x: 585, y: 472 }, facing: 123, width: 120, loss: 10 }
+    == Screen { at: Point { x: 585, y: 472 }, facing: 123, width: 120, height: 200, loss: 10 }
+}
+
+test "a new microphone is level at its player's height, and anything else new is at 1 m" {
+  var band = raised_quartet()
+  for selected in [some(Item.player(2)), some(:mic(1)), none] { _ = add_mic(edit band, selected) }
+  expect band.mics[5..].map(mic => (mic.height, mic.tilt)) == [(130, 0), (80, 0), (100, 0)]
+  _ = add_player(edit band, :organ)
+  expect band.players[4].height == 100
+}
+
+test "a new screen is 2 m tall, or reaches a lower ceiling" {
+  (ceiling, height) = each((300, 200), (200, 200), (150, 150))
+  var band = Setup { ..trio(), room: Room { ceiling }, screens: [] }
+  _ = add_screen(edit band, each(some(Item.mic(2)), none))
+  expect band.screens[0].height == height
 }

@@ -1,5 +1,5 @@
 // Setups that several modules' tests share.
-import ./geometry { Bearing, Point }
+import ./geometry { Bearing, Point, Tilt }
 import ./pattern { Pattern }
 import ./setup { Celsius, Mic, Player, Room, SampleRate, Screen, Setup, WholeDecibels }
 
@@ -57,38 +57,74 @@ pub fn quartet() -> Setup {
   }
 }
 
+// The quartet on stands and risers, with no two heights or tilts alike.
+pub fn raised_quartet() -> Setup {
+  var band = quartet()
+  band.room.ceiling = 345
+  for at, height in [80, 45, 130, 162] { band.players[at].height = height }
+  for at, (height, tilt) in [(168, -12), (215, -40), (60, -25), (122, 7), (290, -90)] {
+    (band.mics[at].height, band.mics[at].tilt) = (height, tilt)
+  }
+
+  (band.screens[0].height, band.screens[1].height) = (120, 185)
+  band
+}
+
 // Places are on a coarse grid, so that things often line up or share a spot.
 pub type GridLine = Int where 0 <= it <= 12
 pub type ScreenWidth = Int where 1 <= it <= 200
-pub data Spot { column: GridLine, row: GridLine }
+pub type Level = Int where 0 <= it <= 6
+pub data Spot { column: GridLine, row: GridLine, level: Level }
 
 fn Spot.point(self) -> Point { Point { x: 100 + 37 * @column, y: 100 + 31 * @row } }
+
+fn Spot.height(self) -> Int { 50 * @level }
 
 // A valid setup, in a form that can be generated.
 pub data Sketch {
   temperature: Celsius,
   sample_rate: SampleRate,
   players: List<(Spot, WholeDecibels)>,
-  mics: List<(Spot, Bearing, Pattern, u8)>,
+  mics: List<(Spot, Bearing, Tilt, Pattern, u8)>,
   screens: List<(Spot, Bearing, ScreenWidth, WholeDecibels)>,
 }
 
 pub fn Sketch.setup(self) -> Setup {
   var setup = Setup { room: Room { temperature: @temperature }, sample_rate: @sample_rate }
   for at, (spot, loudness) in @players {
-    setup.players.push(Player { name: "Player {at}", at: spot.point(), loudness })
+    setup.players.push(Player {
+      name: "Player {at}",
+      at: spot.point(),
+      height: spot.height(),
+      loudness,
+    })
   }
 
-  for at, (spot, aim, pattern, choice) in @mics {
+  for at, (spot, aim, tilt, pattern, choice) in @mics {
     wanted = setup.players.get(choice % (@players.size + 1)).map(player => copy player.name)
 
     // The channels have gaps, and aren't in the list's order.
     channel = if at % 2 == 0 { 2 * @mics.size - at } else { at }
-    setup.mics.push(Mic { channel, name: "Mic", at: spot.point(), aim, pattern, wanted })
+    setup.mics.push(Mic {
+      channel,
+      name: "Mic",
+      at: spot.point(),
+      height: spot.height(),
+      aim,
+      tilt,
+      pattern,
+      wanted,
+    })
   }
 
   for (spot, facing, width, loss) in @screens {
-    setup.screens.push(Screen { at: spot.point(), facing, width, loss })
+    setup.screens.push(Screen {
+      at: spot.point(),
+      facing,
+      width,
+      height: max(spot.height(), 1),
+      loss,
+    })
   }
 
   setup

@@ -1,10 +1,13 @@
 // Everything that the engineer has placed or chosen. Levels and delays are worked out from this.
 import json { Json }
-import ./geometry { Bearing, Point, Segment }
+import ./geometry { Bearing, Height, Point, Segment, Tilt }
 import ./pattern { Pattern }
 
 // Centimetres. Half of a Coordinate's range, which leaves room for the ends of a screen.
 pub type Length = Int where 1 <= it <= 50_000
+
+// Centimetres.
+pub type Ceiling = Int where 100 <= it <= 50_000
 
 // Whole decibels. Air can't carry a sound above 194 dB.
 pub type WholeDecibels = Int where 0 <= it <= 194
@@ -13,28 +16,44 @@ pub type Celsius = Int where -50 <= it <= 60
 pub type SampleRate = Int where 8_000 <= it <= 768_000
 pub type Channel = Int where it >= 1
 
-pub data Room { width: Length = 800, depth: Length = 600, temperature: Celsius = 24 }
+// A setup that was saved before heights gets the defaults for the ceiling, each height and the
+// tilt.
+pub data Room {
+  width: Length = 800,
+  depth: Length = 600,
+  ceiling: Ceiling = 300,
+  temperature: Celsius = 24,
+}
 
 pub fn Room.contains(self, point: Point) -> Bool {
   0 <= point.x <= @width and 0 <= point.y <= @depth
 }
 
 // `loudness` is the sound pressure level at one metre.
-pub data Player { name: Text, at: Point, loudness: WholeDecibels }
+pub data Player { name: Text, at: Point, height: Height = 100, loudness: WholeDecibels }
 
 // `wanted` is the name of the player that this microphone is for. A room microphone has none.
 pub data Mic {
   channel: Channel,
   name: Text,
   at: Point,
+  height: Height = 100,
   aim: Bearing,
+  tilt: Tilt = 0,
   pattern: Pattern,
   wanted: Text? = none,
   notes: Text = "",
 }
 
-// `at` is the screen's middle, and `loss` is what it takes off the sound that crosses it.
-pub data Screen { at: Point, facing: Bearing, width: Length, loss: WholeDecibels }
+// `at` is the screen's middle, and `loss` is what it takes off the sound that crosses it. It stands
+// on the floor, and `height` is its top.
+pub data Screen {
+  at: Point,
+  facing: Bearing,
+  width: Length,
+  height: Height = 300,
+  loss: WholeDecibels,
+}
 
 pub fn Screen.span(self) -> Segment { Segment.across(@at, @facing, @width) }
 
@@ -86,6 +105,14 @@ pub fn Setup.place_of(self, item: Item) -> Point {
   }
 }
 
+pub fn Setup.height_of(self, item: Item) -> Height {
+  match item {
+    :player(index) => @players[index].height
+    :mic(index) => @mics[index].height
+    :screen(index) => @screens[index].height
+  }
+}
+
 // Why a change or a file was refused, in words for the engineer.
 pub data Refusal { message: Text }
 
@@ -94,8 +121,8 @@ pub fn refused(take message: Text) -> Refusal { Refusal { message } }
 // Nothing is outside the room, no channel or player's name is shared, and no microphone is on a
 // player who isn't there.
 pub spec fn makes_sense(setup: Setup) -> Bool {
-  every player in setup.players { is_inside(setup.room, player.at) }
-    and every mic in setup.mics { is_inside(setup.room, mic.at) }
+  every player in setup.players { is_inside(setup.room, player.at, player.height) }
+    and every mic in setup.mics { is_inside(setup.room, mic.at, mic.height) }
     and every screen in setup.screens { stands_inside(setup.room, screen) }
     and every i, mic in setup.mics {
       every j in 0..i { setup.mics[j].channel != mic.channel }
@@ -108,15 +135,16 @@ pub spec fn makes_sense(setup: Setup) -> Bool {
     }
 }
 
-spec fn is_inside(room: Room, point: Point) -> Bool {
-  point.x >= 0 and point.y >= 0 and point.x <= room.width and point.y <= room.depth
+spec fn is_inside(room: Room, point: Point, height: Height) -> Bool {
+  0 <= point.x <= room.width and 0 <= point.y <= room.depth and 0 <= height <= room.ceiling
 }
 
 spec fn stands_inside(room: Room, screen: Screen) -> Bool {
-  is_inside(room, screen.at)
+  screen.height >= 1
+    and is_inside(room, screen.at, screen.height)
     and screen.span() returns _
-    and is_inside(room, screen.span().from)
-    and is_inside(room, screen.span().to)
+    and is_inside(room, screen.span().from, screen.height)
+    and is_inside(room, screen.span().to, screen.height)
 }
 
 // Every change, and every file that's read, goes through this. It also refuses text that's blank or
@@ -130,7 +158,7 @@ pub fn Setup.check(self) {
   var names = Set<Text>()
   for done, player in @players {
     invariant every other in @players[..done] {
-      is_inside(@room, other.at) and names.has(other.name)
+      is_inside(@room, other.at, other.height) and names.has(other.name)
     }
 
     invariant every name in names {
@@ -147,13 +175,13 @@ pub fn Setup.check(self) {
     }
 
     names.add(player.name)
-    @room.check_contains(player.at, player.name)
+    @room.check_contains(player.at, player.height, player.name)
   }
 
   var channels = Set<Channel>()
   for done, mic in @mics {
     invariant every other in @mics[..done] {
-      is_inside(@room, other.at) and channels.has(other.channel)
+      is_inside(@room, other.at, other.height) and channels.has(other.channel)
     }
 
     invariant every other in @mics[..done] {
@@ -175,22 +203,26 @@ pub fn Setup.check(self) {
       fail refused("No player is called {name}.")
     }
 
-    @room.check_contains(mic.at, "Channel {mic.channel}")
+    @room.check_contains(mic.at, mic.height, "Channel {mic.channel}")
   }
 
   for index, screen in @screens {
     invariant every other in @screens[..index] { stands_inside(@room, other) }
 
-    // The middle comes first, since the ends of a screen that's far outside may not be Points.
     name = "Screen {index + 1}"
-    @room.check_contains(screen.at, name)
-    @room.check_contains(screen.span().from, name)
-    @room.check_contains(screen.span().to, name)
+    if screen.height < 1 { fail refused("{name} can't be less than 1 cm tall.") }
+
+    // The middle comes first, since the ends of a screen that's far outside may not be Points.
+    @room.check_contains(screen.at, screen.height, name)
+    @room.check_contains(screen.span().from, screen.height, name)
+    @room.check_contains(screen.span().to, screen.height, name)
   }
 }
 
-fn Room.check_contains(self, point: Point, name: Str) {
-  if not @contains(point) { fail refused("{name} can't be outside the room.") }
+fn Room.check_contains(self, point: Point, height: Height, name: Str) {
+  if not (@contains(point) and 0 <= height <= @ceiling) {
+    fail refused("{name} can't be outside the room.")
+  }
 }
 
 fn check_name(name: Str, what: Str) {

@@ -51,3 +51,23 @@ test "no name or note can hold what would garble the terminal or the plot" {
 
   expect problem(band).ends_with("can't hold control characters.")
 }
+
+test "the floor and the ceiling are part of the room, and nothing goes beyond them" {
+  (height, is_inside) = each((-1, false), (0, true), (300, true), (301, false))
+  var player = trio(), mic = trio()
+  (player.players[1].height, mic.mics[3].height) = (height, height)
+  expect problem(player) == if is_inside { "" } else { "Bass can't be outside the room." }
+  expect problem(mic) == if is_inside { "" } else { "Channel 4 can't be outside the room." }
+}
+
+test "a screen is from 1 cm tall up to the ceiling" {
+  (height, message) = each(
+    (0, "Screen 1 can't be less than 1 cm tall."),
+    (1, ""),
+    (300, ""),
+    (301, "Screen 1 can't be outside the room."),
+  )
+  var band = trio()
+  band.screens[0].height = height
+  expect problem(band) == message
+}

@@ -38,4 +38,20 @@ fn check_complete(bytes: [u8]) {
   for name in ["width", "depth", "temperature"] { _ = file.at("room").at(name).int() }
   _ = file.at("sample_rate").int()
   for name in ["players", "mics", "screens"] { _ = file.at(name).items() }
+
+  // A file that was saved before heights has none of them. Any other needs them all.
+  figures = height_figures(file)
+  if figures.all(figure => figure.value() is :missing) { return }
+  for figure in figures { _ = figure.int() }
+}
+
+// Returns where the file should have its ceiling, and each height and tilt.
+fn height_figures(file: json.Doc) -> List<json.Node> {
+  var figures: List<json.Node> = [file.at("room").at("ceiling")]
+  for name in ["players", "mics", "screens"] {
+    for item in file.at(name).items() { figures.push(item.at("height")) }
+  }
+
+  for mic in file.at("mics").items() { figures.push(mic.at("tilt")) }
+  figures
 }

@@ -1,4 +1,4 @@
-import ./samples { Sketch, trio }
+import ./samples { Sketch, raised_quartet, trio }
 import ./setup { Refusal }
 
 test "a setup reads back as it was" (sketch: Sketch) {
@@ -18,12 +18,19 @@ test "a file from the first version is recalled" {
   expect band.room.temperature == 29 and band.sample_rate == 44_100
   expect band.mics[0].pattern == :figure_8 and band.wanted_by(band.mics[0]) == 0
   expect band.screens[0].facing == 90
+
+  // It had no heights.
+  expect band.room.ceiling == 300 and band.screens[0].height == 300
+  expect band.players[0].height == 100 and band.mics[0].height == 100 and band.mics[0].tilt == 0
 }
 
 test "a damaged file is refused" {
   (good, bad) = each(
     (`"aim": 180`, `"aim": 360`),
     (`"x": 600`, `"x": 900`),
+    (`"tilt": 0`, `"tilt": 91`),
+    (`"height": 100`, `"height": 301`),
+    (`"ceiling": 300`, `"ceiling": 299`),
     (`"wanted": "Voice"`, `"wanted": "Tuba"`),
     (`"title"`, `"heading"`),
     ("]\n}", ""),
@@ -64,11 +71,19 @@ fn losses(whole: json.Tree) -> List<(Text, json.Tree)> {
 }
 
 test "no figure or list that a file has lost is made up" {
-  whole = json.Tree.read_json(encode(each(trio(), Setup {}))) else panic("it's JSON")
+  band = each(trio(), raised_quartet(), Setup {})
+  whole = json.Tree.read_json(encode(band)) else panic("it's JSON")
   expect not losses(whole).is_empty()
   for (name, damaged) in losses(whole) {
     // Words can be left out, and a room microphone is written with no `wanted`.
     if name is "title" | "notes" | "wanted" { continue }
+
+    // An empty room without its ceiling is just what was saved before heights.
+    if band == Setup {} and not damaged.json().contains("ceiling") and name == "ceiling" {
+      expect decode(damaged.json()) == band
+      continue
+    }
+
     expect decode(damaged.json()) fails Refusal { .. }
   }
 }
@@ -76,4 +91,21 @@ test "no figure or list that a file has lost is made up" {
 test "a file that an editor has rewritten is still recalled" {
   text = encode(trio())
   expect decode(each("\u{feff}{text}", text.replace("\n", "\r\n"), json.encode(trio()))) == trio()
+}
+
+test "a file that has only one of its heights, its tilts and its ceiling is damaged" {
+  var lines = encode(trio()).lines().map(line => Text(line))
+  figures = List.filled_by(lines.size, at => at).filter(at => {
+    [`"ceiling"`, `"height"`, `"tilt"`].any(name => lines[at].contains(name))
+  })
+
+  expect figures.size == 13
+  kept = each(0..13)
+  for index, at in figures {
+    if index != kept { lines[at] = "" }
+  }
+
+  expect decode(lines.join("\n")) fails Refusal { .. }
+  lines[figures[kept]] = ""
+  expect decode(lines.join("\n")) == trio()
 }
