@@ -72,8 +72,14 @@ pub type Command =
 
 // The setup itself has been read, so a sheet or a copy that can't be is no reason to stop.
 pub fn App.warn_on_opening(edit self) {
-  warnings = [@warning_of_copies(), @warning_of_sheets()].filter_map(warning => copy warning)
+  possible = [@warning_of_heights(), @warning_of_copies(), @warning_of_sheets()]
+  warnings = possible.filter_map(warning => copy warning)
   if not warnings.is_empty() { @notice = :refused(warnings.join("\n")) }
+}
+
+fn App.warning_of_heights(self) -> Text? {
+  if not @archive.has_assumed_heights() { return none }
+  "This setup was saved before heights, so its heights are assumed."
 }
 
 fn App.warning_of_copies(self) -> Text? {

@@ -60,6 +60,10 @@ pub fn recall(folder: Path) -> (Archive, Setup) {
 
 pub fn Archive.holds(self, setup: Setup) -> Bool { @saved == some(setup) }
 
+pub fn Archive.has_assumed_heights(self) -> Bool {
+  @known_files.any(bytes => setup_file.is_from_before_heights(bytes))
+}
+
 // A save that fails may have got as far as the setup file. This is false only if it's known not to.
 pub fn Archive.may_hold(self, setup: Setup) -> Bool {
   found = read_if_there(setup_path(@folder)) catch _ { return true }

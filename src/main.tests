@@ -373,3 +373,41 @@ test "copies and sheets that don't match are both pointed out" with scenarios {
     ]
   })
 }
+
+// What the program saved before heights, after the keys p d m m p v m g s, without its spaces.
+const setup_before_heights: Text = `{"title":"Untitled","notes":"",`
+  + `"room":{"width":800,"depth":600,"temperature":24},"sample_rate":48000,"players":[`
+  + `{"name":"Drums","at":{"x":400,"y":300},"loudness":105},`
+  + `{"name":"Voice","at":{"x":200,"y":150},"loudness":82}],"mics":[`
+  + `{"channel":1,"name":"Drums","at":{"x":400,"y":330},"aim":0,"pattern":"cardioid",`
+  + `"wanted":"Drums","notes":""},`
+  + `{"channel":2,"name":"Drums 2","at":{"x":400,"y":360},"aim":0,"pattern":"cardioid",`
+  + `"wanted":"Drums","notes":""},`
+  + `{"channel":3,"name":"Voice","at":{"x":200,"y":180},"aim":0,"pattern":"cardioid",`
+  + `"wanted":"Voice","notes":""}],`
+  + `"screens":[{"at":{"x":300,"y":240},"facing":121,"width":120,"loss":10}]}`
+
+test "a setup from before heights says that they're assumed, until it's saved" with scenarios {
+  scenarios.run(main, autostart: false, () => {
+    write_file("band/setup.json", setup_before_heights)
+    first = start()
+    expect screen(first).contains("heights are assumed") and not screen(first).contains("unsaved")
+    quit(first)
+    expect read_file("band/setup.json") == setup_before_heights
+
+    second = start()
+    expect screen(second).contains("heights are assumed")
+    press(second, "s", "Saved in band")
+    quit(second)
+    expect not screen(start()).contains("assumed")
+  })
+}
+
+test "no heights are said to be assumed in a new folder, or in a saved empty room" with scenarios {
+  scenarios.run(main, autostart: false, () => {
+    run = start()
+    expect not screen(run).contains("assumed")
+    press(run, "s", "Saved in band")
+    expect not screen(start()).contains("assumed")
+  })
+}

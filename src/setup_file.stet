@@ -39,10 +39,15 @@ fn check_complete(bytes: [u8]) {
   _ = file.at("sample_rate").int()
   for name in ["players", "mics", "screens"] { _ = file.at(name).items() }
 
-  // A file that was saved before heights has none of them. Any other needs them all.
-  figures = height_figures(file)
-  if figures.all(figure => figure.value() is :missing) { return }
-  for figure in figures { _ = figure.int() }
+  if is_from_before_heights(bytes) { return }
+  for figure in height_figures(file) { _ = figure.int() }
+}
+
+// Such a file has no ceiling, height or tilt at all.
+pub fn is_from_before_heights(bytes: [u8]) -> Bool {
+  file = json.parse(bytes) catch _ { return false }
+  figures = height_figures(file) catch _ { return false }
+  figures.all(figure => figure.value() is :missing)
 }
 
 // Returns where the file should have its ceiling, and each height and tilt.
