@@ -55,7 +55,9 @@ pub type Command =
   | remove
   | select(Int)
   | move(right: Int, down: Int)
+  | raise(Int)
   | turn(Int)
+  | tilt(Int)
   | change_level(Int)
   | next_pattern
   | next_wanted
@@ -128,8 +130,14 @@ fn App.attempt(edit self, command: Command) {
     :move(right, down) => @editor.change_selected((edit draft, item) => {
       edits.move_by(edit draft, item, right * stride.centimetres, down * stride.centimetres)
     })
+    :raise(strides) => @editor.change_selected((edit draft, item) => {
+      edits.raise_by(edit draft, item, strides * stride.centimetres)
+    })
     :turn(strides) => @editor.change_selected((edit draft, item) => {
       edits.turn_by(edit draft, item, strides * stride.degrees)
+    })
+    :tilt(strides) => @editor.change_selected((edit draft, item) => {
+      edits.tilt_by(edit draft, item, strides * stride.degrees)
     })
     :change_level(decibels) => @editor.change_selected((edit draft, item) => {
       edits.change_level(edit draft, item, decibels)

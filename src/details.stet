@@ -35,6 +35,7 @@ fn mic_details(setup: Setup, mic: Mic) {
   ui.label("{mic.channel} {mic.name}", style: mic_style)
   ui.label("{mic.pattern.label}, aimed at {mic.aim}°")
   ui.label("at {words.place(mic.at)}")
+  ui.label("{words.height(mic.height)}, tilt {mic.tilt}°")
   if not mic.notes.is_empty() { ui.label(mic.notes, style: faint) }
   if delay_for(setup, mic) is some(delay) and delay.samples > 0 {
     ui.label("Delay {delay.samples.with_noun("sample", "samples")} for ch {delay.farthest.channel}")
@@ -85,6 +86,7 @@ fn player_details(setup: Setup, index: Size) {
   ui.label(player.name, style: player_style)
   ui.label("{player.loudness} dB at 1 m")
   ui.label("at {words.place(player.at)}")
+  ui.label(words.height(player.height))
   ui.label("")
 
   own = setup.mics_on(player).sorted_by(mic => mic.channel)
@@ -121,6 +123,7 @@ fn screen_details(setup: Setup, index: Size) {
   ui.label("Screen {index + 1}", style: screen_style)
   ui.label("{metres(screen.width)} m wide, facing {screen.facing}°")
   ui.label("at {words.place(screen.at)}")
+  ui.label("{metres(screen.height)} m tall")
   ui.label("")
 
   ui.label("Takes {screen.loss} dB off", style: faint)

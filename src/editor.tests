@@ -42,7 +42,7 @@ test "an empty floor has nothing to select" {
   expect editor.select_next(1) fails Refusal { message: "The floor is empty." }
 }
 
-type Step = add_player | add_mic | add_screen | remove | next | move(i8) | undo | redo
+type Step = add_player | add_mic | add_screen | remove | next | move(i8) | raise(i8) | undo | redo
 
 fn Editor.take_step(edit self, step: Step) {
   selected = @selected
@@ -53,6 +53,8 @@ fn Editor.take_step(edit self, step: Step) {
     :remove => @remove_selected()
     :next => @select_next(1)
     :move(distance) => @move_right(4 * Int(distance))
+    :raise(distance) =>
+      @change_selected((edit draft, item) => { edits.raise_by(edit draft, item, distance) })
     :undo => @undo()
     :redo => @redo()
   }

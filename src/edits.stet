@@ -16,12 +16,27 @@ pub fn move_by(edit setup: Setup, item: Item, right: Int, down: Int) {
   }
 }
 
+// Raises a player, a microphone or a screen's top.
+pub fn raise_by(edit setup: Setup, item: Item, centimetres: Int) {
+  match item {
+    :player(index) => setup.players[index].height += centimetres
+    :mic(index) => setup.mics[index].height += centimetres
+    :screen(index) => setup.screens[index].height += centimetres
+  }
+}
+
 pub fn turn_by(edit setup: Setup, item: Item, degrees: Int) {
   match item {
     :player(_) => fail refused("A player sounds the same in every direction.")
     :mic(index) => setup.mics[index].aim = turned(setup.mics[index].aim, degrees)
     :screen(index) => setup.screens[index].facing = turned(setup.screens[index].facing, degrees)
   }
+}
+
+// Stops at straight up and straight down.
+pub fn tilt_by(edit setup: Setup, item: Item, degrees: Int) {
+  edit mic = setup.mics[mic_index(item)]
+  mic.tilt = (mic.tilt + degrees).clamp(-90, 90)
 }
 
 // Changes a player's loudness or a screen's loss.

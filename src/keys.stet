@@ -30,8 +30,12 @@ table on_the_floor(key: Key, mods: Mods) -> Command? {
   :down or :char('j')      | :plain => :move(0, 1)
   :up or :char('k')        | :plain => :move(0, -1)
   :right or :char('l')     | :plain => :move(1, 0)
+  :char('K')               | :plain => :raise(1)
+  :char('J')               | :plain => :raise(-1)
   :char('[')               | :plain => :turn(-1)
   :char(']')               | :plain => :turn(1)
+  :char('}')               | :plain => :tilt(1)
+  :char('{')               | :plain => :tilt(-1)
   :char('+') or :char('=') | :plain => :change_level(1)
   :char('-')               | :plain => :change_level(-1)
   :char('c')               | :plain => :next_pattern
@@ -50,7 +54,9 @@ pub const help: List<(Text, Text)> = [
   ("p  m  g", "add a player, a microphone or a screen (gobo)"),
   ("Tab  Shift-Tab", "select the next or the previous thing"),
   ("arrows  h j k l", "move it"),
+  ("K  J", "raise or lower it, or a screen's top"),
   ("[  ]", "turn it anticlockwise or clockwise"),
+  ("}  \{", "tilt a microphone up or down"),
   ("f", "change how far those keys move and turn"),
   ("+  -", "change a player's loudness or a screen's loss"),
   ("c", "change a microphone's pickup pattern"),

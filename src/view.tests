@@ -2,7 +2,7 @@ import io
 import system { FakeDisk }
 import ./archive
 import ./geometry { Point }
-import ./samples { quartet, trio }
+import ./samples { quartet, raised_quartet, trio }
 import ./setup { Setup }
 
 with Fs, Disk, FileInfo, FileControl = FakeDisk.new()
@@ -177,6 +177,7 @@ test "a microphone's panel gives its delay, and the channel that it waits for" {
     "2 Kit near",
     "figure-8, aimed at 150°",
     "at 1.70, 2.40 m",
+    "1.00 m high, tilt 0°",
     "Pad",
     "Delay 115 samples for ch 12",
     "Wanted dB ms",
@@ -196,6 +197,7 @@ test "a microphone's panel tells the worst leak from all of them" {
     "7 Vocal",
     "cardioid, aimed at 200°",
     "at 4.50, 3.85 m",
+    "1.00 m high, tilt 0°",
     "Wanted dB ms",
     "Voice 93.3 0.72",
     "t: Turn 28° clockwise",
@@ -213,6 +215,7 @@ test "a room microphone's panel has everyone's level, and no delay or turn" {
     "9 Room",
     "omni, aimed at 45°",
     "at 0.80, 6.40 m",
+    "1.00 m high, tilt 0°",
     "Room mic hears dB ms",
     "Drums 92.0 12.74",
     "Bass 82.0 22.60",
@@ -226,6 +229,7 @@ test "a player's panel has its microphones by channel, and its worst leak first"
     "Drums",
     "105 dB at 1 m",
     "at 1.50, 2.00 m",
+    "1.00 m high",
     "Microphones m delay",
     "2 Kit near 0.45 115",
     "12 Kit far 1.36 0",
@@ -240,6 +244,7 @@ test "a screen's panel has each path that it reduces, and warns of a player's ow
     "Screen 1",
     "1.50 m wide, facing 125°",
     "at 3.00, 3.10 m",
+    "3.00 m tall",
     "Takes 12 dB off",
     "Drums in 5 Bell",
     "Drums in 7 Vocal",
@@ -247,7 +252,7 @@ test "a screen's panel has each path that it reduces, and warns of a player's ow
     "Voice in 2 Kit near",
     "Voice in 12 Kit far",
   ]
-  expect panel(10)[3..] == ["Takes 3 dB off", "Drums in its own ch 12!"]
+  expect panel(10)[4..] == ["Takes 3 dB off", "Drums in its own ch 12!"]
 }
 
 test "a screen's panel agrees with the leaks about a path that touches its end" {
@@ -386,8 +391,79 @@ test "at 80 columns, headings line up and no help is cut off" {
   }
 }
 
+test "K and J raise and lower anything as far as f says, and can be undone" {
+  (stride, centimetres) = each(("", 10), ("f", 1), ("ff", 50))
+  (selection, item) = each(("\t", Item.player(1)), ("\t\t\t\t", :mic(1)), ("\x1b[Z", :screen(0)))
+  var band = trio()
+  band.screens[0].height = 100
+  var desk = Desk.new(band)
+  _ = desk.press(selection + stride + "KKJ")
+  heights = band.items().map(one => desk.app.editor.setup.height_of(one))
+  expect heights == band.items().map(one => if one == item { 100 + centimetres } else { 100 })
+  _ = desk.press("uuu")
+  expect desk.app.editor.setup == band
+}
+
+test "the braces tilt a microphone as far as f says, and can be undone" {
+  (stride, degrees) = each(("", 5), ("f", 1), ("ff", 15))
+  var desk = Desk.new(trio()), expected = trio()
+  expect desk.press(each("}", "\x1b[Z\{\t") + "}").contains("Select a microphone first.")
+  _ = desk.press("\t\t\t\t" + stride + "}}\{")
+  expected.mics[1].tilt = degrees
+  expect desk.app.editor.setup == expected
+  _ = desk.press("uuu")
+  expect desk.app.editor.setup == trio()
+}
+
+// Returns the keys that open a form, type over the field that's this far down, and accept it.
+fn typing(opener: Str, field: Size, text: Str) -> Text {
+  "{opener}{"\t".repeat(field)}\x15{text}\r"
+}
+
+test "the floor and the ceiling refuse a change, and a tilt stops at straight up or down" {
+  var desk = Desk.new(Setup {})
+  outside = "Channel 1 can't be outside the room."
+  expect shows(desk.press("m" + typing("\r", 6, "2.95")), "2.95 m high")
+  expect shows(desk.press("K"), outside) and shows(desk.press(typing("r", 6, "2.90")), outside)
+  expect desk.app.editor.setup.mics[0].height == 295 and desk.app.editor.setup.room.ceiling == 300
+  _ = desk.press("\x1b")
+  expect shows(desk.press(typing("\r", 6, "0.05") + "J"), outside)
+
+  expect shows(desk.press(typing("\r", 7, "-88") + "\{"), "0.05 m high, tilt -90°")
+  expect shows(desk.press(typing("\r", 7, "88") + "}}"), "0.05 m high, tilt 90°")
+  expect shows(desk.press(typing("\r", 7, "91")), "Tilt: give whole degrees from -90")
+}
+
+test "a new screen reaches a low ceiling, and can't be lowered to nothing" {
+  var desk = Desk.new(Setup {})
+  expect shows(desk.press(typing("r", 6, "1.50") + "g"), "1.50 m tall")
+  expect shows(desk.press("K"), "Screen 1 can't be outside the room.")
+  screen = desk.press("ffJJJ")
+  expect shows(screen, "Screen 1 can't be less than 1 cm tall.") and shows(screen, "0.50 m tall")
+}
+
+test "the panels give heights and tilts whole, even in the largest room" {
+  var band = raised_quartet()
+  (band.room.ceiling, band.mics[4].height) = (50_000, 49_999)
+  (places, text) = each(
+    (0, "0.80 m high"),
+    (5, "1.22 m high, tilt 7°"),
+    (7, "499.99 m high, tilt -90°"),
+    (10, "1.85 m tall"),
+  )
+  var desk = Desk.new(band)
+  expect rows_of(desk.press("\t".repeat(places)), first_column: 50)[3] == text
+}
+
+test "the help has the keys for heights and tilts" {
+  var desk = Desk.new(Setup {})
+  screen = desk.press("?")
+  expect shows(screen, "K J raise or lower") and shows(screen, "} \{ tilt a microphone up or down")
+  expect shows(screen, "Esc close")
+}
+
 const strokes: List<Text> =
-  "p d m g x h j k l [ ] + - c w a t f z Z u U r 1 2 3 ? 0 9 . \x15".split(' ')
+  "p d m g x h j k l J K [ ] \{ } + - c w a t f z Z u U r 1 2 3 ? 0 9 . \x15".split(' ')
       .map(stroke => Text(stroke))
     + ["\r", "\t", "\x1b", "\x1b[Z", "\x1b[B", "\x7f", "pv", "s"]
 

@@ -1,5 +1,5 @@
 // How numbers and advice are worded, so that the screen and the saved sheets agree.
-import ./geometry { Point, metres }
+import ./geometry { Height, Point, metres }
 import ./leaks { Arrival, Hearing }
 import ./pattern { Decibels }
 import ./turns { Turn }
@@ -29,6 +29,8 @@ pub fn leak_level(hearing: Hearing, leak: Arrival) -> Text {
 pub fn distance(micrometres: Int) -> Text { metres((micrometres + 5_000) / 10_000) }
 
 pub fn place(point: Point) -> Text { "{metres(point.x)}, {metres(point.y)} m" }
+
+pub fn height(centimetres: Height) -> Text { "{metres(centimetres)} m high" }
 
 pub fn turn(suggested: Turn) -> Text {
   "Turn {suggested.degrees.abs()}° {if suggested.degrees > 0 { "clockwise" } else { "anticlockwise" }}"
