@@ -42,7 +42,7 @@ pub fn line(setup: Setup, mic: Mic) -> Line {
   delay = delay_for(setup, mic) else panic("it's on a player")
   delay_ms = Milliseconds.from_ratio(1000 * delay.samples, setup.sample_rate, :half_up)
     else panic("a delay is a few seconds at most")
-  is_inverted = mic.pattern.response(wanted.path.off_axis(mic.aim)) < -0.001
+  is_inverted = mic.pattern.response(wanted.path.cosine_off_axis(mic.aim, mic.tilt)) < -0.001
   Line {
     mic,
     player: setup.players[wanted.player].name,

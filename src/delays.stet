@@ -31,14 +31,14 @@ pub fn delay_for(setup: Setup, mic: Mic) -> Delay? {
     2 * error.abs() <= one_sample(setup)
   }
 
-  source = setup.players[try setup.wanted_by(mic)].at
+  source = setup.players[try setup.wanted_by(mic)].position()
   var farthest = mic
   for other in setup.mics {
-    is_farther = source.distance_to(other.at) > source.distance_to(farthest.at)
+    is_farther = source.distance_to(other.position()) > source.distance_to(farthest.position())
     if other.wanted == mic.wanted and is_farther { farthest = other }
   }
 
-  head_start = source.distance_to(farthest.at) - source.distance_to(mic.at)
+  head_start = source.distance_to(farthest.position()) - source.distance_to(mic.position())
   Delay { samples: samples_in(setup, head_start), farthest }
 }
 
@@ -52,7 +52,8 @@ fn samples_in(setup: Setup, distance: Micrometres) -> Int {
 // nothing has to be rounded.
 pub spec fn due(setup: Setup, mic: Mic, delay: Int) -> Int {
   wanted = setup.wanted_by(mic) else return 0
-  setup.players[wanted].at.distance_to(mic.at) * setup.sample_rate + delay * one_sample(setup)
+  setup.players[wanted].position().distance_to(mic.position()) * setup.sample_rate
+    + delay * one_sample(setup)
 }
 
 pub spec fn one_sample(setup: Setup) -> Int { speed_of_sound(setup.room.temperature) }

@@ -43,3 +43,24 @@ test "delays agree with a plain model" (sketch: Sketch) {
     }
   }
 }
+
+test "the longest delay of all goes from the floor to the far corner of the ceiling" {
+  band = Setup {
+    room: setup.Room { width: 50_000, depth: 50_000, ceiling: 50_000, temperature: -50 },
+    sample_rate: 768_000,
+    players: [setup.Player { name: "Horn", at: Point { x: 0, y: 0 }, height: 0, loudness: 100 }],
+    mics: [
+      Mic { ..mic(1, 0, 0, 0, "Horn"), height: 0 },
+      Mic { ..mic(2, 50_000, 50_000, 0, "Horn"), height: 50_000 },
+    ],
+  }
+
+  expect delays(band) == [(2_221_123, 2), (0, 2)]
+}
+
+test "the farthest microphone may be the one that's nearest as seen from above" {
+  // 1.6 m takes 0.1 m longer than 1.5 m, and 1.3 m longer than 0.3 m.
+  var band = trio()
+  band.mics[3] = Mic { ..mic(4, 200, 300, 0, "Drums"), height: 260 }
+  expect delays(band) == [(182, 4), (14, 4), (0, 3), (0, 4)]
+}

@@ -100,7 +100,7 @@ fn player_details(setup: Setup, index: Size) {
     delay = delay_for(setup, mic) else panic("it's on this player")
     columns(
       "{mic.channel} {mic.name}",
-      words.distance(player.at.distance_to(mic.at)),
+      words.distance(player.position().distance_to(mic.position())),
       "{delay.samples}",
     )
   }

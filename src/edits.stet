@@ -91,7 +91,11 @@ pub fn next_wanted(edit setup: Setup, item: Item) {
 pub fn aim_at_wanted(edit setup: Setup, item: Item) {
   index = mic_index(item)
   wanted = setup.wanted_by(setup.mics[index]) else fail refused("It isn't on any player.")
-  setup.mics[index].aim = facing(setup.mics[index].at, setup.players[wanted].at)
+  target = setup.players[wanted].position()
+  edit mic = setup.mics[index]
+  is_above_or_below = mic.at == target.at and mic.height != target.height
+  if not is_above_or_below { mic.aim = facing(mic.at, target.at) }
+  mic.tilt = mic.position().direction_to(target).map(direction => direction.nearest_tilt()) else 0
 }
 
 pub fn take_suggested_turn(edit setup: Setup, item: Item) {

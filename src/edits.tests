@@ -62,3 +62,12 @@ test "a removal takes only the selected thing, and renumbers no channel" {
   expect band
     == Setup { ..whole, mics: whole.mics[..2] + whole.mics[3..], screens: [whole.screens[0]] }
 }
+
+test "aiming keeps the direction only straight above or below the player" {
+  (y, height, aim, tilt) =
+    each((300, 101, 70, -90), (300, 0, 70, 90), (301, 300, 0, -90), (300, 100, 0, 0))
+  var band = trio()
+  band.mics[0] = Mic { ..band.mics[0], at: Point { x: 200, y }, height, aim: 70, tilt: 20 }
+  aim_at_wanted(edit band, :mic(0))
+  expect band.mics[0].aim == aim and band.mics[0].tilt == tilt
+}

@@ -101,7 +101,7 @@ const pattern_radius = 11.0
 fn draw_pattern(edit dots: Dots, viewport: Viewport, mic: Mic) {
   (x, y) = viewport.dot_at(mic.at)
   for degrees in 0..360 by 4 {
-    reach = pattern_radius * mic.pattern.response(F64(degrees)).abs()
+    reach = pattern_radius * mic.pattern.reach(degrees, mic.tilt)
     radians = F64(mic.aim + degrees).to_radians()
     dots.dot((x + reach * radians.sin(), y - reach * radians.cos()), Style { color: :cyan })
   }

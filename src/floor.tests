@@ -98,12 +98,14 @@ fn is_near(place: (F64, F64), others: [(F64, F64)], within: F64) -> Bool {
 
 test "the pattern has the microphone's shape, and faces where it's aimed" {
   aim = each(0, 35, 90, 160, 235, 300)
-  drawn = Mic { ..mic(1, 450, 350, aim, none), pattern: each(Pattern.all) }
+  tilt = each(0, 40, -90)
+  drawn = Mic { ..mic(1, 450, 350, aim, none), tilt, pattern: each(Pattern.all) }
   dots = dots_in(to_scale(Setup { mics: [drawn] }, :mic(0)), Style { color: :cyan })
 
   // The outline reaches 55 cm straight ahead, and 90° is toward the right wall.
   outline = List.filled_by(360, bearing => {
-    reach = 55.0 * model.response(drawn, F64(bearing - aim).to_radians().cos()).abs()
+    cosine = F64(bearing - aim).to_radians().cos() * F64(tilt).to_radians().cos()
+    reach = 55.0 * model.response(drawn, cosine).abs()
     angle = F64(bearing).to_radians()
     (450.0 + reach * angle.sin(), 350.0 - reach * angle.cos())
   })

@@ -16,6 +16,9 @@ pub type Height = Int where -1_000 <= it <= 100_000
 // Whole degrees above level.
 pub type Tilt = Int where -90 <= it <= 90
 
+// A place in space.
+pub data Position { at: Point, height: Height }
+
 pub type Micrometres = Int where 0 <= it <= 3_037_000_499
 
 pub type Metres = Decimal(2)
@@ -31,17 +34,19 @@ pub fn turned(bearing: Bearing, degrees: Int) -> Bearing {
 }
 
 // Whole numbers give the same distance on any machine, so a recalled setup has the same delays.
-pub fn Point.distance_to(self, other: Point) -> Micrometres {
+pub fn Position.distance_to(self, other: Position) -> Micrometres {
   // This is the straight-line distance, rounded down.
   claim result * result <= squared_micrometres(self, other) < (result + 1) * (result + 1)
 
-  across = other.x - @x
-  down = other.y - @y
-  ((across * across + down * down) * 100_000_000).isqrt()
+  across = other.at.x - @at.x
+  down = other.at.y - @at.y
+  up = other.height - @height
+  ((across * across + down * down + up * up) * 100_000_000).isqrt()
 }
 
-spec fn squared_micrometres(a: Point, b: Point) -> Int {
-  ((a.x - b.x) * (a.x - b.x) + (a.y - b.y) * (a.y - b.y)) * 10_000 * 10_000
+spec fn squared_micrometres(a: Position, b: Position) -> Int {
+  (x, y, z) = (a.at.x - b.at.x, a.at.y - b.at.y, a.height - b.height)
+  (x * x + y * y + z * z) * 10_000 * 10_000
 }
 
 // Returns degrees clockwise from the top of the plot, or none if the points are the same.
@@ -49,6 +54,31 @@ pub fn Point.direction_to(self, other: Point) -> F64? {
   if self == other { return none }
   F64(other.x - @x).atan2(F64(@y - other.y)).to_degrees().floor_mod(360.0)
 }
+
+// Which way something lies in space. `bearing` is as seen from above. `run` and `rise` are the
+// cosine and the sine of its angle above level.
+pub data Direction { bearing: F64, run: F64, rise: F64 }
+
+// Returns none if the positions are the same.
+pub fn Position.direction_to(self, other: Position) -> Direction? {
+  if self == other { return none }
+  run = F64(other.at.x - @at.x).hypot(F64(other.at.y - @at.y))
+  rise = F64(other.height - @height)
+  length = run.hypot(rise)
+
+  // Straight up or down there's no run, so any bearing will do.
+  Direction { bearing: @at.direction_to(other.at) else 0.0, run: run / length, rise: rise / length }
+}
+
+// Returns the cosine of the angle between this direction and an axis. If both are level, it's
+// exactly the cosine that was used before there were heights, so an old setup's figures don't move.
+pub fn Direction.cosine_to(self, aim: Bearing, tilt: Tilt) -> F64 {
+  apart = (@bearing - F64(aim)).abs()
+  radians = F64(tilt).to_radians()
+  @run * radians.cos() * min(apart, 360.0 - apart).to_radians().cos() + @rise * radians.sin()
+}
+
+pub fn Direction.nearest_tilt(self) -> Tilt { nearest(@rise.atan2(@run).to_degrees()) }
 
 // Rounds a float that can't be infinite or enormous. Half goes to 0, so that a screen one
 // centimetre wide fits against a wall.

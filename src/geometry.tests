@@ -2,7 +2,18 @@ const origin = Point { x: 0, y: 0 }
 
 expect metres(320) == "3.20" and metres(5) == "0.05"
 expect turned(350, 15) == 5 and turned(0, -5) == 355
-expect origin.distance_to(Point { x: 300, y: 400 }) == 5_000_000
+
+fn position(x: Coordinate, y: Coordinate, height: Height) -> Position {
+  Position { at: Point { x, y }, height }
+}
+
+expect position(0, 0, 0).distance_to(position(300, 400, 0)) == 5_000_000
+expect position(0, 0, 1250).distance_to(position(300, 400, 50)) == 13_000_000
+
+test "the nearest tilt runs from straight down to straight up" {
+  (x, height, tilt) = each((0, 0, -90), (60, 20, -53), (5, 100, 0), (-50, 150, 45), (0, 101, 90))
+  expect position(0, 0, 100).direction_to(position(x, 0, height))?.nearest_tilt() == tilt
+}
 
 test "directions run clockwise from the top of the plot" {
   (x, y, degrees) = each((0, -5, 0), (5, -5, 45), (5, 0, 90), (0, 5, 180), (-5, 0, 270))

@@ -1,5 +1,5 @@
 // What each microphone hears: the player that it's for, and all the others as leaks.
-import ./geometry { Bearing }
+import ./geometry { Bearing, Tilt }
 import ./pattern { Decibels, Pattern, decibels }
 import ./setup { Mic, Setup }
 import ./sound { Milliseconds, SoundPath, paths_to, speed_of_sound, travel_time }
@@ -30,22 +30,28 @@ pub fn hear(setup: Setup, mic: Mic) -> Hearing {
   // The loudest leak comes first.
   claim every i in 1..result.leaks.size { result.leaks[i - 1].level >= result.leaks[i].level }
 
-  // Each sound comes along its own player's path, and through this microphone's pattern and aim.
+  // Each sound comes along its own player's path, and through this microphone's pattern and axis.
   claim if result.wanted is some(own) {
-    identical(own.path, paths_to(setup, mic.at)[own.player])
-      and own.level == own.path.heard_by(mic.pattern, mic.aim)
+    identical(own.path, paths_to(setup, mic.position())[own.player])
+      and own.level == own.path.heard_by(mic.pattern, mic.aim, mic.tilt)
   }
 
   claim every leak in result.leaks {
-    identical(leak.path, paths_to(setup, mic.at)[leak.player])
-      and leak.level == leak.path.heard_by(mic.pattern, mic.aim)
+    identical(leak.path, paths_to(setup, mic.position())[leak.player])
+      and leak.level == leak.path.heard_by(mic.pattern, mic.aim, mic.tilt)
   }
 
-  rank(paths_to(setup, mic.at), setup.wanted_by(mic), mic.pattern, mic.aim)
+  rank(paths_to(setup, mic.position()), setup.wanted_by(mic), mic.pattern, mic.aim, mic.tilt)
 }
 
 // Like `hear`, for a caller that tries several aims along the same paths.
-pub fn rank(paths: [SoundPath], wanted: Size?, pattern: Pattern, aim: Bearing) -> Hearing {
+pub fn rank(
+  paths: [SoundPath],
+  wanted: Size?,
+  pattern: Pattern,
+  aim: Bearing,
+  tilt: Tilt,
+) -> Hearing {
   // The loudest leak comes first.
   claim every i in 1..result.leaks.size { result.leaks[i - 1].level >= result.leaks[i].level }
 
@@ -68,7 +74,7 @@ pub fn rank(paths: [SoundPath], wanted: Size?, pattern: Pattern, aim: Bearing) -
         == if other < player and wanted != some(other) { 1 } else { 0 }
     }
 
-    arrival = Arrival { player, path, level: path.heard_by(pattern, aim) }
+    arrival = Arrival { player, path, level: path.heard_by(pattern, aim, tilt) }
     if wanted == some(player) { own = arrival } else { leaks.push(arrival) }
   }
 
@@ -129,6 +135,7 @@ pub fn Arrival.time(self, setup: Setup) -> Milliseconds {
 // This is what colours the sound when the two are mixed. It's none if the player has none.
 pub fn Arrival.lag(self, setup: Setup) -> Milliseconds? {
   player = setup.players[@player]
-  nearest = try setup.mics_on(player).map(mic => player.at.distance_to(mic.at)).min()
+  nearest =
+    try setup.mics_on(player).map(mic => player.position().distance_to(mic.position())).min()
   travel_time(@path.distance - nearest, speed_of_sound(setup.room.temperature))
 }

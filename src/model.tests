@@ -2,7 +2,8 @@
 import ./setup { Mic, Player, Screen, Setup }
 
 pub fn metres_between(player: Player, mic: Mic) -> F64 {
-  F64(player.at.x - mic.at.x).hypot(F64(player.at.y - mic.at.y)) / 100.0
+  (x, y, z) = (player.at.x - mic.at.x, player.at.y - mic.at.y, player.height - mic.height)
+  F64(x * x + y * y + z * z).sqrt() / 100.0
 }
 
 pub fn seconds_between(setup: Setup, player: Player, mic: Mic) -> F64 {
@@ -31,10 +32,12 @@ fn in_axes_of(screen: Screen, x: Int, y: Int) -> (F64, F64) {
 }
 
 pub fn cosine_off_axis(player: Player, mic: Mic) -> F64 {
-  if player.at == mic.at { return 1.0 }
+  if player.at == mic.at and player.height == mic.height { return 1.0 }
   aim = F64(mic.aim).to_radians()
   ahead = F64(player.at.x - mic.at.x) * aim.sin() - F64(player.at.y - mic.at.y) * aim.cos()
-  ahead / 100.0 / metres_between(player, mic)
+  tilt = F64(mic.tilt).to_radians()
+  (ahead * tilt.cos() + F64(player.height - mic.height) * tilt.sin()) / 100.0
+    / metres_between(player, mic)
 }
 
 // This is negative in a rear lobe.

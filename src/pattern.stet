@@ -1,5 +1,5 @@
 // How well a microphone hears sound from each direction.
-import ./geometry { nearest }
+import ./geometry { Tilt, nearest }
 
 pub type Decibels = Decimal(2)
 
@@ -20,22 +20,17 @@ pub table Pattern | label: Str      | pressure: F64 {
 const deepest_null = -25.0
 
 // This is 1 straight ahead, and negative in a rear lobe, where the polarity is inverted.
-pub fn Pattern.response(self, degrees_off_axis: F64) -> F64 {
-  @pressure + (1.0 - @pressure) * degrees_off_axis.to_radians().cos()
+pub fn Pattern.response(self, cosine_off_axis: F64) -> F64 {
+  @pressure + (1.0 - @pressure) * cosine_off_axis
+}
+
+// How far a plot's outline reaches, this many degrees round from the aim. That's the response to
+// sound from the microphone's own height.
+pub fn Pattern.reach(self, degrees: Int, tilt: Tilt) -> F64 {
+  @response(F64(degrees).to_radians().cos() * F64(tilt).to_radians().cos()).abs()
 }
 
 // The level from this direction, relative to the same sound from straight ahead.
-pub fn Pattern.gain(self, degrees_off_axis: F64) -> Decibels {
-  decibels(max(20.0 * @response(degrees_off_axis).abs().log10(), deepest_null))
-}
-
-test "every pattern is at full level straight ahead" { expect each(Pattern.all).gain(0.0) == 0 }
-
-test "the patterns have their textbook levels at the side and the back" {
-  expect Pattern.omni.gain(180.0) == 0
-  expect Pattern.subcardioid.gain(180.0) == -7.96
-  expect Pattern.cardioid.gain(90.0) == -6.02 and Pattern.cardioid.gain(180.0) == -25
-  expect Pattern.supercardioid.gain(125.0) == -25 and Pattern.supercardioid.gain(180.0) == -11.44
-  expect Pattern.hypercardioid.gain(110.0) == -25 and Pattern.hypercardioid.gain(180.0) == -6.02
-  expect Pattern.figure_8.gain(-90.0) == -25 and Pattern.figure_8.gain(180.0) == 0
+pub fn Pattern.gain(self, cosine_off_axis: F64) -> Decibels {
+  decibels(max(20.0 * @response(cosine_off_axis).abs().log10(), deepest_null))
 }

@@ -1,5 +1,5 @@
 // Adds players, microphones and screens, each at a sensible first place.
-import ./geometry { Bearing, Point, nearest }
+import ./geometry { Bearing, Point, Position, nearest }
 import ./leaks { hear }
 import ./setup { Channel, Item, Length, Mic, Player, Room, Screen, Setup, WholeDecibels }
 
@@ -92,10 +92,10 @@ fn in_front_of(room: Room, place: Point, distance: Int) -> Point {
   Point { x: place.x, y: y.clamp(0, room.depth) }
 }
 
-// Returns the spot on a coarse grid that's farthest from everything, or the middle of an empty
-// room.
+// Returns the spot on a coarse grid that's farthest from everything as seen from above, or the
+// middle of an empty room.
 fn open_floor(setup: Setup) -> Point {
-  taken = setup.items().map(item => setup.place_of(item))
+  taken = setup.items().map(item => Position { at: setup.place_of(item), height: 0 })
   var spots = List<Point>()
   for row in [4, 2, 6] {
     for column in [4, 2, 6, 3, 5] {
@@ -103,7 +103,10 @@ fn open_floor(setup: Setup) -> Point {
     }
   }
 
-  clearest = spots.max_by(spot => taken.map(place => place.distance_to(spot)).min() else 0)
+  clearest = spots.max_by(at => {
+    taken.map(place => place.distance_to(Position { at, height: 0 })).min() else 0
+  })
+
   clearest else panic("the grid has spots")
 }
 

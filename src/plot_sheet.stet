@@ -130,7 +130,7 @@ fn Page.draw_screen(edit self, ordinal: Int, screen: Screen) {
 
 fn Page.draw_pattern(edit self, mic: Mic) {
   outline = List.filled_by(72, step => {
-    reach = pattern_radius * mic.pattern.response(F64(5 * step)).abs()
+    reach = pattern_radius * mic.pattern.reach(5 * step, mic.tilt)
     (x, y) = toward(@locate(mic.at), mic.aim + 5 * step, reach)
     "{number(x)},{number(y)}"
   })

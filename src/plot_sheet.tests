@@ -1,4 +1,4 @@
-import ./geometry { Bearing }
+import ./geometry { Bearing, Tilt }
 import ./model
 import ./pattern { Pattern }
 import ./samples { Sketch, mic, quartet, trio }
@@ -96,6 +96,31 @@ test "a pattern reaches as far in each direction as the microphone hears" (aim: 
   }
 
   expect is_ahead_drawn
+}
+
+// Returns how far each corner of the pattern is from a microphone at 500 across and 450 down.
+fn reaches(drawn: Mic) -> List<F64> {
+  [outline] = elements(encode(Setup { mics: [drawn] }), "<polygon") else panic("there's one")
+  attribute(outline, "points").words().map(corner => {
+    [x, y] = corner.split(',').map(part => figure(part)) else panic("{corner} isn't a place")
+    (x - 500.0).hypot(y - 450.0) / 26.0
+  })
+}
+
+test "a cardioid that points straight down or up is a circle" {
+  drawn = Mic { ..mic(1, 400, 300, 70, none), tilt: each(-90, 90) }
+  expect reaches(drawn).all(reach => (reach - 0.5).abs() < 0.01)
+}
+
+test "a tilted pattern is drawn as it hears players at its own height" (tilt: Tilt) {
+  drawn = Mic { ..mic(1, 400, 300, 0, none), tilt, pattern: each(Pattern.all) }
+  outline = reaches(drawn)
+
+  // The corners go clockwise from the aim.
+  for quarter, (x, y) in [(400, 200), (500, 300), (400, 400), (300, 300)] {
+    heard = model.response(drawn, model.cosine_off_axis(samples.player("A", 90, x, y, 100), drawn))
+    expect (outline[quarter * outline.size / 4] - heard.abs()).abs() < 0.01
+  }
 }
 
 test "each thing is drawn in its place, with its own label beside it" {

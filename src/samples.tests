@@ -70,6 +70,21 @@ pub fn raised_quartet() -> Setup {
   band
 }
 
+pub fn player(name: Str, loudness: WholeDecibels, x: Int, y: Int, height: Int) -> Player {
+  Player { name, at: Point { x, y }, height, loudness }
+}
+
+// Drums with a close microphone, and one on a tall stand.
+pub fn overhead() -> Setup {
+  Setup {
+    players: [player("Drums", 105, 400, 300, 80)],
+    mics: [
+      Mic { ..mic(1, 400, 305, 0, "Drums"), height: 80 },
+      Mic { ..mic(2, 400, 320, 0, "Drums"), height: 180 },
+    ],
+  }
+}
+
 // Places are on a coarse grid, so that things often line up or share a spot.
 pub type GridLine = Int where 0 <= it <= 12
 pub type ScreenWidth = Int where 1 <= it <= 200

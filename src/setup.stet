@@ -1,6 +1,6 @@
 // Everything that the engineer has placed or chosen. Levels and delays are worked out from this.
 import json { Json }
-import ./geometry { Bearing, Height, Point, Segment, Tilt }
+import ./geometry { Bearing, Height, Point, Position, Segment, Tilt }
 import ./pattern { Pattern }
 
 // Centimetres. Half of a Coordinate's range, which leaves room for the ends of a screen.
@@ -32,6 +32,8 @@ pub fn Room.contains(self, point: Point) -> Bool {
 // `loudness` is the sound pressure level at one metre.
 pub data Player { name: Text, at: Point, height: Height = 100, loudness: WholeDecibels }
 
+pub fn Player.position(self) -> Position { Position { at: @at, height: @height } }
+
 // `wanted` is the name of the player that this microphone is for. A room microphone has none.
 pub data Mic {
   channel: Channel,
@@ -44,6 +46,8 @@ pub data Mic {
   wanted: Text? = none,
   notes: Text = "",
 }
+
+pub fn Mic.position(self) -> Position { Position { at: @at, height: @height } }
 
 // `at` is the screen's middle, and `loss` is what it takes off the sound that crosses it. It stands
 // on the floor, and `height` is its top.

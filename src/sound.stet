@@ -1,5 +1,5 @@
 // The direct sound from each player to a place in the room: how loud it is, and how long it takes.
-import ./geometry { Bearing, Micrometres, Point, Segment }
+import ./geometry { Bearing, Direction, Micrometres, Position, Segment, Tilt }
 import ./pattern { Decibels, Pattern, decibels }
 import ./setup { Celsius, Player, Setup, WholeDecibels }
 
@@ -26,7 +26,7 @@ pub fn travel_time(micrometres: Int, speed: Speed) -> Milliseconds {
 pub data SoundPath {
   distance: Micrometres,
   // Where the player is, as seen from that place. It's none on the player's very spot.
-  direction: F64?,
+  direction: Direction?,
   // What the screens on the way take off, in whole decibels.
   screen_loss: Int,
   // The sound pressure level there, after those screens.
@@ -36,8 +36,8 @@ pub data SoundPath {
 // Sound spreads from a point, so it would be infinitely loud on the player's very spot.
 const closest_distance = 10_000
 
-fn level_in_the_open(player: Player, place: Point) -> Decibels {
-  distance = max(player.at.distance_to(place), closest_distance)
+fn level_in_the_open(player: Player, place: Position) -> Decibels {
+  distance = max(player.position().distance_to(place), closest_distance)
   decibels(F64(player.loudness) - 20.0 * (F64(distance) / 1e6).log10())
 }
 
@@ -48,8 +48,8 @@ fn Barrier.loss_on(self, line: Segment) -> WholeDecibels {
   if line.crosses(@span) { @loss } else { 0 }
 }
 
-fn path(player: Player, place: Point, barriers: [Barrier]) -> SoundPath {
-  spec line = Segment { from: player.at, to: place }
+fn path(player: Player, place: Position, barriers: [Barrier]) -> SoundPath {
+  spec line = Segment { from: player.at, to: place.at }
   spec open = level_in_the_open(player, place)
 
   // The level falls by the loss of each screen that the path crosses, and by nothing else.
@@ -61,20 +61,20 @@ fn path(player: Player, place: Point, barriers: [Barrier]) -> SoundPath {
   claim if barriers.all(barrier => not line.crosses(barrier.span)) { result.level == open }
   claim result.level <= open
 
-  screen_loss = barriers.sum(barrier => barrier.loss_on(Segment { from: player.at, to: place }))
+  screen_loss = barriers.sum(barrier => barrier.loss_on(Segment { from: player.at, to: place.at }))
   SoundPath {
-    distance: player.at.distance_to(place),
-    direction: place.direction_to(player.at),
+    distance: player.position().distance_to(place),
+    direction: place.direction_to(player.position()),
     screen_loss,
     level: level_in_the_open(player, place) - Decibels(screen_loss),
   }
 }
 
-pub fn paths_to(setup: Setup, place: Point) -> List<SoundPath> {
+pub fn paths_to(setup: Setup, place: Position) -> List<SoundPath> {
   // Every player has a path, in their order, and it takes account of every screen.
   claim result.size == setup.players.size
   claim every index, player in setup.players {
-    line = Segment { from: player.at, to: place }
+    line = Segment { from: player.at, to: place.at }
     loss = setup.screens.sum(screen => if line.crosses(screen.span()) { screen.loss } else { 0 })
     result[index].screen_loss == loss
       and result[index].level.units == level_in_the_open(player, place).units - 100 * loss
@@ -82,21 +82,20 @@ pub fn paths_to(setup: Setup, place: Point) -> List<SoundPath> {
 
   // Its length and direction are that player's own.
   claim every index, player in setup.players {
-    result[index].distance == player.at.distance_to(place)
-      and identical(result[index].direction, place.direction_to(player.at))
+    result[index].distance == player.position().distance_to(place)
+      and identical(result[index].direction, place.direction_to(player.position()))
   }
 
   barriers = setup.screens.map(screen => Barrier { span: screen.span(), loss: screen.loss })
   setup.players.map(player => path(player, place, barriers))
 }
 
-// Returns the angle between a microphone's aim and the player, from 0 to 180 degrees.
-pub fn SoundPath.off_axis(self, aim: Bearing) -> F64 {
-  direction = @direction else return 0.0
-  apart = (direction - F64(aim)).abs()
-  min(apart, 360.0 - apart)
+// Returns the cosine of the angle between a microphone's axis and the player, which is 1 on axis.
+pub fn SoundPath.cosine_off_axis(self, aim: Bearing, tilt: Tilt) -> F64 {
+  direction = @direction else return 1.0
+  direction.cosine_to(aim, tilt)
 }
 
-pub fn SoundPath.heard_by(self, pattern: Pattern, aim: Bearing) -> Decibels {
-  @level + pattern.gain(@off_axis(aim))
+pub fn SoundPath.heard_by(self, pattern: Pattern, aim: Bearing, tilt: Tilt) -> Decibels {
+  @level + pattern.gain(@cosine_off_axis(aim, tilt))
 }

@@ -5,8 +5,9 @@ import ./pattern { Decibels }
 import ./setup { Mic, Setup }
 import ./sound { paths_to }
 
-// Any further off axis, a real microphone spoils the tone of the player that it's for.
-const max_degrees_off_axis = 45.0
+// Any further off axis than 45°, a real microphone spoils the tone of the player that it's for. The
+// cosine is rounded down, so that exactly 45° is allowed.
+const min_cosine_off_axis = 0.707_106_781_186
 
 // A smaller gain against the worst leak isn't worth the walk into the room.
 const min_gain_over_worst: Decibels = 0.5
@@ -49,7 +50,7 @@ pub fn suggest_turn(setup: Setup, mic: Mic) -> Turn? {
       and was.separation() returns some(before) {
     every degrees in -179..=180 {
       aim = turned(mic.aim, degrees)
-      if not (own.path.off_axis(aim) > 45.0)
+      if not (own.path.cosine_off_axis(aim, mic.tilt) < 0.707_106_781_186)
           and hear(setup, Mic { ..mic, aim }) returns now
           and now.separation() returns some(after)
           and gains_enough(before, after) {
@@ -71,17 +72,18 @@ pub fn suggest_turn(setup: Setup, mic: Mic) -> Turn? {
 
   // No turn points the microphone away from its player.
   claim if result is some(turn) and hear(setup, mic).wanted is some(own) {
-    not (own.path.off_axis(turn.aim) > 45.0)
+    not (own.path.cosine_off_axis(turn.aim, mic.tilt) < 0.707_106_781_186)
   }
 
   wanted = try setup.wanted_by(mic)
-  paths = paths_to(setup, mic.at)
-  before = try rank(paths, wanted, mic.pattern, mic.aim).separation()
+  paths = paths_to(setup, mic.position())
+  before = try rank(paths, wanted, mic.pattern, mic.aim, mic.tilt).separation()
   var best: Turn? = none
   for degrees in -179..=180 {
     aim = turned(mic.aim, degrees)
-    if paths[wanted].off_axis(aim) > max_degrees_off_axis { continue }
-    after = rank(paths, wanted, mic.pattern, aim).separation() else panic("the aim hid a player")
+    if paths[wanted].cosine_off_axis(aim, mic.tilt) < min_cosine_off_axis { continue }
+    after = rank(paths, wanted, mic.pattern, aim, mic.tilt).separation()
+      else panic("the aim hid a player")
     if not is_worthwhile(before, after) { continue }
     turn = Turn { degrees, aim, before, after }
     if best is some(other) and other.merit() >= turn.merit() { continue }

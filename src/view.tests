@@ -2,7 +2,7 @@ import io
 import system { FakeDisk }
 import ./archive
 import ./geometry { Point }
-import ./samples { quartet, raised_quartet, trio }
+import ./samples { overhead, quartet, raised_quartet, trio }
 import ./setup { Setup }
 
 with Fs, Disk, FileInfo, FileControl = FakeDisk.new()
@@ -460,6 +460,40 @@ test "the help has the keys for heights and tilts" {
   screen = desk.press("?")
   expect shows(screen, "K J raise or lower") and shows(screen, "} \{ tilt a microphone up or down")
   expect shows(screen, "Esc close")
+}
+
+test "raising a microphone changes its distance, its level and its group's delay" {
+  var desk = Desk.new(Setup {})
+  singer = desk.press("pdmmpvm")
+  band = copy desk.app.editor.setup
+  expect band.items().all(item => band.height_of(item) == 100)
+  expect shows(singer, "Drums -7.1") and shows(singer, "worst leak -7.1 → -19.1 dB")
+  expect shows(singer, "t: Turn 32° anticlockwise") and not singer.contains("and tilt")
+  expect shows(desk.press("3"), "1 Drums Drums cardioid 0.30 42")
+
+  raised = desk.press("1\x1b[ZKKKKKKKK")
+  expect shows(raised, "1.80 m high, tilt 0°") and shows(raised, "Drums 103.1")
+  list = desk.press("3")
+  expect shows(list, "1 Drums Drums cardioid 0.30 97") and shows(list, "Drums cardioid 1.00 0")
+
+  aimed = desk.press("1a")
+  expect shows(aimed, "tilt -53°") and shows(aimed, "Drums 105.0")
+}
+
+test "an overhead is heard and lined up from where it really is" {
+  var desk = Desk.new(overhead())
+  drums = desk.press("")
+  expect shows(drums, "1 Mic 1 0.05 135") and shows(drums, "2 Mic 2 1.02 0")
+  expect shows(desk.press("\t\t"), "Drums 100.4")
+  aimed = desk.press("a")
+  expect shows(aimed, "tilt -79°") and shows(aimed, "Drums 104.8")
+
+  above = desk.press(typing("\r", 5, "3.00") + typing("\r", 3, "70") + "a")
+  expect shows(above, "aimed at 70°") and shows(above, "tilt -90°")
+  expect shows(above, "Drums 105.0 2.89")
+  list = desk.press("3")
+  expect shows(list, "1 Mic 1 Drums cardioid 0.05 132") and not list.contains("invert")
+  expect shows(desk.press("1ccc" + typing("\r", 7, "90") + "3"), "figure-8 1.00 0 0.00 invert")
 }
 
 const strokes: List<Text> =
