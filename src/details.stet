@@ -3,9 +3,9 @@ import extra/term_ui as ui
 import extra/tui { Style }
 import ./delays { delay_for }
 import ./floor { faint, mic_style, player_style, screen_style, wanted_style, worst_style }
-import ./geometry { Segment, metres }
+import ./geometry { Ray, metres }
 import ./leaks { Hearing, hear, spills_from }
-import ./setup { Item, Mic, Setup }
+import ./setup { Item, Mic, Screen, Setup }
 import ./turns { suggest_turn }
 import ./words
 
@@ -22,12 +22,17 @@ pub fn show(setup: Setup, selected: Item?) {
   }
 }
 
-// A name, with two numbers at the right.
-fn columns(name: Str, first: Str, second: Str, style: Style = Style {}) {
+// The name is cut short if there's no room for both.
+fn with_figure(name: Str, figure: Str, style: Style = Style {}) {
   ui.row(style: style, () => {
     ui.label(name, width: :fill)
-    ui.label(" {first.pad_start(6)} {second.pad_start(6)}")
+    ui.label(" {figure}")
   })
+}
+
+// A name, with two numbers at the right.
+fn columns(name: Str, first: Str, second: Str, style: Style = Style {}) {
+  with_figure(name, "{first.pad_start(6)} {second.pad_start(6)}", style)
 }
 
 fn mic_details(setup: Setup, mic: Mic) {
@@ -126,20 +131,42 @@ fn screen_details(setup: Setup, index: Size) {
   ui.label("{metres(screen.height)} m tall")
   ui.label("")
 
+  // No other page has these paths, so they scroll if there are too many.
+  ui.component("screen {index}", () => {
+    ui.scroll("paths", takes_focus: false, () => screen_paths(setup, screen))
+  })
+}
+
+fn screen_paths(setup: Setup, screen: Screen) {
   ui.label("Takes {screen.loss} dB off", style: faint)
   span = screen.span()
-  var is_idle = true
+  var is_idle = true, passing_over = List<(Text, Int)>()
   for player in setup.players {
     for mic in setup.mics_by_channel() {
-      if not Segment { from: player.at, to: mic.at }.crosses(span) { continue }
-      is_idle = false
-      if mic.wanted == some(player.name) {
-        ui.label("{player.name} in its own ch {mic.channel}!", style: worst_style)
-      } else {
-        ui.label("{player.name} in {mic.channel} {mic.name}")
+      ray = Ray { from: player.position(), to: mic.position() }
+      needed = ray.height_to_catch(span) else continue
+      is_own = mic.wanted == some(player.name)
+      leak = "{player.name} in {mic.channel} {mic.name}"
+      if ray.goes_through(span, screen.height) {
+        is_idle = false
+        if is_own {
+          ui.label("{player.name} in its own ch {mic.channel}!", style: worst_style)
+        } else {
+          ui.label(leak)
+        }
+      } else if not is_own {
+        passing_over.push((leak, needed))
       }
     }
   }
 
-  if is_idle { ui.label("nothing: no path crosses it") }
+  if passing_over.is_empty() {
+    if is_idle { ui.label("nothing: no path crosses it") }
+    return
+  }
+
+  if is_idle { ui.label("nothing: it's too low") }
+  ui.label("")
+  with_figure("Passing over it", "needs", faint)
+  for (leak, needed) in passing_over { with_figure(leak, "{metres(needed)} m") }
 }

@@ -115,6 +115,26 @@ pub fn Segment.crosses(self, barrier: Segment) -> Bool {
   changes_sides and (@side_of(barrier.from) > 0) != (@side_of(barrier.to) > 0)
 }
 
+// A straight line through space.
+pub data Ray { from: Position, to: Position }
+
+pub fn Ray.from_above(self) -> Segment { Segment { from: @from.at, to: @to.at } }
+
+// Returns the least height in whole centimetres at which a barrier would catch this ray, or none if
+// the ray doesn't cross it as seen from above.
+pub fn Ray.height_to_catch(self, barrier: Segment) -> Int? {
+  if not @from_above().crosses(barrier) { return none }
+
+  // The crossing divides the ray in the ratio of its ends' distances from the barrier's line.
+  before = barrier.side_of(@from.at).abs()
+  after = barrier.side_of(@to.at).abs()
+  (@from.height * after + @to.height * before).ceil_div(before + after)
+}
+
+pub fn Ray.goes_through(self, barrier: Segment, top: Height) -> Bool {
+  @height_to_catch(barrier) is some(needed) and needed <= top
+}
+
 // The point `a_part / whole` of the way along `a` is the point `b_part / whole` of the way along
 // `b`.
 pub spec fn meet_at(a: Segment, a_part: Int, b: Segment, b_part: Int, whole: Int) -> Bool {
@@ -167,4 +187,30 @@ pub proof fn a_shared_point_is_a_crossing(
 
   // The prover can do without this one, but it's the other half of that reason.
   prove path.side_of(barrier.to) * whole == (whole - along_barrier) * skew(path, barrier)
+}
+
+// The ray's height at `part / whole` of the way along it, times `whole`.
+pub spec fn height_along(ray: Ray, part: Int, whole: Int) -> Int {
+  ray.from.height * whole + (ray.to.height - ray.from.height) * part
+}
+
+// Wherever a ray meets a barrier as seen from above, it isn't caught if it's above the top there.
+// It always is if it's no higher than the top, and between the barrier's ends.
+pub proof fn the_top_decides(
+  ray: Ray,
+  along_ray: Int,
+  barrier: Segment,
+  along_barrier: Int,
+  whole: Int,
+  top: Height,
+) {
+  require 0 < along_ray < whole
+  require meet_at(ray.from_above(), along_ray, barrier, along_barrier, whole)
+
+  claim if height_along(ray, along_ray, whole) > top * whole { not ray.goes_through(barrier, top) }
+  claim if height_along(ray, along_ray, whole) <= top * whole
+      and 0 < along_barrier < whole
+      and skew(ray.from_above(), barrier) != 0 {
+    ray.goes_through(barrier, top)
+  }
 }

@@ -51,3 +51,19 @@ test "a path that touches a barrier's end crosses it only if the barrier lies to
   eastward = segment(0, 0, 20, 0)
   expect eastward.crosses(segment(10, 0, 10, 5)) and not eastward.crosses(segment(10, 0, 10, -5))
 }
+
+test "a barrier catches a ray up to its very top, whichever way the ray goes" {
+  (low, high) = (position(100, 300, 40), position(500, 300, 160))
+  ray = each(Ray { from: low, to: high }, Ray { from: high, to: low })
+  (x, needed) = each((200, 70), (205, 72), (101, 41), (499, 160))
+  barrier = segment(x, 240, x, 360)
+  expect ray.height_to_catch(barrier) == needed
+  expect ray.goes_through(barrier, needed) and not ray.goes_through(barrier, needed - 1)
+}
+
+test "no height catches a ray that goes beside a barrier, or straight up" {
+  ray = Ray { from: position(each(5, 21), 10, 0), to: position(each(5, 21), 10, 200) }
+  expect ray.height_to_catch(segment(0, 10, 20, 10)) is none
+  beside = Ray { from: position(21, 0, 0), to: position(21, 20, 0) }
+  expect beside.height_to_catch(segment(0, 10, 20, 10)) is none
+}

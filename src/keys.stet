@@ -59,6 +59,7 @@ pub const help: List<(Text, Text)> = [
   ("}  \{", "tilt a microphone up or down"),
   ("f", "change how far those keys move and turn"),
   ("+  -", "change a player's loudness or a screen's loss"),
+  ("PgUp  PgDn", "scroll a screen's list of paths"),
   ("c", "change a microphone's pickup pattern"),
   ("w  a", "change its wanted player, or aim at that player"),
   ("t", "take the suggested turn"),

@@ -11,7 +11,7 @@ pub fn seconds_between(setup: Setup, player: Player, mic: Mic) -> F64 {
 }
 
 // Follows the path in the screen's own axes. It's none if the path comes within a centimetre or so
-// of the screen's edge or ends on its face, where rounding decides.
+// of the screen's edge or top, or ends on its face, where rounding decides.
 fn is_in_the_way(screen: Screen, player: Player, mic: Mic) -> Bool? {
   (along_1, out_1) = in_axes_of(screen, player.at.x, player.at.y)
   (along_2, out_2) = in_axes_of(screen, mic.at.x, mic.at.y)
@@ -22,7 +22,12 @@ fn is_in_the_way(screen: Screen, player: Player, mic: Mic) -> Bool? {
 
   slope = (along_2 - along_1) / (out_2 - out_1)
   past_edge = (along_1 - out_1 * slope).abs() - half
-  if past_edge.abs() <= 1.0 + slope.abs() { none } else { past_edge < 0.0 }
+  if past_edge.abs() <= 1.0 + slope.abs() { return none }
+  if past_edge > 0.0 { return false }
+
+  climb = F64(mic.height - player.height) / (out_2 - out_1)
+  over_top = F64(player.height - screen.height) - out_1 * climb
+  if over_top.abs() < climb.abs() { none } else { over_top <= 0.0 }
 }
 
 fn in_axes_of(screen: Screen, x: Int, y: Int) -> (F64, F64) {

@@ -1,5 +1,5 @@
 // The direct sound from each player to a place in the room: how loud it is, and how long it takes.
-import ./geometry { Bearing, Direction, Micrometres, Position, Segment, Tilt }
+import ./geometry { Bearing, Direction, Height, Micrometres, Position, Ray, Segment, Tilt }
 import ./pattern { Decibels, Pattern, decibels }
 import ./setup { Celsius, Player, Setup, WholeDecibels }
 
@@ -42,26 +42,33 @@ fn level_in_the_open(player: Player, place: Position) -> Decibels {
 }
 
 // A screen with its ends worked out, which is done once for all the paths to a place.
-data Barrier { span: Segment, loss: WholeDecibels }
+data Barrier { span: Segment, top: Height, loss: WholeDecibels }
 
-fn Barrier.loss_on(self, line: Segment) -> WholeDecibels {
-  if line.crosses(@span) { @loss } else { 0 }
+fn Barrier.loss_on(self, line: Ray) -> WholeDecibels {
+  if line.goes_through(@span, @top) { @loss } else { 0 }
 }
 
 fn path(player: Player, place: Position, barriers: [Barrier]) -> SoundPath {
-  spec line = Segment { from: player.at, to: place.at }
+  spec line = Ray { from: player.position(), to: place }
   spec open = level_in_the_open(player, place)
 
-  // The level falls by the loss of each screen that the path crosses, and by nothing else.
+  // The level falls by the loss of each screen that the path goes through, and by nothing else.
   claim result.level.units
     == open.units
-      - 100 * barriers.sum(barrier => if line.crosses(barrier.span) { barrier.loss } else { 0 })
+      - 100 * barriers.sum(barrier => if line.goes_through(barrier.span, barrier.top) {
+        barrier.loss
+      } else {
+        0
+      })
 
   // Screens that are out of the way change nothing, and no screen makes a sound louder.
-  claim if barriers.all(barrier => not line.crosses(barrier.span)) { result.level == open }
+  claim if barriers.all(barrier => not line.goes_through(barrier.span, barrier.top)) {
+    result.level == open
+  }
+
   claim result.level <= open
 
-  screen_loss = barriers.sum(barrier => barrier.loss_on(Segment { from: player.at, to: place.at }))
+  screen_loss = barriers.sum(barrier => barrier.loss_on(Ray { from: player.position(), to: place }))
   SoundPath {
     distance: player.position().distance_to(place),
     direction: place.direction_to(player.position()),
@@ -74,8 +81,13 @@ pub fn paths_to(setup: Setup, place: Position) -> List<SoundPath> {
   // Every player has a path, in their order, and it takes account of every screen.
   claim result.size == setup.players.size
   claim every index, player in setup.players {
-    line = Segment { from: player.at, to: place.at }
-    loss = setup.screens.sum(screen => if line.crosses(screen.span()) { screen.loss } else { 0 })
+    line = Ray { from: player.position(), to: place }
+    loss = setup.screens.sum(screen => if line.goes_through(screen.span(), screen.height) {
+      screen.loss
+    } else {
+      0
+    })
+
     result[index].screen_loss == loss
       and result[index].level.units == level_in_the_open(player, place).units - 100 * loss
   }
@@ -86,7 +98,12 @@ pub fn paths_to(setup: Setup, place: Position) -> List<SoundPath> {
       and identical(result[index].direction, place.direction_to(player.position()))
   }
 
-  barriers = setup.screens.map(screen => Barrier { span: screen.span(), loss: screen.loss })
+  barriers = setup.screens.map(screen => Barrier {
+    span: screen.span(),
+    top: screen.height,
+    loss: screen.loss,
+  })
+
   setup.players.map(player => path(player, place, barriers))
 }
 

@@ -2,8 +2,8 @@ import io
 import system { FakeDisk }
 import ./archive
 import ./geometry { Point }
-import ./samples { overhead, quartet, raised_quartet, trio }
-import ./setup { Setup }
+import ./samples { mic, overhead, player, quartet, raised_quartet, trio }
+import ./setup { Mic, Screen, Setup }
 
 with Fs, Disk, FileInfo, FileControl = FakeDisk.new()
 
@@ -494,6 +494,61 @@ test "an overhead is heard and lined up from where it really is" {
   list = desk.press("3")
   expect shows(list, "1 Mic 1 Drums cardioid 0.05 132") and not list.contains("invert")
   expect shows(desk.press("1ccc" + typing("\r", 7, "90") + "3"), "figure-8 1.00 0 0.00 invert")
+}
+
+// A low screen between a guitar amplifier on the floor and a singer's omni.
+fn behind_a_low_screen() -> Setup {
+  Setup {
+    players: [player("Guitar", 98, 100, 300, 40), player("Voice", 82, 530, 300, 160)],
+    mics: [Mic { ..mic(1, 500, 300, 0, "Voice"), height: 160, pattern: :omni }],
+    screens: [
+      Screen { at: Point { x: 200, y: 300 }, facing: 90, width: 120, height: 70, loss: 10 },
+    ],
+  }
+}
+
+test "a screen catches a leak at its very top, and says how tall it must be for one above" {
+  var desk = Desk.new(behind_a_low_screen())
+  expect shows(desk.press("\t\t"), "■ Guitar -16.9 12.09")
+  expect rows_of(desk.press("\t"), first_column: 50)[3..]
+    == ["0.70 m tall", "Takes 10 dB off", "Guitar in 1 Mic 1"]
+
+  expect rows_of(desk.press("fJ"), first_column: 50)[3..] == [
+    "0.69 m tall",
+    "Takes 10 dB off",
+    "nothing: it's too low",
+    "Passing over it needs",
+    "Guitar in 1 Mic 1 0.70 m",
+  ]
+  expect rows_of(desk.press("\x1b[Z"), first_column: 50).last() == "Guitar -6.9 12.09"
+  expect shows(desk.press("\tlllll"), "Guitar in 1 Mic 1 0.72 m")
+}
+
+test "a player's own path isn't among the leaks over a screen, but one to a room microphone is" {
+  (wanted, is_listed) = each<(Text?, Bool)>(("Guitar", false), (none, true))
+  var band = behind_a_low_screen()
+  band.mics[0].wanted = wanted
+  var desk = Desk.new(band)
+  expect shows(desk.press("\x1b[ZJ"), "Guitar in 1 Mic 1") == is_listed
+}
+
+test "a screen's panel scrolls to every path, however many it reduces or misses" {
+  var band = behind_a_low_screen()
+  band.mics =
+    List.filled_by(48, at => Mic { ..mic(at + 1, 500, 300, 0, none), height: 64 + 4 * at })
+  var desk = Desk.new(band)
+  seen =
+    desk.press("\x1b[Z") + desk.press("\x1b[6~") + desk.press("\x1b[6~") + desk.press("\x1b[6~")
+  for one in band.mics {
+    // The screen is a quarter of the way along.
+    needed = 40 + (one.height - 40) / 4
+    figure = if needed > 70 { " 0.{needed} m" } else { "" }
+    expect shows(seen, "Guitar in {one.channel} {one.name}{figure}")
+  }
+
+  // The arrows still move it.
+  _ = desk.press("\x1b[B")
+  expect desk.app.editor.setup.screens[0].at.y == 310
 }
 
 const strokes: List<Text> =
