@@ -64,7 +64,10 @@ fn mic_details(setup: Setup, mic: Mic) {
 
 fn turn_advice(setup: Setup, mic: Mic) {
   if suggest_turn(setup, mic) is some(turn) {
-    ui.label("t: {words.turn(turn)}", style: Style { bold: true })
+    for index, (change, _) in words.turn(turn) {
+      ui.label("{if index == 0 { "t:" } else { "  " }} {change}", style: Style { bold: true })
+    }
+
     ui.label("worst leak {words.change(turn.before.over_worst, turn.after.over_worst)}")
     ui.label("all leaks  {words.change(turn.before.over_all, turn.after.over_all)}")
   } else {

@@ -99,7 +99,8 @@ pub fn aim_at_wanted(edit setup: Setup, item: Item) {
 }
 
 pub fn take_suggested_turn(edit setup: Setup, item: Item) {
-  // The wanted player ends up further above the leaks, and nothing but that one aim changes.
+  // The wanted player ends up further above the leaks, and nothing changes but where that one
+  // microphone points.
   claim if succeeds {
     item is :mic(at)
       and hear(old setup, (old setup).mics[at]).separation() is some(before)
@@ -111,11 +112,17 @@ pub fn take_suggested_turn(edit setup: Setup, item: Item) {
   claim setup == Setup { ..old setup, mics: setup.mics }
     and setup.mics.size == (old setup).mics.size
   claim every at, mic in (old setup).mics {
-    setup.mics[at]
-      == if succeeds and item == :mic(at) { Mic { ..mic, aim: setup.mics[at].aim } } else { mic }
+    now = setup.mics[at]
+    now
+      == if succeeds and item == :mic(at) {
+        Mic { ..mic, aim: now.aim, tilt: now.tilt }
+      } else {
+        mic
+      }
   }
 
   index = mic_index(item)
   turn = suggest_turn(setup, setup.mics[index]) else fail refused("No turn would help.")
   setup.mics[index].aim = turn.aim
+  setup.mics[index].tilt = turn.tilt
 }

@@ -85,9 +85,8 @@ fn leaks_into(setup: Setup, mic: Mic) {
 
   if suggest_turn(setup, mic) is some(turn) {
     change = words.change(turn.before.over_worst, turn.after.over_worst)
-    ui.label("   {words.turn(turn)}, to {turn.aim}°: worst leak {change}", style: Style {
-      bold: true,
-    })
+    advice = words.turn(turn).map(((step, degrees)) => "   {step}, to {degrees}°").join(",\n")
+    ui.text("{advice}: worst leak {change}", style: Style { bold: true })
   }
 
   ui.label("")

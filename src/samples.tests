@@ -85,6 +85,14 @@ pub fn overhead() -> Setup {
   }
 }
 
+// A singer, and a guitar amplifier that's low and behind the microphone to one side.
+pub fn singer_and_amplifier() -> Setup {
+  Setup {
+    players: [player("Voice", 82, 400, 300, 160), player("Guitar", 98, 500, 430, 40)],
+    mics: [Mic { ..mic(1, 400, 330, 0, "Voice"), height: 160 }],
+  }
+}
+
 // Places are on a coarse grid, so that things often line up or share a spot.
 pub type GridLine = Int where 0 <= it <= 12
 pub type ScreenWidth = Int where 1 <= it <= 200

@@ -1,40 +1,46 @@
 // Finds the turn that best keeps the worst leak out of a microphone.
-import ./geometry { Bearing, turned }
+import ./geometry { Bearing, Tilt, turned }
 import ./leaks { Separation, hear, rank }
 import ./pattern { Decibels }
 import ./setup { Mic, Setup }
-import ./sound { paths_to }
+import ./sound { SoundPath, paths_to }
 
 // Any further off axis than 45°, a real microphone spoils the tone of the player that it's for. The
 // cosine is rounded down, so that exactly 45° is allowed.
 const min_cosine_off_axis = 0.707_106_781_186
 
-// A smaller gain against the worst leak isn't worth the walk into the room.
+// A smaller gain against the worst leak isn't worth the walk into the room, or a second change.
 const min_gain_over_worst: Decibels = 0.5
 
 // This is well above what rounding can add, so the gain is real.
 const min_gain_over_all: Decibels = 0.1
 
-// `degrees` is positive for a clockwise turn, and `aim` is where the microphone then points.
-pub data Turn { degrees: Int, aim: Bearing, before: Separation, after: Separation }
-
-fn is_worthwhile(before: Separation, after: Separation) -> Bool {
-  after.over_worst >= before.over_worst + min_gain_over_worst
-    and after.over_all >= before.over_all + min_gain_over_all
+// `degrees` is positive for a clockwise turn, and `degrees_up` is the change of tilt. `aim` and
+// `tilt` are where the microphone then points.
+pub data Turn {
+  degrees: Int,
+  degrees_up: Int,
+  aim: Bearing,
+  tilt: Tilt,
+  before: Separation,
+  after: Separation,
 }
 
-// The worst leak matters most, then all the leaks together, and then that the turn is small.
-fn Turn.merit(self) -> (Decibels, Decibels, Int) {
-  (@after.over_worst, @after.over_all, -@degrees.abs())
+// The worst leak matters most, then all the leaks together, then that the turn is small, and then
+// that little of it is tilt.
+fn Turn.merit(self) -> (Decibels, Decibels, Int, Int) {
+  (@after.over_worst, @after.over_all, -(@degrees.abs() + @degrees_up.abs()), -@degrees_up.abs())
 }
 
-// Tries every whole degree, and returns none if no turn is worthwhile.
+// Tries every whole degree of direction and tilt, and returns none if no turn is worthwhile.
 pub fn suggest_turn(setup: Setup, mic: Mic) -> Turn? {
   // What a turn promises is what the microphone hears once it's been turned.
   claim if result is some(turn) {
     turn.aim == turned(mic.aim, turn.degrees)
+      and turn.tilt == mic.tilt + turn.degrees_up
       and hear(setup, mic).separation() == some(turn.before)
-      and hear(setup, Mic { ..mic, aim: turn.aim }).separation() == some(turn.after)
+      and hear(setup, Mic { ..mic, aim: turn.aim, tilt: turn.tilt }).separation()
+        == some(turn.after)
   }
 
   // The wanted player gains on the worst leak, and on all the leaks together.
@@ -44,17 +50,19 @@ pub fn suggest_turn(setup: Setup, mic: Mic) -> Turn? {
 
   claim if result is some(turn) { gains_enough(turn.before, turn.after) }
 
-  // If any whole turn would do, one is suggested, and none is better.
+  // If any whole turn would do, one is suggested, and none is to be preferred.
   claim if hear(setup, mic) returns was
       and was.wanted is some(own)
       and was.separation() returns some(before) {
     every degrees in -179..=180 {
-      aim = turned(mic.aim, degrees)
-      if not (own.path.cosine_off_axis(aim, mic.tilt) < 0.707_106_781_186)
-          and hear(setup, Mic { ..mic, aim }) returns now
-          and now.separation() returns some(after)
-          and gains_enough(before, after) {
-        result is some(turn) and is_as_good(turn, degrees, after)
+      every tilt in -90..=90 {
+        aim = turned(mic.aim, degrees)
+        if not (own.path.cosine_off_axis(aim, tilt) < 0.707_106_781_186)
+            and hear(setup, Mic { ..mic, aim, tilt }) returns now
+            and now.separation() returns some(after)
+            and gains_enough(before, after) {
+          result is some(turn) and holds_its_own(turn, degrees, tilt - mic.tilt, after)
+        }
       }
     }
   }
@@ -62,7 +70,7 @@ pub fn suggest_turn(setup: Setup, mic: Mic) -> Turn? {
   // In the players' own levels: some leak was closer to the wanted player than any is afterward.
   claim if result is some(turn) {
     was = hear(setup, mic)
-    now = hear(setup, Mic { ..mic, aim: turn.aim })
+    now = hear(setup, Mic { ..mic, aim: turn.aim, tilt: turn.tilt })
     was.wanted is some(own_before) and now.wanted is some(own_after) and any worst in was.leaks {
       every leak in now.leaks {
         own_after.level.units - leak.level.units > own_before.level.units - worst.level.units
@@ -72,22 +80,50 @@ pub fn suggest_turn(setup: Setup, mic: Mic) -> Turn? {
 
   // No turn points the microphone away from its player.
   claim if result is some(turn) and hear(setup, mic).wanted is some(own) {
-    not (own.path.cosine_off_axis(turn.aim, mic.tilt) < 0.707_106_781_186)
+    not (own.path.cosine_off_axis(turn.aim, turn.tilt) < 0.707_106_781_186)
   }
 
   wanted = try setup.wanted_by(mic)
   paths = paths_to(setup, mic.position())
   before = try rank(paths, wanted, mic.pattern, mic.aim, mic.tilt).separation()
-  var best: Turn? = none
+  search = Search { paths, wanted, mic, before }
+  of_one = search.best(changes_both: false, to_beat: before.over_worst)
+  search.best(changes_both: true, to_beat: of_one?.after.over_worst else before.over_worst)
+    else of_one
+}
+
+// `wanted` is a position in `paths`, and `before` is what the microphone hears as it stands.
+data Search { paths: [SoundPath], wanted: Size, mic: read Mic, before: Separation }
+
+// Returns the best turn of this kind that's worthwhile next to `to_beat` on the worst leak.
+fn Search.best(self, changes_both: Bool, to_beat: Decibels) -> Turn? {
+  (own, pattern) = (@paths[@wanted], @mic.pattern)
+  var best: Turn? = none, needed = to_beat + min_gain_over_worst, last_worst: Size? = none
   for degrees in -179..=180 {
-    aim = turned(mic.aim, degrees)
-    if paths[wanted].cosine_off_axis(aim, mic.tilt) < min_cosine_off_axis { continue }
-    after = rank(paths, wanted, mic.pattern, aim, mic.tilt).separation()
-      else panic("the aim hid a player")
-    if not is_worthwhile(before, after) { continue }
-    turn = Turn { degrees, aim, before, after }
-    if best is some(other) and other.merit() >= turn.merit() { continue }
-    best = turn
+    aim = turned(@mic.aim, degrees)
+    for tilt in -90..=90 {
+      if (degrees != 0 and tilt != @mic.tilt) != changes_both { continue }
+      if own.cosine_off_axis(aim, tilt) < min_cosine_off_axis { continue }
+
+      // There are too many turns to rank all the leaks for each. Most are ruled out by the one leak
+      // that was worst at the last try.
+      if last_worst is some(player)
+          and own.heard_by(pattern, aim, tilt) - @paths[player].heard_by(pattern, aim, tilt)
+            < needed {
+        continue
+      }
+
+      hearing = rank(@paths, @wanted, pattern, aim, tilt)
+      after = hearing.separation() else panic("the aim hid a player")
+      last_worst = hearing.leaks[0].player
+      if after.over_worst < needed or after.over_all < @before.over_all + min_gain_over_all {
+        continue
+      }
+
+      turn = Turn { degrees, degrees_up: tilt - @mic.tilt, aim, tilt, before: @before, after }
+      if best is some(other) and other.merit() >= turn.merit() { continue }
+      (best, needed) = (turn, after.over_worst)
+    }
   }
 
   best
@@ -99,9 +135,23 @@ spec fn gains_enough(before: Separation, after: Separation) -> Bool {
     and after.over_all.units - before.over_all.units >= 10
 }
 
+// Whether `turn` may be chosen over a turn of these degrees that gives `rival`. Changing both has
+// to gain half a decibel more on the worst leak than changing one, and is chosen if it does.
+spec fn holds_its_own(turn: Turn, degrees: Int, degrees_up: Int, rival: Separation) -> Bool {
+  changes_both = turn.degrees != 0 and turn.degrees_up != 0
+  if changes_both == (degrees != 0 and degrees_up != 0) {
+    return is_as_good(turn, degrees, degrees_up, rival)
+  }
+
+  lead = turn.after.over_worst.units - rival.over_worst.units
+  if changes_both { lead >= 50 } else { lead > -50 }
+}
+
 // Whether `turn` is at least as good as a turn of these degrees that gives `rival`.
-spec fn is_as_good(turn: Turn, degrees: Int, rival: Separation) -> Bool {
+spec fn is_as_good(turn: Turn, degrees: Int, degrees_up: Int, rival: Separation) -> Bool {
   if turn.after.over_worst != rival.over_worst { return turn.after.over_worst > rival.over_worst }
   if turn.after.over_all != rival.over_all { return turn.after.over_all > rival.over_all }
-  turn.degrees.abs() <= degrees.abs()
+  (size, rival_size) =
+    (turn.degrees.abs() + turn.degrees_up.abs(), degrees.abs() + degrees_up.abs())
+  size < rival_size or (size == rival_size and turn.degrees_up.abs() <= degrees_up.abs())
 }

@@ -2,7 +2,7 @@ import io
 import system { FakeDisk }
 import ./archive
 import ./geometry { Point }
-import ./samples { mic, overhead, player, quartet, raised_quartet, trio }
+import ./samples { mic, overhead, player, quartet, raised_quartet, singer_and_amplifier, trio }
 import ./setup { Mic, Screen, Setup }
 
 with Fs, Disk, FileInfo, FileControl = FakeDisk.new()
@@ -279,11 +279,14 @@ test "the leak page has every leak into every microphone" {
     "Bass -23.9 10.59",
     "Drums -33.0 -12 17.95 16.68",
     "Voice -37.9 8.19 7.48",
-    "Turn 21° anticlockwise, to 122°: worst leak -23.9 → -31.5 dB",
+    "Turn 16° anticlockwise, to 127°,",
+    "and tilt down 42°, to -42°: worst leak -23.9 → -34.2 dB",
     "12 Kit far, on Drums",
     "Horn -30.4 18.21 16.78",
     "Bass -30.6 12.62",
     "Voice -47.2 -12 9.37 8.65",
+    "Turn 17° clockwise, to 251°,",
+    "and tilt down 42°, to -42°: worst leak -30.4 → -33.1 dB",
     "2 Kit near, on Drums",
     "Bass -35.8 15.38",
     "Horn -44.3 -12 18.20 16.77",
@@ -549,6 +552,38 @@ test "a screen's panel scrolls to every path, however many it reduces or misses"
   // The arrows still move it.
   _ = desk.press("\x1b[B")
   expect desk.app.editor.setup.screens[0].at.y == 310
+}
+
+test "a singer's figure-8 is tilted to put the guitar below in its null" {
+  var desk = Desk.new(Setup {
+    players: [player("Voice", 82, 400, 300, 125), player("Acoustic", 78, 400, 300, 75)],
+    mics: [Mic { ..mic(1, 400, 320, 0, "Voice"), height: 125, pattern: :figure_8 }],
+  })
+
+  advice = desk.press("\t\t")
+  expect shows(advice, "t: Tilt up 19°") and not advice.contains("Turn")
+  expect shows(advice, "worst leak -21.2 → -37.1 dB")
+  expect shows(desk.press("2"), "Tilt up 19°, to 19°: worst leak -21.2 → -37.1 dB")
+
+  turned = desk.press("1t")
+  expect shows(turned, "aimed at 0°") and shows(turned, "tilt 19°")
+  expect shows(turned, "Acoustic -37.1") and shows(turned, "No turn would help.")
+}
+
+test "advice to turn and tilt gives both changes, and they're taken and undone as one" {
+  var desk = Desk.new(singer_and_amplifier())
+  (panel_rows, page) = (rows_of(desk.press("\t\t"), first_column: 50), rows_of(desk.press("2")))
+  expect shows(desk.press("1t"), "Guitar -24.2")
+  turned = copy desk.app.editor.setup.mics[0]
+  expect (turned.aim - 339).abs() <= 3 and (turned.tilt - 22).abs() <= 3
+
+  (turn, tilt) = ("Turn {360 - turned.aim}° anticlockwise", "and tilt up {turned.tilt}°")
+  change = "worst leak -12.6 → -24.2 dB"
+  expect panel_rows[6..9] == ["t: {turn}", tilt, change]
+  expect page[3..] == ["{turn}, to {turned.aim}°,", "{tilt}, to {turned.tilt}°: {change}"]
+
+  _ = desk.press("u")
+  expect desk.app.editor.setup == singer_and_amplifier()
 }
 
 const strokes: List<Text> =

@@ -32,8 +32,21 @@ pub fn place(point: Point) -> Text { "{metres(point.x)}, {metres(point.y)} m" }
 
 pub fn height(centimetres: Height) -> Text { "{metres(centimetres)} m high" }
 
-pub fn turn(suggested: Turn) -> Text {
-  "Turn {suggested.degrees.abs()}° {if suggested.degrees > 0 { "clockwise" } else { "anticlockwise" }}"
+// Returns the words for each change that a turn makes, and the degrees that it ends at.
+pub fn turn(suggested: Turn) -> List<(Text, Int)> {
+  var changes = List<(Text, Int)>()
+  if suggested.degrees != 0 {
+    way = if suggested.degrees > 0 { "clockwise" } else { "anticlockwise" }
+    changes.push(("Turn {suggested.degrees.abs()}° {way}", suggested.aim))
+  }
+
+  if suggested.degrees_up != 0 {
+    verb = if changes.is_empty() { "Tilt" } else { "and tilt" }
+    way = if suggested.degrees_up > 0 { "up" } else { "down" }
+    changes.push(("{verb} {way} {suggested.degrees_up.abs()}°", suggested.tilt))
+  }
+
+  changes
 }
 
 // A change in separation, worded as the leak's level before and after.
