@@ -70,12 +70,18 @@ pub fn Position.direction_to(self, other: Position) -> Direction? {
   Direction { bearing: @at.direction_to(other.at) else 0.0, run: run / length, rise: rise / length }
 }
 
+// The cosine and the sine of each tilt from -90, since the search for a turn needs them so often.
+const tilted: List<(F64, F64)> = List.filled_by(181, at => {
+  radians = F64(at - 90).to_radians()
+  (radians.cos(), radians.sin())
+})
+
 // Returns the cosine of the angle between this direction and an axis. If both are level, it's
 // exactly the cosine that was used before there were heights, so an old setup's figures don't move.
 pub fn Direction.cosine_to(self, aim: Bearing, tilt: Tilt) -> F64 {
   apart = (@bearing - F64(aim)).abs()
-  radians = F64(tilt).to_radians()
-  @run * radians.cos() * min(apart, 360.0 - apart).to_radians().cos() + @rise * radians.sin()
+  (run, rise) = tilted[tilt + 90]
+  @run * run * min(apart, 360.0 - apart).to_radians().cos() + @rise * rise
 }
 
 pub fn Direction.nearest_tilt(self) -> Tilt { nearest(@rise.atan2(@run).to_degrees()) }

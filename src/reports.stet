@@ -50,15 +50,34 @@ fn table_heading(columns: [Column]) {
   })
 }
 
+// What the leak page says of a microphone. A leak is known by its rank.
+type Part = title | leak(Size) | advice
+
+// A list first lays out as many items as it has rows. So each part is an item, or it would work out
+// the turns for a great many microphones that are out of sight.
 pub fn leak_page(setup: Setup) {
-  order = mics_by_worst_leak(setup)
+  var parts = List<(Size, Part)>()
+  for index in mics_by_worst_leak(setup) {
+    leaks = setup.players.size - if setup.mics[index].wanted is none { 0 } else { 1 }
+    parts.push((index, :title))
+    for rank in 0..leaks { parts.push((index, :leak(rank))) }
+    parts.push((index, :advice))
+  }
+
   table_heading(leak_columns)
-  if order.is_empty() { ui.label("There are no microphones yet.", style: faint) }
-  ui.scroll_list("leaks", order.size, rank => leaks_into(setup, setup.mics[order[rank]]))
+  if parts.is_empty() { ui.label("There are no microphones yet.", style: faint) }
+  ui.scroll_list("leaks", parts.size, at => {
+    (index, part) = parts[at]
+    mic = setup.mics[index]
+    match part {
+      :title => mic_title(mic)
+      :leak(rank) => leak_row(setup, mic, rank)
+      :advice => turn_advice(setup, mic)
+    }
+  })
 }
 
-fn leaks_into(setup: Setup, mic: Mic) {
-  hearing = hear(setup, mic)
+fn mic_title(mic: Mic) {
   purpose = if mic.wanted is some(name) {
     "on {name}"
   } else {
@@ -66,23 +85,28 @@ fn leaks_into(setup: Setup, mic: Mic) {
   }
 
   ui.label("{mic.channel} {mic.name}, {purpose}", style: mic_style)
-  for rank, leak in hearing.leaks {
-    cells: List<Text> = [
-      "",
-      setup.players[leak.player].name,
-      words.leak_level(hearing, leak),
-      if leak.path.screen_loss > 0 { "-{leak.path.screen_loss}" } else { "" },
-      "{leak.time(setup)}",
-      if leak.lag(setup) is some(lag) { "{lag}" } else { "" },
-    ]
+}
 
-    table_row(
-      leak_columns,
-      cells,
-      if rank == 0 and mic.wanted is not none { worst_style } else { Style {} },
-    )
-  }
+fn leak_row(setup: Setup, mic: Mic, rank: Size) {
+  hearing = hear(setup, mic)
+  leak = hearing.leaks[rank]
+  cells: List<Text> = [
+    "",
+    setup.players[leak.player].name,
+    words.leak_level(hearing, leak),
+    if leak.path.screen_loss > 0 { "-{leak.path.screen_loss}" } else { "" },
+    "{leak.time(setup)}",
+    if leak.lag(setup) is some(lag) { "{lag}" } else { "" },
+  ]
 
+  table_row(
+    leak_columns,
+    cells,
+    if rank == 0 and mic.wanted is not none { worst_style } else { Style {} },
+  )
+}
+
+fn turn_advice(setup: Setup, mic: Mic) {
   if suggest_turn(setup, mic) is some(turn) {
     change = words.change(turn.before.over_worst, turn.after.over_worst)
     advice = words.turn(turn).map(((step, degrees)) => "   {step}, to {degrees}°").join(",\n")

@@ -16,19 +16,25 @@ import time
 from xml.etree import ElementTree
 
 
-def session(folder, keys, hang_up_at=None):
-    """Types the keys once the screen is up, and returns the output when the program has ended.
-
-    The terminal is closed if it shows `hang_up_at`. Otherwise the program has to end cleanly.
-    """
+def start(folder, columns, rows):
+    """Returns the running program, and the far end of its terminal."""
     keyboard, terminal = pty.openpty()
-    fcntl.ioctl(terminal, termios.TIOCSWINSZ, struct.pack("4H", 40, 120, 0, 0))
-    started = time.monotonic()
+    fcntl.ioctl(terminal, termios.TIOCSWINSZ, struct.pack("4H", rows, columns, 0, 0))
     program = subprocess.Popen(
         [os.environ["PROGRAM"], folder], stdin=terminal, stdout=terminal, stderr=terminal,
         start_new_session=True, preexec_fn=lambda: fcntl.ioctl(0, termios.TIOCSCTTY, 0),
     )
     os.close(terminal)
+    return program, keyboard
+
+
+def session(folder, keys, hang_up_at=None):
+    """Types the keys once the screen is up, and returns the output when the program has ended.
+
+    The terminal is closed if it shows `hang_up_at`. Otherwise the program has to end cleanly.
+    """
+    started = time.monotonic()
+    program, keyboard = start(folder, 120, 40)
     output = b""
     try:
         while True:
@@ -54,6 +60,32 @@ def session(folder, keys, hang_up_at=None):
     return output
 
 
+def answer_times(folder, keys):
+    """Returns how long each key takes to change a screen of 80 by 24, in seconds."""
+    program, keyboard = start(folder, 80, 24)
+    times = []
+    try:
+        output = b""
+        while b"Floor" not in output:
+            assert select.select([keyboard], [], [], 60)[0], "it didn't start"
+            output += os.read(keyboard, 65536)
+        for key in keys:
+            while select.select([keyboard], [], [], 0.05)[0]:
+                os.read(keyboard, 65536)
+            pressed = time.monotonic()
+            os.write(keyboard, key)
+            assert select.select([keyboard], [], [], 60)[0], f"{key} wasn't answered"
+            times.append(time.monotonic() - pressed)
+    finally:
+        program.kill()
+        program.wait()
+    return times
+
+
+def position(thing):
+    return thing["at"]["x"], thing["at"]["y"], thing["height"]
+
+
 def check_saved(folder):
     """Checks both sheets against the setup, and returns the channel list's delays."""
     with open(f"{folder}/setup.json", encoding="utf-8") as file:
@@ -66,7 +98,7 @@ def check_saved(folder):
     speed = 33130 * math.sqrt(1 + setup["room"]["temperature"] / 273.15)
     for player in setup["players"]:
         arrivals = {
-            mic["channel"]: math.dist(mic["at"].values(), player["at"].values())
+            mic["channel"]: math.dist(position(mic), position(player))
             / speed
             * setup["sample_rate"]
             for mic in setup["mics"]
@@ -97,19 +129,55 @@ def orchestra(players, mics, screens):
     def place():
         return {"x": dice.randint(1100, 48900), "y": dice.randint(1100, 48900)}
 
+    def height():
+        return dice.randint(1, 50000)
+
     return {
-        "room": {"width": 50000, "depth": 50000, "temperature": 30},
+        "room": {"width": 50000, "depth": 50000, "ceiling": 50000, "temperature": 30},
         "sample_rate": 192000,
-        "players": [{"name": f"P{n}", "at": place(), "loudness": 90} for n in range(players)],
+        "players": [
+            {"name": f"P{n}", "at": place(), "height": height(), "loudness": 90}
+            for n in range(players)
+        ],
         "mics": [
-            {"channel": n + 1, "name": "Mic", "at": place(), "aim": n % 360,
-             "pattern": "cardioid", "wanted": f"P{n % players}"}
+            {"channel": n + 1, "name": "Mic", "at": place(), "height": height(), "aim": n % 360,
+             "tilt": n % 181 - 90, "pattern": "cardioid", "wanted": f"P{n % players}"}
             for n in range(mics)
         ],
         "screens": [
-            {"at": place(), "facing": n % 360, "width": 2000, "loss": 10} for n in range(screens)
+            {"at": place(), "facing": n % 360, "width": 2000, "height": height(), "loss": 10}
+            for n in range(screens)
         ],
     }
+
+
+def big_band(pattern):
+    """20 players and 48 microphones. Each is above its player, which allows the most turns."""
+    players = [
+        {"name": f"P{n}", "at": {"x": 80 + 160 * (n % 5), "y": 75 + 150 * (n // 5)},
+         "height": 40 + 6 * n, "loudness": 80 + 7 * n % 25}
+        for n in range(20)
+    ]
+    return {
+        "room": {"width": 800, "depth": 600, "ceiling": 300, "temperature": 24},
+        "sample_rate": 48000,
+        "players": players,
+        "mics": [
+            {"channel": n + 1, "name": "Mic", "at": players[n % 20]["at"], "height": 200 + n,
+             "aim": 7 * n, "tilt": 0, "pattern": pattern, "wanted": f"P{n % 20}"}
+            for n in range(48)
+        ],
+        "screens": [
+            {"at": {"x": 160 * n, "y": 300}, "facing": 90, "width": 400, "height": 150, "loss": 10}
+            for n in range(1, 5)
+        ],
+    }
+
+
+def store(folder, setup):
+    os.mkdir(folder)
+    with open(f"{folder}/setup.json", "w") as file:
+        json.dump(setup, file)
 
 
 # Drums with microphones at 0.3 and 0.6 m, renamed to something that has to be escaped.
@@ -124,10 +192,22 @@ assert check_saved("band") == {1: "83", 2: "0", 3: "0"}
 session("band", b"+", hang_up_at=b"unsaved")
 assert b"copy-1" in session("band", b"q") and check_saved("band/copy-1") == check_saved("band")
 
-os.mkdir("orchestra")
-with open("orchestra/setup.json", "w") as file:
-    json.dump(orchestra(players=100, mics=200, screens=50), file)
-session("orchestra", b"l\x1b[Zl" + b"\x1b[Z" * 50 + b"l]zzzzz2\x1b[6~3\x1b[6~sq")
+# Each key is answered within a quarter of a second. The quicker of two runs counts, since the
+# machine may be busy with something else.
+back, page_down, end = b"\x1b[Z", b"\x1b[6~", b"\x1b[F"
+keys = [b"K", back, b"K"] + [back] * 4 + [b"t", b"K", b"{", b"]", b"a", b"u", b"g", b"x"]
+keys += [b"2", page_down, page_down, end, b"3", b"s"]
+for pattern in ("omni", "cardioid", "hypercardioid", "figure_8"):
+    runs = []
+    for folder in (f"{pattern}-1", f"{pattern}-2"):
+        store(folder, big_band(pattern))
+        runs.append(answer_times(folder, keys))
+    seconds, key = max(zip(map(min, *runs), keys))
+    print(f"{pattern}: the slowest key is {key}, at {seconds:.3f} s")
+    assert seconds <= 0.25
+
+store("orchestra", orchestra(players=100, mics=200, screens=50))
+session("orchestra", b"l\x1b[Zl" + b"\x1b[Z" * 50 + b"lJ]{tzzzzz2\x1b[6~3\x1b[6~sq")
 assert len(check_saved("orchestra")) == 200
 
 # Both its sheets are edited, with bytes that aren't text, and are kept by "save and quit".
