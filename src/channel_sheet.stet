@@ -6,8 +6,8 @@ import ./setup { Setup }
 
 const headings: List<Text> = [
   "Channel", "Microphone", "Player", "Pattern", "From left wall (m)", "From top wall (m)",
-  "Aim (degrees)", "Distance (m)", "Delay (samples)", "Delay (ms)", "Waits for channel", "Polarity",
-  "Sample rate (Hz)", "Temperature (C)", "Notes",
+  "Height (m)", "Aim (degrees)", "Tilt (degrees)", "Distance (m)", "Delay (samples)", "Delay (ms)",
+  "Waits for channel", "Polarity", "Sample rate (Hz)", "Temperature (C)", "Notes",
 ]
 
 // Each row has the sample rate and the temperature, since a delay means nothing without them.
@@ -23,7 +23,9 @@ pub fn encode(setup: Setup) -> Text {
       mic.pattern.label,
       metres(mic.at.x),
       metres(mic.at.y),
+      metres(mic.height),
       "{mic.aim}",
+      "{mic.tilt}",
       line.distance,
       line.delay_samples,
       line.delay_ms,

@@ -4,7 +4,7 @@ import server/scenarios {
   HostProcess, becomes_true, main_host, read_file, run_command, set_disk_fault, start_command,
   write_file,
 }
-import ./samples { trio }
+import ./samples { singer_and_amplifier, trio }
 import ./setup { Setup }
 
 fn screen(run: HostProcess) -> Text {
@@ -202,9 +202,9 @@ test "a sheet that's edited while the program is open is kept, once" with scenar
     edited = edit_by_hand("channels.csv")
     press(run, "t", "unsaved")
     press(run, "s", "channels-kept-1.csv")
-    expect read_file("band/channels-kept-1.csv") == edited and edited.contains(",0,0.30,0,")
+    expect read_file("band/channels-kept-1.csv") == edited and edited.contains(",1.00,0,0,0.30,0,")
     expect read_file("band/channels.csv") is some(list)
-      and list.contains(",328,0.30,0,")
+      and list.contains(",1.00,328,0,0.30,0,")
       and not list.contains("Gains")
 
     four: List<Text> = ["channels-kept-1.csv", "channels.csv", "floor-plot.svg", "setup.json"]
@@ -409,5 +409,91 @@ test "no heights are said to be assumed in a new folder, or in a saved empty roo
     expect not screen(run).contains("assumed")
     press(run, "s", "Saved in band")
     expect not screen(start()).contains("assumed")
+  })
+}
+
+const channels_before_heights: Text = "\u{feff}Channel,Microphone,Player,Pattern,"
+  + "From left wall (m),From top wall (m),Aim (degrees),Distance (m),Delay (samples),Delay (ms),"
+  + "Waits for channel,Polarity,Sample rate (Hz),Temperature (C),Notes\r\n"
+  + "1,Drums,Drums,cardioid,4.00,3.30,0,0.30,42,0.88,2,,48000,24,\r\n"
+  + "2,Drums 2,Drums,cardioid,4.00,3.60,0,0.60,0,0.00,,,48000,24,\r\n"
+  + "3,Voice,Voice,cardioid,2.00,1.80,0,0.30,0,0.00,,,48000,24,\r\n"
+
+// One line stands for the whole plot.
+const plot_before_heights: Text = "The room is 8.00 × 6.00 m. Delays are for 48000 Hz and 24 °C."
+
+fn last_lines(run: HostProcess, count: Size) -> List<Text> {
+  screen(run).lines().last_items(count).map(line => Text(line.trim()))
+}
+
+test "a folder from before heights has the same figures, and its sheets are kept" with scenarios {
+  scenarios.run(main, autostart: false, () => {
+    write_file("band/setup.json", setup_before_heights)
+    write_file("band/channels.csv", channels_before_heights)
+    write_file("band/floor-plot.svg", plot_before_heights)
+    write_file("band/copy-1/setup.json", setup_before_heights)
+    before = main_host().edit_disk((edit disk) => copy disk.files)
+    of_copy: Text = "Work was saved in a copy. Open the subfolder copy-1 to see it."
+
+    first = start()
+    expect last_lines(first, 3) == [
+      "This setup was saved before heights, so its heights are assumed.",
+      of_copy,
+      "The saved sheets don't match this setup. Saving (s) will keep the old ones.",
+    ]
+    press(first, "\x1b[Z", "3.00 m tall")
+    press(first, "\x1b[Z", "■ Drums           -17.1")
+    press(first, "\x1b[Z\x1b[Z", "Delay 42 samples")
+    quit(first)
+    expect main_host().edit_disk((edit disk) => disk.files == before)
+
+    second = start()
+    press(second, "s", "Saved in band")
+    expect read_file("band/channels-kept-1.csv") == channels_before_heights
+    expect read_file("band/floor-plot-kept-1.svg") == plot_before_heights
+    quit(second)
+
+    third = start()
+    expect last_lines(third, 1) == [of_copy] and not screen(third).contains("assumed")
+  })
+}
+
+test "heights and tilts are saved and recalled, and none can go missing" with scenarios {
+  scenarios.run(main, autostart: false, () => {
+    write_file("band/setup.json", setup_file.encode(singer_and_amplifier()))
+    first = start()
+    press(first, "\t\ttgs", "Saved in band")
+    quit(first)
+    tilt = saved_in("band").mics[0].tilt
+    expect (tilt - 22).abs() <= 3
+
+    panels: List<Text> = ["1.60 m high", "0.40 m high", "1.60 m high, tilt {tilt}°", "2.00 m tall"]
+    second = start()
+    for at, text in panels {
+      press(second, if at == 0 { "" } else { "\t" }, text)
+    }
+
+    quit(second)
+
+    plot = read_file("band/floor-plot.svg") else panic("there's no plot")
+    expect ["3.00 m ceiling", "0.40 m high", "2.00 m tall"].all(text => plot.contains(text))
+    expect plot.count("1.60 m high") == 2 and plot.contains("tilt {tilt}°")
+    expect read_file("band/channels.csv") is some(list)
+      and list.contains(",4.00,3.30,1.60,{saved_in("band").mics[0].aim},{tilt},")
+
+    whole = read_file("band/setup.json") else panic("it's saved")
+    lines = whole.lines()
+    figures = List.filled_by(lines.size, at => at).filter(at => {
+      ["ceiling", "height", "tilt"].any(name => lines[at].contains(name))
+    })
+
+    expect figures.size == 6
+    for at in figures {
+      damaged = (lines[..at] + lines[at + 1..]).join("\n")
+      write_file("band/setup.json", damaged)
+      result = run_command("band")
+      expect result.exit_code == 1 and result.stderr.contains("can't recall setup.json")
+      expect read_file("band/setup.json") == damaged
+    }
   })
 }

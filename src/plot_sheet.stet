@@ -65,7 +65,7 @@ pub fn encode(setup: Setup) -> Text {
   scale = min(largest_plot.0 / F64(room.width), largest_plot.1 / F64(room.depth))
   var page = Page { scale, bottom: plot_top + F64(room.depth) * scale + line_height }
   page.text((margin, 52.0), "title", truncate(setup.title, title_columns))
-  size = "The room is {metres(room.width)} × {metres(room.depth)} m."
+  size = "The room is {metres(room.width)} × {metres(room.depth)} m, with a {metres(room.ceiling)} m ceiling."
   page.text((margin, 78.0), "", "{size} {channels.conditions(setup)}")
 
   page.draw_room(room)
@@ -167,9 +167,11 @@ fn Page.list_everything(edit self, setup: Setup) {
     "",
     "Places are measured from the left wall, and then from the top wall. Angles run clockwise from the top.",
   )
+  @paragraph("", "Heights are from the floor. A tilt is up from level, so -90° is straight down.")
   if not setup.players.is_empty() { @heading("Players") }
   for player in setup.players {
-    @entry("player", player.name, "at {words.place(player.at)} · {player.loudness} dB at 1 m")
+    place = "at {words.place(player.at)} · {words.height(player.height)}"
+    @entry("player", player.name, "{place} · {player.loudness} dB at 1 m")
   }
 
   if not setup.mics.is_empty() { @heading("Microphones") }
@@ -181,18 +183,16 @@ fn Page.list_everything(edit self, setup: Setup) {
   if not setup.screens.is_empty() { @heading("Screens") }
   for index, screen in setup.screens {
     ends = "from {words.place(screen.span().from)} to {words.place(screen.span().to)}"
-    @entry(
-      "screen",
-      "S{index + 1}",
-      "{ends} · {metres(screen.width)} m wide · takes off {screen.loss} dB",
-    )
+    size = "{metres(screen.width)} m wide · {metres(screen.height)} m tall"
+    @entry("screen", "S{index + 1}", "{ends} · {size} · takes off {screen.loss} dB")
   }
 }
 
 fn describe(line: channels.Line) -> Text {
   var facts: List<Text> = [
     "at {words.place(line.mic.at)}",
-    "{line.mic.pattern.label}, aimed at {line.mic.aim}°",
+    words.height(line.mic.height),
+    "{line.mic.pattern.label}, aimed at {line.mic.aim}°, tilt {line.mic.tilt}°",
   ]
   if line.player != "" { facts.push("{line.distance} m from {line.player}") }
   if line.waits_for != "" { facts.push("delay {line.delay_samples} samples") }

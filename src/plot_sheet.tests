@@ -1,7 +1,7 @@
 import ./geometry { Bearing, Tilt }
 import ./model
 import ./pattern { Pattern }
-import ./samples { Sketch, mic, quartet, trio }
+import ./samples { Sketch, mic, quartet, raised_quartet, trio }
 
 test "things are drawn to scale" {
   // The room's 8 m take up 880 units, from 60 across and 120 down.
@@ -13,11 +13,14 @@ test "things are drawn to scale" {
 
 test "the page gives the measurements for setting up again" {
   page = encode(trio())
-  expect page.contains("at 2.00, 3.00 m · 110 dB at 1 m")
-  expect page.contains(
-    "at 2.00, 3.30 m · cardioid, aimed at 0° · 0.30 m from Drums · delay 168 samples"
+  expect page.contains("at 2.00, 3.00 m · 1.00 m high · 110 dB at 1 m")
+  expect entries(page).has(
+    "1 Mic 1: at 2.00, 3.30 m · 1.00 m high · cardioid, aimed at 0°, tilt 0° · 0.30 m from Drums"
+      + " · delay 168 samples"
   )
-  expect page.contains("from 5.40, 2.00 m to 6.60, 2.00 m · 1.20 m wide · takes off 10 dB")
+  expect page.contains(
+    "from 5.40, 2.00 m to 6.60, 2.00 m · 1.20 m wide · 3.00 m tall · takes off 10 dB"
+  )
 }
 
 test "a name is text, and never markup" {
@@ -169,15 +172,12 @@ test "the marks along the walls measure a room of any shape" (room: Room) {
   }
 }
 
-test "the page lists every measurement, delay and inversion under its own name" {
-  page = encode(quartet())
-  expect page.contains("The room is 7.90 × 7.00 m. Delays are for 44100 Hz and 31 °C.")
-
-  // The list is below the plot. A name's entry is what's beside it, down to the next name.
-  texts = labels(page, "").filter(((_, (x, y))) => x > 60.0 and y > 880.0)
+// Returns the list below the plot. A name's entry is what's beside it, down to the next name.
+fn entries(page: Str) -> List<Text> {
+  texts = labels(page, "").filter(((_, (x, y))) => x > 60.0 and y > 800.0)
   names = ["player", "mic", "screen"]
     .flat_map(class => labels(page, class))
-    .filter(((_, (_, y))) => y > 880.0)
+    .filter(((_, (x, y))) => x == 60.0 and y > 800.0)
   var rows = List<Text>()
   for index, (name, (_, top)) in names {
     bottom = names.get(index + 1).map(((_, (_, y))) => y) else F64.infinity()
@@ -185,24 +185,36 @@ test "the page lists every measurement, delay and inversion under its own name" 
     rows.push("{name}: {beside.join(" ")}")
   }
 
-  expect rows == [
-    "Drums: at 1.50, 2.00 m · 105 dB at 1 m",
-    "Bass: at 7.00, 1.50 m · 100 dB at 1 m",
-    "Horn: at 7.20, 5.60 m · 97 dB at 1 m",
-    "Voice: at 4.30, 4.00 m · 82 dB at 1 m",
-    "2 Kit near: at 1.70, 2.40 m · figure-8, aimed at 150° · 0.45 m from Drums"
-      + " · delay 115 samples · invert polarity Pad",
-    "5 Bell: at 6.90, 5.20 m · hypercardioid, aimed at 143° · 0.50 m from Horn",
-    "7 Vocal: at 4.50, 3.85 m · cardioid, aimed at 200° · 0.25 m from Voice",
-    "9 Room: at 0.80, 6.40 m · omni, aimed at 45°",
-    "12 Kit far: at 2.60, 1.20 m · supercardioid, aimed at 234° · 1.36 m from Drums",
-    "S1: from 3.43, 2.49 m to 2.57, 3.71 m · 1.50 m wide · takes off 12 dB",
-    "S2: from 1.93, 1.44 m to 2.17, 1.76 m · 0.40 m wide · takes off 3 dB",
+  rows
+}
+
+test "the page lists every measurement, delay and inversion under its own name" {
+  page = encode(raised_quartet())
+  expect page.contains(
+    "The room is 7.90 × 7.00 m, with a 3.45 m ceiling. Delays are for 44100 Hz and 31 °C."
+  )
+
+  expect entries(page) == [
+    "Drums: at 1.50, 2.00 m · 0.80 m high · 105 dB at 1 m",
+    "Bass: at 7.00, 1.50 m · 0.45 m high · 100 dB at 1 m",
+    "Horn: at 7.20, 5.60 m · 1.30 m high · 97 dB at 1 m",
+    "Voice: at 4.30, 4.00 m · 1.62 m high · 82 dB at 1 m",
+    "2 Kit near: at 1.70, 2.40 m · 0.60 m high · figure-8, aimed at 150°, tilt -25°"
+      + " · 0.49 m from Drums · delay 180 samples · invert polarity Pad",
+    "5 Bell: at 6.90, 5.20 m · 1.22 m high · hypercardioid, aimed at 143°, tilt 7°"
+      + " · 0.51 m from Horn",
+    "7 Vocal: at 4.50, 3.85 m · 1.68 m high · cardioid, aimed at 200°, tilt -12°"
+      + " · 0.26 m from Voice",
+    "9 Room: at 0.80, 6.40 m · 2.90 m high · omni, aimed at 45°, tilt -90°",
+    "12 Kit far: at 2.60, 1.20 m · 2.15 m high · supercardioid, aimed at 234°, tilt -40°"
+      + " · 1.92 m from Drums",
+    "S1: from 3.43, 2.49 m to 2.57, 3.71 m · 1.50 m wide · 1.20 m tall · takes off 12 dB",
+    "S2: from 1.93, 1.44 m to 2.17, 1.76 m · 0.40 m wide · 1.85 m tall · takes off 3 dB",
   ]
 
   // None of it falls off the bottom of the page.
   height = figure(attribute(page, "viewBox").trim_prefix("0 0 1000 "))
-  expect texts.all(((_, (_, y))) => y < height)
+  expect labels(page, "").all(((_, (_, y))) => y < height)
 }
 
 // The width of an average capital, as a share of the font's size. A monospace font is narrower.
