@@ -111,8 +111,9 @@ pub fn arrow(aim: Bearing) -> Str {
   ["↑", "↗", "→", "↘", "↓", "↙", "←", "↖"][(aim + 22) / 45 % 8]
 }
 
-// `symbol` fills the one cell where the thing stands, and `label` goes beside it.
-data Marker { symbol: Text, label: Text, style: Style }
+// `symbol` fills the one cell where the thing stands, and `label` goes beside it. A stack is a
+// player and the microphones that are straight above or below it.
+data Marker { symbol: Text, label: Text, style: Style, is_stacked: Bool = false }
 
 fn marker(setup: Setup, item: Item) -> Marker {
   match item {
@@ -134,22 +135,50 @@ fn draw_items(edit frame: Frame, viewport: Viewport, setup: Setup, selected: Ite
     var mark = marker(setup, item)
     mark.style.reverse = selected == some(item)
     place = setup.place_of(item)
+    mark.is_stacked = item is not :screen(_) and setup.has_mic_over_player(place)
     (column, row) = viewport.cell_at(place)
     if not (0 <= column < frame.columns and 0 <= row < frame.rows) { continue }
-    nearby = offsets_from(first_in_cell.get_or_insert((column, row), place), place)
+    var nearby = offsets_from(first_in_cell.get_or_insert((column, row), place), place)
       .map(((x, y)) => (column + x, row + y))
+    if mark.is_stacked { nearby += places_around(column, row, 1) }
     if put_where_free(edit frame, edit taken, nearby, mark.symbol, mark.style) is some(cell) {
       placed.push((mark, cell))
     }
   }
 
-  // Short labels go first, since a channel number means nothing away from its arrow.
-  for (mark, (column, row)) in placed.sorted_by(((mark, _)) => mark.label.size) {
+  // A stack's labels go first. Then short ones do, since a channel number means nothing away from
+  // its arrow.
+  for (mark, (column, row)) in placed.sorted_by(
+    ((mark, _)) => (not mark.is_stacked, mark.label.size)
+  ) {
     width = display_width(mark.label)
     centred = column - width / 2
-    beside = [(column + 1, row), (column - width, row), (centred, row - 1), (centred, row + 1)]
-    _ = put_where_free(edit frame, edit taken, beside, mark.label, mark.style)
+    var beside: List<(Int, Int)> = [
+      (column + 1, row),
+      (column - width, row),
+      (centred, row - 1),
+      (centred, row + 1),
+    ]
+    if mark.is_stacked { beside += places_around(column, row, width) }
+    (x, y) = put_where_free(edit frame, edit taken, beside, mark.label, mark.style) else continue
+
+    // This keeps two channel numbers from reading as one.
+    if mark.is_stacked { taken.extend([(x - 1, y), (x + width, y)]) }
   }
+}
+
+// No zoom can spread a stack out, so it may look further for room.
+// Returns where text of this width can start, with the nearest to this cell first.
+fn places_around(column: Int, row: Int, width: Int) -> List<(Int, Int)> {
+  var places = List<(Int, Int)>()
+  for y in row - 3..=row + 3 {
+    for x in column - width - 5..=column + 6 { places.push((x, y)) }
+  }
+
+  // A row is twice as tall as a column is wide.
+  places.sorted_by(
+    ((x, y)) => (column.clamp(x, x + width - 1) - column).abs() + 2 * (y - row).abs()
+  )
 }
 
 // Returns a cell and its neighbours, starting with the side of `occupant` that `place` is really

@@ -1,7 +1,7 @@
 import extra/term_ui { highlighted_text }
 import ./model
 import ./pattern { Pattern }
-import ./samples { Sketch, mic, quartet, trio }
+import ./samples { Sketch, mic, overhead, quartet, stack, trio }
 
 fn plot(band: Setup, selected: Item?, zoom: Zoom = 0, size: (Int, Int) = (54, 20)) -> Frame {
   var frame = Frame.new(size)
@@ -28,6 +28,32 @@ test "a microphone on a player's very spot hides neither" {
   band.mics[2].at = band.players[2].at
   text = plot(band, :mic(2)).text()
   expect text.count("●") == 3 and text.contains("↓")
+}
+
+// Returns the numbers that can be read in the text, from the lowest.
+fn numbers_in(text: Str) -> List<Int> {
+  var digits = ""
+  for char in text.chars {
+    digits.push_char(if char is '0'..='9' { char } else { ' ' })
+  }
+
+  digits.words().filter_map(word => word.to_int()).sorted()
+}
+
+test "microphones straight above a player leave their numbers and its name, even by a wall" {
+  aims: List<Bearing> = [0, 70, 180, 70, 300, 0]
+  band = stack(each(0, 15, 30, 400, 770, 785, 800), each(0, 30, 300, 600), aims[..each(1..=6)])
+
+  // This is the plot's size on a screen of 80 by 24.
+  text = plot(band, each(band.items()), 0, (49, 22)).text()
+  expect text.contains("Drums") and numbers_in(text) == band.mics.map(one => one.channel)
+}
+
+test "so does an overhead, with a close microphone beside it" {
+  var band = overhead()
+  (band.mics[1].at, band.mics[1].aim) = (band.players[0].at, 70)
+  text = plot(band, each(band.items()), 0, (49, 22)).text()
+  expect text.contains("Drums") and numbers_in(text) == [1, 2]
 }
 
 test "a player in the same cell as its microphone is drawn on the side where it stands" {

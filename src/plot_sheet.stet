@@ -14,6 +14,9 @@ const line_height = 22.0
 const title_columns = 52
 const name_width = 170.0
 const pattern_radius = 26.0
+const player_radius = 8.0
+const label_height = 15.0
+const label_gap = 4.0
 
 // SVG can't wrap or fit text, so the font is monospace, and none of its characters is wider than
 // this.
@@ -32,7 +35,15 @@ const style: Html = """
   """
 
 // The page as it's drawn from top to bottom. `scale` is in page units to the centimetre.
-type Page { scale: F64, bottom: F64, parts: List<Html> = [] }
+type Page { scale: F64, bottom: F64, parts: List<Html> = [], labelled: List<Patch> = [] }
+
+// The space that a label takes up, which is one line high.
+data Patch { middle: (F64, F64), width: F64 }
+
+fn Patch.overlaps(self, other: Patch) -> Bool {
+  (@middle.0 - other.middle.0).abs() < (@width + other.width) / 2.0 + label_gap
+    and (@middle.1 - other.middle.1).abs() < label_height
+}
 
 fn Page.locate(self, point: Point) -> (F64, F64) {
   (margin + F64(point.x) * @scale, plot_top + F64(point.y) * @scale)
@@ -71,9 +82,13 @@ pub fn encode(setup: Setup) -> Text {
   page.draw_room(room)
   for index, screen in setup.screens { page.draw_screen(index + 1, screen) }
   for mic in setup.mics { page.draw_pattern(mic) }
-  for player in setup.players { page.disc(page.locate(player.at), 8.0, "#d97706") }
-  for mic in setup.mics { page.draw_mic(mic) }
+  for player in setup.players { page.disc(page.locate(player.at), player_radius, "#d97706") }
+  for mic in setup.mics { page.draw_mic(setup, mic) }
   for player in setup.players { page.name_player(setup, player) }
+  for mic in setup.mics {
+    if setup.has_mic_over_player(mic.at) { page.number_where_clear(mic) }
+  }
+
   page.list_everything(setup)
 
   height = number(page.bottom + margin)
@@ -117,8 +132,14 @@ fn toward(from: (F64, F64), degrees: Int, distance: F64) -> (F64, F64) {
 // a long one in full.
 fn Page.label(edit self, at: (F64, F64), class: Str, content: Str) {
   shown = truncate(content, columns_in(largest_plot.0))
-  half = column_width * F64(display_width(shown)) / 2.0
-  @text((at.0.clamp(half, page_width - half), at.1 + 5.0), class, shown, "middle")
+  patch = patch_for(at, shown)
+  @text((patch.middle.0, at.1 + 5.0), class, shown, "middle")
+  @labelled.push(patch)
+}
+
+fn patch_for(at: (F64, F64), shown: Str) -> Patch {
+  width = column_width * F64(display_width(shown))
+  Patch { middle: (at.0.clamp(width / 2.0, page_width - width / 2.0), at.1), width }
 }
 
 fn columns_in(width: F64) -> Size { (width / column_width).floor().to_int_clamped(1, 1000) }
@@ -141,17 +162,36 @@ fn Page.draw_pattern(edit self, mic: Mic) {
     """)
 }
 
-// The channel number goes behind the microphone, away from its player.
-fn Page.draw_mic(edit self, mic: Mic) {
+// The channel number goes behind the microphone, away from its player. One that's over a player
+// is numbered after the names are in place.
+fn Page.draw_mic(edit self, setup: Setup, mic: Mic) {
   at = @locate(mic.at)
   @line(at, toward(at, mic.aim, 16.0), "#075985", 2.5)
   @disc(at, 4.0, "#075985")
+  if setup.has_mic_over_player(mic.at) { return }
   @label(toward(at, mic.aim + 180, 15.0), "mic", "{mic.channel}")
+}
+
+// The number goes as near as it can to behind the microphone, without covering its player's disc or
+// any label. Failing that, it goes straight behind.
+fn Page.number_where_clear(edit self, mic: Mic) {
+  (at, channel) = (@locate(mic.at), "{mic.channel}")
+  disc = Patch { middle: at, width: 2.0 * player_radius }
+  places = [22.0, 38.0, 54.0, 70.0].flat_map(distance => {
+    [180, 135, 225, 90, 270, 45, 315].map(degrees => toward(at, mic.aim + degrees, distance))
+  })
+
+  clear = places.first_where(place => {
+    patch = patch_for(place, channel)
+    not patch.overlaps(disc) and not @labelled.any(other => patch.overlaps(other))
+  })
+
+  @label(clear else places[0], "mic", channel)
 }
 
 // The name goes above the player, unless most of its microphones are there.
 fn Page.name_player(edit self, setup: Setup, player: Player) {
-  own = setup.mics_on(player)
+  own = setup.mics_on(player).filter(mic => mic.at != player.at)
   is_crowded_above = 2 * own.count(mic => mic.at.y < player.at.y) > own.size
   @label(
     toward(@locate(player.at), if is_crowded_above { 180 } else { 0 }, 22.0),

@@ -1,7 +1,7 @@
 import ./geometry { Bearing, Tilt }
 import ./model
 import ./pattern { Pattern }
-import ./samples { Sketch, mic, quartet, raised_quartet, trio }
+import ./samples { Sketch, mic, overhead, quartet, raised_quartet, stack, trio }
 
 test "things are drawn to scale" {
   // The room's 8 m take up 880 units, from 60 across and 120 down.
@@ -265,4 +265,50 @@ test "whatever is written, and wherever things stand, all text is on the page" (
 
   // In any other kind of font, the width of a text would depend on its letters.
   expect page.count("font-family") == 1 and page.contains("font-family: monospace")
+}
+
+// Returns whether no label on the plot is printed over another, or over the first player's disc.
+fn are_labels_clear(band: Setup) -> Bool {
+  page = encode(band)
+  (x, y) = position(elements(page, `r="8"`)[0], "cx", "cy")
+
+  // Each has its left, right, top and bottom.
+  var boxes: List<(F64, F64, F64, F64)> = [(x - 8.0, x + 8.0, y - 8.0, y + 8.0)]
+  drawn = labels(page, "player")[..band.players.size] + labels(page, "mic")[..band.mics.size]
+  for (text, (middle, baseline)) in drawn {
+    half = 7.0 * character_width * F64(text.size)
+    box = (middle - half, middle + half, baseline - 11.0, baseline + 1.0)
+    if boxes.any(
+      other => box.0 < other.1 and other.0 < box.1 and box.2 < other.3 and other.2 < box.3
+    ) {
+      return false
+    }
+
+    boxes.push(box)
+  }
+
+  true
+}
+
+test "a microphone straight above a player leaves its number and the name clear, at any aim" {
+  for aim in 0..360 {
+    var band = overhead()
+    (band.mics[1].at, band.mics[1].aim) = (band.players[0].at, aim)
+    expect are_labels_clear(band) and are_labels_clear(stack(400, 300, [aim]))
+  }
+}
+
+type Aims = List<Bearing> where it.size <= 6
+
+test "so do several, wherever the player stands and whatever it's called" (aims: Aims) {
+  var band = stack(each(0, 400, 800), each(0, 600), aims)
+  band.players[0].name = each("D", "The second drum kit by the window")
+  for edit one in band.mics { one.wanted = none }
+  expect are_labels_clear(band)
+}
+
+test "an overhead doesn't send its player's name to where the other microphone is" {
+  var band = stack(400, 300, [0])
+  band.mics.push(mic(1, 400, 290, 180, "Drums"))
+  expect are_labels_clear(band)
 }

@@ -85,6 +85,16 @@ pub fn overhead() -> Setup {
   }
 }
 
+// Drums at this spot, with microphones straight above them that have these aims. Their channels are
+// 21, 32, 43 and so on.
+pub fn stack(x: Int, y: Int, aims: [Bearing]) -> Setup {
+  mics = List.filled_by(aims.size, at => {
+    Mic { ..mic(21 + 11 * at, x, y, aims[at], "Drums"), height: 150 + at, tilt: -90 }
+  })
+
+  Setup { players: [player("Drums", 105, x, y, 80)], mics }
+}
+
 // A singer, and a guitar amplifier that's low and behind the microphone to one side.
 pub fn singer_and_amplifier() -> Setup {
   Setup {

@@ -88,6 +88,11 @@ pub fn Setup.mics_on(self, player: Player) -> List<Mic> {
   @mics.filter(mic => mic.wanted == some(player.name))
 }
 
+// Returns whether a player and a microphone are both at this place, as seen from above.
+pub fn Setup.has_mic_over_player(self, place: Point) -> Bool {
+  @players.any(player => player.at == place) and @mics.any(mic => mic.at == place)
+}
+
 pub fn Setup.mics_by_channel(self) -> List<Mic> { @mics.sorted_by(mic => mic.channel) }
 
 // One thing on the floor, by its position in the setup's list of that kind.
