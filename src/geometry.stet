@@ -219,4 +219,43 @@ pub proof fn the_top_decides(
       and skew(ray.from_above(), barrier) != 0 {
     ray.goes_through(barrier, top)
   }
+
+  path = ray.from_above()
+  if 0 < along_barrier < whole and skew(path, barrier) != 0 {
+    a_shared_point_is_a_crossing(path, along_ray, barrier, along_barrier, whole)
+  }
+
+  if not path.crosses(barrier) { return }
+
+  // The ends' distances from the barrier's line are in the same ratio as the two parts of the ray.
+  prove barrier.side_of(path.from) * whole == along_ray * skew(path, barrier)
+  prove barrier.side_of(path.to) * whole == (along_ray - whole) * skew(path, barrier)
+  (before, after) = (barrier.side_of(path.from).abs(), barrier.side_of(path.to).abs())
+  prove before + after == skew(path, barrier).abs()
+  prove before * whole == along_ray * (before + after)
+  same_ratio_same_height(ray, along_ray, whole, before, after, top)
+}
+
+proof fn same_ratio_same_height(
+  ray: Ray,
+  part: Int,
+  whole: Int,
+  before: Int,
+  after: Int,
+  top: Int,
+) {
+  require whole > 0, before + after > 0, before * whole == part * (before + after)
+
+  claim (ray.from.height * after + ray.to.height * before <= top * (before + after))
+    == (height_along(ray, part, whole) <= top * whole)
+
+  prove (ray.from.height * after + ray.to.height * before) * whole
+    == height_along(ray, part, whole) * (before + after)
+}
+
+// So a screen that reaches the ceiling acts as every screen did before there were heights.
+pub proof fn a_tall_barrier_catches_all_that_crosses(ray: Ray, barrier: Segment, top: Height) {
+  require ray.from.height <= top, ray.to.height <= top
+
+  claim ray.goes_through(barrier, top) == ray.from_above().crosses(barrier)
 }

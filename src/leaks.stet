@@ -67,6 +67,17 @@ pub fn rank(
     result.wanted is none
   }
 
+  // Each has its own path's level.
+  claim if result.wanted is some(own) {
+    own.level == paths[own.player].heard_by(pattern, aim, tilt)
+  }
+
+  claim every leak in result.leaks {
+    leak.player < paths.size
+      and wanted != some(leak.player)
+      and leak.level == paths[leak.player].heard_by(pattern, aim, tilt)
+  }
+
   var own: Arrival? = none, leaks = List<Arrival>()
   for player, path in paths {
     invariant every other in 0..paths.size {
@@ -101,6 +112,25 @@ pub fn Hearing.separation(self) -> Separation? {
   for leak in @leaks { power += F64(10).pow(F64(leak.level - worst.level) / 10.0) }
   over_worst = wanted.level - worst.level
   Separation { over_worst, over_all: over_worst - decibels(10.0 * power.log10()) }
+}
+
+// The wanted player is no further above the worst leak than above any other.
+pub proof fn no_leak_is_above_the_worst(
+  paths: [SoundPath],
+  wanted: Size,
+  pattern: Pattern,
+  aim: Bearing,
+  tilt: Tilt,
+  player: Size,
+) {
+  require wanted < paths.size, player < paths.size, player != wanted
+
+  claim if rank(paths, wanted, pattern, aim, tilt) returns hearing
+      and hearing.separation() returns some(found)
+      and paths[wanted].heard_by(pattern, aim, tilt) returns own
+      and paths[player].heard_by(pattern, aim, tilt) returns leak {
+    found.over_worst.units <= own.units - leak.units
+  }
 }
 
 // Returns the position of each microphone, with the worst leak's first and those that have no

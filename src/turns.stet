@@ -1,6 +1,6 @@
 // Finds the turn that best keeps the worst leak out of a microphone.
 import ./geometry { Bearing, Tilt, turned }
-import ./leaks { Separation, hear, rank }
+import ./leaks { Separation, hear, no_leak_is_above_the_worst, rank }
 import ./pattern { Decibels }
 import ./setup { Mic, Setup }
 import ./sound { SoundPath, paths_to }
@@ -86,47 +86,112 @@ pub fn suggest_turn(setup: Setup, mic: Mic) -> Turn? {
   wanted = try setup.wanted_by(mic)
   paths = paths_to(setup, mic.position())
   before = try rank(paths, wanted, mic.pattern, mic.aim, mic.tilt).separation()
-  search = Search { paths, wanted, mic, before }
-  of_one = search.best(changes_both: false, to_beat: before.over_worst)
-  search.best(changes_both: true, to_beat: of_one?.after.over_worst else before.over_worst)
-    else of_one
+  search = Search { paths, wanted, mic, before, changes_both: false, to_beat: before.over_worst }
+  of_one = search.best()
+  to_beat = of_one?.after.over_worst else before.over_worst
+  Search { ..search, changes_both: true, to_beat }.best() else of_one
 }
 
+// A search among the turns that change both the direction and the tilt, or among those that don't.
 // `wanted` is a position in `paths`, and `before` is what the microphone hears as it stands.
-data Search { paths: [SoundPath], wanted: Size, mic: read Mic, before: Separation }
+data Search {
+  paths: [SoundPath],
+  wanted: Size,
+  mic: read Mic,
+  before: Separation,
+  changes_both: Bool,
+  // The separation from the worst leak that a turn has to gain on.
+  to_beat: Decibels,
+}
 
-// Returns the best turn of this kind that's worthwhile next to `to_beat` on the worst leak.
-fn Search.best(self, changes_both: Bool, to_beat: Decibels) -> Turn? {
+fn Search.best(self) -> Turn? {
+  require @wanted < @paths.size
+
+  claim @may_suggest(result)
+  claim every degrees in -179..=180 {
+    every tilt in -90..=90 { @does_justice_to(result, degrees, tilt) }
+  }
+
   (own, pattern) = (@paths[@wanted], @mic.pattern)
-  var best: Turn? = none, needed = to_beat + min_gain_over_worst, last_worst: Size? = none
-  for degrees in -179..=180 {
+  var best: Turn? = none, last_worst: Size? = none
+  for degrees in -179..181 {
+    invariant @may_suggest(best) and @is_a_leak(last_worst)
+    invariant every done in -179..degrees {
+      every tilt in -90..91 { @does_justice_to(best, done, tilt) }
+    }
+
     aim = turned(@mic.aim, degrees)
-    for tilt in -90..=90 {
-      if (degrees != 0 and tilt != @mic.tilt) != changes_both { continue }
+    for tilt in -90..91 {
+      invariant @may_suggest(best) and @is_a_leak(last_worst)
+      invariant every done in -179..degrees {
+        every other in -90..91 { @does_justice_to(best, done, other) }
+      }
+
+      invariant every done in -90..tilt { @does_justice_to(best, degrees, done) }
+
+      if (degrees != 0 and tilt != @mic.tilt) != @changes_both { continue }
       if own.cosine_off_axis(aim, tilt) < min_cosine_off_axis { continue }
+      needed = best?.after.over_worst else (@to_beat + min_gain_over_worst)
 
       // There are too many turns to rank all the leaks for each. Most are ruled out by the one leak
       // that was worst at the last try.
-      if last_worst is some(player)
-          and own.heard_by(pattern, aim, tilt) - @paths[player].heard_by(pattern, aim, tilt)
-            < needed {
-        continue
+      if last_worst is some(player) {
+        over_leak = own.heard_by(pattern, aim, tilt) - @paths[player].heard_by(pattern, aim, tilt)
+        proof no_leak_is_above_the_worst(@paths, @wanted, pattern, aim, tilt, player)
+        if over_leak < needed { continue }
       }
 
       hearing = rank(@paths, @wanted, pattern, aim, tilt)
       after = hearing.separation() else panic("the aim hid a player")
       last_worst = hearing.leaks[0].player
-      if after.over_worst < needed or after.over_all < @before.over_all + min_gain_over_all {
-        continue
-      }
-
+      if after.over_worst < needed { continue }
+      if after.over_all < @before.over_all + min_gain_over_all { continue }
       turn = Turn { degrees, degrees_up: tilt - @mic.tilt, aim, tilt, before: @before, after }
       if best is some(other) and other.merit() >= turn.merit() { continue }
-      (best, needed) = (turn, after.over_worst)
+      best = turn
     }
   }
 
   best
+}
+
+spec fn Search.is_a_leak(self, player: Size?) -> Bool {
+  if player is some(at) { at < @paths.size and at != @wanted } else { true }
+}
+
+// This turn is of the kind that's searched for, and keeps the wanted player near the axis.
+spec fn Search.allows(self, degrees: Int, tilt: Int) -> Bool {
+  -179 <= degrees <= 180
+    and -90 <= tilt <= 90
+    and @wanted < @paths.size
+    and (degrees != 0 and tilt != @mic.tilt) == @changes_both
+    and not (@paths[@wanted].cosine_off_axis(turned(@mic.aim, degrees), tilt) < min_cosine_off_axis)
+}
+
+spec fn Search.is_worthwhile(self, after: Separation) -> Bool {
+  gains_enough(Separation { ..@before, over_worst: @to_beat }, after)
+}
+
+spec fn Search.may_suggest(self, best: Turn?) -> Bool {
+  turn = best else return true
+  @allows(turn.degrees, turn.tilt)
+    and @is_worthwhile(turn.after)
+    and turn.aim == turned(@mic.aim, turn.degrees)
+    and turn.tilt == @mic.tilt + turn.degrees_up
+    and turn.before == @before
+    and rank(@paths, @wanted, @mic.pattern, turn.aim, turn.tilt) returns _
+    and rank(@paths, @wanted, @mic.pattern, turn.aim, turn.tilt).separation() returns _
+    and rank(@paths, @wanted, @mic.pattern, turn.aim, turn.tilt).separation() == some(turn.after)
+}
+
+// If this other turn would do, `best` is at least as good.
+spec fn Search.does_justice_to(self, best: Turn?, degrees: Int, tilt: Int) -> Bool {
+  if @allows(degrees, tilt)
+      and rank(@paths, @wanted, @mic.pattern, turned(@mic.aim, degrees), tilt) returns now
+      and now.separation() returns some(rival)
+      and @is_worthwhile(rival) {
+    best is some(turn) and is_as_good(turn, degrees, tilt - @mic.tilt, rival)
+  }
 }
 
 // Half a decibel on the worst leak, and a tenth on all the leaks.
