@@ -186,6 +186,8 @@ pub proof fn a_shared_point_is_a_crossing(
 
   // The path's ends get opposite signs, so they're on opposite sides of the barrier.
   prove barrier.side_of(path.from) * whole == along_path * skew(path, barrier)
+
+  // The prover can do without the second end, but the reason needs both.
   prove barrier.side_of(path.to) * whole == (along_path - whole) * skew(path, barrier)
 
   // So do the barrier's ends, as seen from the path.
@@ -227,11 +229,10 @@ pub proof fn the_top_decides(
 
   if not path.crosses(barrier) { return }
 
-  // The ends' distances from the barrier's line are in the same ratio as the two parts of the ray.
   prove barrier.side_of(path.from) * whole == along_ray * skew(path, barrier)
-  prove barrier.side_of(path.to) * whole == (along_ray - whole) * skew(path, barrier)
   (before, after) = (barrier.side_of(path.from).abs(), barrier.side_of(path.to).abs())
-  prove before + after == skew(path, barrier).abs()
+
+  // The ends' distances from the barrier's line are in the same ratio as the two parts of the ray.
   prove before * whole == along_ray * (before + after)
   same_ratio_same_height(ray, along_ray, whole, before, after, top)
 }

@@ -122,7 +122,6 @@ fn Search.best(self) -> Turn? {
 
     aim = turned(@mic.aim, degrees)
     for tilt in -90..91 {
-      invariant @may_suggest(best) and @is_a_leak(last_worst)
       invariant every done in -179..degrees {
         every other in -90..91 { @does_justice_to(best, done, other) }
       }
