@@ -69,7 +69,8 @@ None.
   stands across the selected microphone's worst leak if it fits there, even if that passes over it.
 - Both plots draw a pattern as it picks up at the microphone's own height, so a cardioid that points
   straight down is a circle, and a figure-8 is a dot. A microphone straight above or below a player
-  leaves both the channel number and the name readable.
+  leaves both the channel number and the name readable, by moving them a little way off if need be.
+- With 20 players and 48 microphones at 80 by 24, a key is answered within a quarter of a second.
 - Nothing is saved until asked, except after an interruption. In a folder that has no setup yet,
   that goes in the folder itself, unless another run is saving there. If the disk refuses it, the
   setup is printed.
@@ -94,4 +95,4 @@ None.
   can't be looked into. A link isn't one. A copy's own copies are mentioned when it's opened. If the
   folder can't be listed, it opens and says so. These messages last until the first command.
 - In channels.csv, a name or note that a spreadsheet would run as a formula, such as +48V, gets a '
-  in front.
+  in front. A row with a negative number may have each of its cells in quotes.

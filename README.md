@@ -3,7 +3,8 @@
 Place players, microphones and screens in a recording room, on a full-screen terminal. For each
 microphone, micplot ranks the other instruments' leaks, says how late they arrive, and suggests a
 turn that reduces the worst. It saves a floor plot, and a channel list with delays for microphones
-that share an instrument. It counts direct sound only.
+that share an instrument. Everything has a height, and microphones tilt. It counts direct sound
+only.
 
     stet build          # writes tmp/main
     tmp/main tuesday    # recalls the setup in the folder tuesday, or begins one
@@ -20,9 +21,11 @@ It needs a UTF-8 terminal, best at 80 by 24 or more. For a first try, press:
 | `p` `m` `g` | Add a player, a microphone on the selected player, or a screen (gobo) |
 | Tab, Shift-Tab | Select the next or the previous thing |
 | Arrows or `h` `j` `k` `l`, and `[` `]` | Move it, and turn it. `f` changes how far |
+| `K` `J`, and `}` `{` | Raise and lower it or a screen's top, and tilt a microphone up and down. These follow `f` too |
+| Page Up, Page Down | Scroll a screen's panel |
 | `+` `-` | Change a player's loudness or a screen's loss |
 | `c` `w` `a` `t` | Change a microphone's pattern, change its wanted player, aim at that player, take the turn |
-| Enter, `r` | Type exact details for the selection, or for the room, temperature and sample rate |
+| Enter, `r` | Type exact details for the selection, or for the room, ceiling, temperature and sample rate |
 | `x` `u` `U` | Remove, undo, redo |
 | `z` `Z` | Zoom in and out |
 | `1` `2` `3` | Show the floor, all the leaks, or the channel list |
@@ -30,15 +33,20 @@ It needs a UTF-8 terminal, best at 80 by 24 or more. For a first try, press:
 
 On the plot, ● is a player, an arrow is a microphone with its channel, and ■ is a screen. The
 selected microphone has a green line to its player and a red one to its worst leak. In a list, ■
-marks a leak that crosses a screen.
+marks a leak that goes through a screen. A screen's panel also lists the leaks that pass over it,
+with the height that would catch each.
 
 ## What's saved
 | File in the folder | What it holds |
 |-|-|
-| setup.json | The setup, which is what's recalled. Lengths are in centimetres, from the left and top walls. Angles are in degrees, clockwise from the top |
+| setup.json | The setup, which is what's recalled. Lengths are in centimetres, from the left and top walls and the floor. Directions are in degrees clockwise from the top, and tilts in degrees up from level |
 | floor-plot.svg | The plot to scale, with every measurement and note, to print from a browser |
 | channels.csv | The channel list with its delays, for a spreadsheet |
 | channels-kept-N.csv, floor-plot-kept-N.svg | A sheet as it was before a save replaced it |
+
+A setup that was saved before heights opens with a 3 m ceiling, players and microphones level at
+1 m, and screens up to the ceiling. Its figures are as they were, but its suggested turns may now
+tilt. Once it's saved again, an older version can't open it.
 
 You can write in the sheets. Before a save replaces one, it keeps it byte for byte, under the lowest
 free N from 1, unless it's exactly what this version writes for the old setup or the new one.
@@ -60,25 +68,29 @@ Each proof is about the calls that finish. None says that the program can't pani
 
 - **Delays.** Every microphone on a player gets a whole number of samples that's never negative. It
   brings that microphone within half a sample of the player's farthest one, so no two are more than
-  a sample apart. The proof covers the distances, the speed of sound and matching a microphone to
-  its player. It goes as far as the channel list's lines, where every microphone has one with that
-  number. The milliseconds and "invert" are only tested.
-- **Screens.** Each player's sound loses the loss of every screen in the setup that its path
-  crosses, and the other screens leave it alone. A path counts as crossing only if it really meets
-  the screen, and always does if it goes through between the screen's ends. Working out those ends
-  from the screen's middle, width and angle is only tested.
+  a sample apart. The proof covers the distances in space, the speed of sound and matching a
+  microphone to its player. It goes as far as the channel list's lines, where every microphone has
+  one with that number. The milliseconds and "invert" are only tested.
+- **Screens.** Each player's sound loses the loss of every screen in the setup that its path goes
+  through, and the other screens leave it alone. A path counts only if it really meets the screen,
+  and never if it's above the top there. It always counts if it goes between the screen's ends, no
+  higher than the top. Working out those ends from the screen's middle, width and angle is only
+  tested.
 - **Leaks.** For any microphone, each player of the setup but the wanted one is ranked once, by the
   sound along that player's own path, and the loudest is first. The formulas for the fall with
   distance, the angle, the pickup pattern and the time are only tested.
 - **Turns.** The figures given with a suggested turn are those of the turned microphone. The wanted
   player gains at least 0.5 dB on the worst leak and 0.1 dB on all the leaks together, and is within
   45° of the axis, because each candidate is checked for that on every call. If any turn by whole
-  degrees would do that, the best is suggested. Taking it gives a gain on both, and changes nothing
-  but that aim. Adding the leaks together is only tested.
-- **The room.** No change, undo, redo or recalled file leads to a setup that has something outside
-  the room, a shared channel or player's name, or a microphone on a missing player. That's checked
-  at each change and when a file is read. The proof is that the check lets none of those through,
-  and that nothing goes round it. That it accepts sensible setups is only tested.
+  degrees of direction, tilt or both would do that, one is suggested. It changes both just when
+  changing one won't do, or falls at least 0.5 dB short on the worst leak, and it's the best of its
+  kind. Taking it gives a gain on the worst leak and on all of them, and changes nothing but that
+  direction and tilt. Adding the leaks together, and the angle in space, are only tested.
+- **The room.** No change, undo, redo or recalled file leads to a setup that has something beyond
+  the walls, the floor or the ceiling, a screen under 1 cm tall, a shared channel or player's name,
+  or a microphone on a missing player. That's checked at each change and when a file is read. The
+  proof is that the check lets none of those through, and that nothing goes round it. That it
+  accepts sensible setups is only tested.
 - **Recall.** The text of a setup file reads back as the setup that was written, and isn't refused
   if that setup passes the check. A save that succeeds has written that text to setup.json.
   Refusing a file that has lost a figure is only tested.
@@ -97,6 +109,9 @@ Each proof is about the calls that finish. None says that the program can't pani
 
 ## What's only tested
 - Levels, times and the channel list's figures are compared with a separate, plain model.
+- A setup from before heights keeps its figures. Distances and angles at one height are compared
+  exactly with the old formulas, and an old folder is opened and saved. It's proved only that a
+  screen up to the ceiling catches every path that crosses it.
 - Nothing on the terminal or in the two sheets is proved. Tests read back the aims, patterns and
   places on both plots, and every row of the panels, pages and sheets for one irregular setup.
 - The keys and forms are tried one by one, and in random runs.
@@ -105,6 +120,7 @@ Each proof is about the calls that finish. None says that the program can't pani
 - Saves with edits between them are compared with a plain model of the folder.
 - Finding a folder's copies, and what's said of them, are tried on generated folders.
 - test/session.py types into the built program, hangs up on it, and checks the files that it saves.
+  It also times keys, with 20 players and 48 microphones.
 
 ## Where things are in src/
 | Modules | What they do |
