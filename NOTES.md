@@ -1,12 +1,15 @@
 # Notes
 
 ## Open questions about the spec
-None.
+- What should happen when a channel's latency is more than the delay that it needed? Taking it off
+  would make that delay negative, against rule 1. For now that channel gets no delay, and the rest of
+  its group waits for it, the farthest microphone included. So with delays of 42 and 0, a latency of
+  50 on the first makes them 0 and 8.
 
 ## Rules that must always hold
 1. A suggested delay is a whole number of samples, and is never negative.
-2. With the suggested delays, every microphone on an instrument lines up with the farthest one in
-   space.
+2. With the suggested delays and the latencies, every microphone on an instrument lines up with the
+   farthest one in space.
 3. A screen reduces only the sound whose path crosses it. It never reduces sound that passes over
    it, and always reduces sound that goes through it.
 4. A suggested turn, tilt included, always improves the wanted instrument's level relative to the
@@ -19,6 +22,8 @@ None.
 9. Saving again and again, with no edit by hand and no failure, leaves no extra files.
 10. Work that went into a copy is pointed out when I next open the folder.
 11. A setup saved before heights comes back with the same levels, times, delays and polarities.
+12. A latency changes no level, leak time, polarity or suggested turn.
+13. A setup whose latencies are all 0 has the same delays as before there were latencies.
 
 ## Other rules
 - A player is a point that sounds the same in every direction. Loudness is dB SPL at one metre, and
@@ -42,9 +47,19 @@ None.
 - A microphone is on one player or on none. Those on the same player are a group. One on none is a
   room microphone, which has no delay and no suggested turn. Removing a player makes its
   microphones room microphones.
+- A microphone's latency is in whole samples, from 0 to 9999, and a new one's is 0. It's the last
+  entry of the form. It stays the same number of samples when the sample rate changes, and when the
+  microphone moves or goes to another player. A room microphone can have one.
+- A delay is what the distances call for, to the nearest sample, less the channel's own latency and
+  plus the farthest microphone's. If that would make any negative, the whole group's are raised just
+  enough that none is.
+- A delayed channel waits for its group's farthest microphone, unless that one is delayed too. Then
+  it waits for the first that was added of those that have no delay.
+- The microphone's panel and the printed plot give a latency that isn't 0. channels.csv gives every
+  microphone's.
 - The channel list says to invert a microphone that hears its player through a rear lobe.
 - A leak's lateness is shown both since it was played, and since it reached that player's own
-  nearest microphone. Both are before any delay is applied.
+  nearest microphone. Both are before any latency or delay.
 - A turn reduces "the worst" leak next to the wanted instrument, and not outright.
 - A suggested turn changes the direction, the tilt or both, by whole degrees. It keeps the wanted
   player within 45° of the axis, in space. It gains at least 0.5 dB on the worst leak and 0.1 dB on
@@ -88,6 +103,9 @@ None.
   3.00 m ceiling, players and microphones level at 1.00 m, and screens up to the ceiling. That isn't
   an unsaved change, but until it's saved again, each opening says that its heights are assumed. A
   file that has some of those figures and lacks others is damaged.
+- A setup file with no latency at all opens with each at 0. That isn't an unsaved change, and has no
+  message of its own. One that gives a latency for some microphones and not for others is damaged.
+  Latencies and heights are judged apart, so a file may have either without the other.
 - Recalling a setup warns if its sheets aren't exactly what this version would write, and says that
   saving will keep them. Files with their names in a folder that has no setup count as someone
   else's work.
