@@ -1,7 +1,7 @@
 // Setups that several modules' tests share.
 import ./geometry { Bearing, Point, Tilt }
 import ./pattern { Pattern }
-import ./setup { Celsius, Mic, Player, Room, SampleRate, Screen, Setup, WholeDecibels }
+import ./setup { Celsius, Latency, Mic, Player, Room, SampleRate, Screen, Setup, WholeDecibels }
 
 pub fn mic(channel: Int, x: Int, y: Int, aim: Bearing, wanted: Text?) -> Mic {
   Mic { channel, name: "Mic {channel}", at: Point { x, y }, aim, pattern: :cardioid, wanted }
@@ -70,6 +70,12 @@ pub fn raised_quartet() -> Setup {
   band
 }
 
+// Gives the microphones these latencies, in the list's order.
+pub fn with_latencies(take band: Setup, latencies: [Latency]) -> Setup {
+  for at, latency in latencies { band.mics[at].latency = latency }
+  band
+}
+
 pub fn player(name: Str, loudness: WholeDecibels, x: Int, y: Int, height: Int) -> Player {
   Player { name, at: Point { x, y }, height, loudness }
 }
@@ -118,7 +124,7 @@ pub data Sketch {
   temperature: Celsius,
   sample_rate: SampleRate,
   players: List<(Spot, WholeDecibels)>,
-  mics: List<(Spot, Bearing, Tilt, Pattern, u8)>,
+  mics: List<(Spot, Bearing, Tilt, Pattern, Latency, u8)>,
   screens: List<(Spot, Bearing, ScreenWidth, WholeDecibels)>,
 }
 
@@ -133,7 +139,7 @@ pub fn Sketch.setup(self) -> Setup {
     })
   }
 
-  for at, (spot, aim, tilt, pattern, choice) in @mics {
+  for at, (spot, aim, tilt, pattern, latency, choice) in @mics {
     wanted = setup.players.get(choice % (@players.size + 1)).map(player => copy player.name)
 
     // The channels have gaps, and aren't in the list's order.
@@ -146,6 +152,7 @@ pub fn Sketch.setup(self) -> Setup {
       aim,
       tilt,
       pattern,
+      latency,
       wanted,
     })
   }

@@ -16,6 +16,9 @@ pub type Celsius = Int where -50 <= it <= 60
 pub type SampleRate = Int where 8_000 <= it <= 768_000
 pub type Channel = Int where it >= 1
 
+// How many samples late a channel reaches the recorder, as through a converter or a radio link.
+pub type Latency = Int where 0 <= it <= 9_999
+
 // A setup that was saved before heights gets the defaults for the ceiling, each height and the
 // tilt.
 pub data Room {
@@ -43,6 +46,7 @@ pub data Mic {
   aim: Bearing,
   tilt: Tilt = 0,
   pattern: Pattern,
+  latency: Latency = 0,
   wanted: Text? = none,
   notes: Text = "",
 }

@@ -39,6 +39,12 @@ fn check_complete(bytes: [u8]) {
   _ = file.at("sample_rate").int()
   for name in ["players", "mics", "screens"] { _ = file.at(name).items() }
 
+  // A file from before latencies has none at all.
+  latencies = file.at("mics").items().map(mic => mic.at("latency"))
+  if latencies.any(latency => latency.value() is not :missing) {
+    for latency in latencies { _ = latency.int() }
+  }
+
   if is_from_before_heights(bytes) { return }
   for figure in height_figures(file) { _ = figure.int() }
 }

@@ -1,4 +1,4 @@
-import ./samples { Sketch, raised_quartet, trio }
+import ./samples { Sketch, raised_quartet, trio, with_latencies }
 import ./setup { Refusal }
 
 test "a setup reads back as it was" (sketch: Sketch) {
@@ -22,6 +22,9 @@ test "a file from the first version is recalled" {
   // It had no heights.
   expect band.room.ceiling == 300 and band.screens[0].height == 300
   expect band.players[0].height == 100 and band.mics[0].height == 100 and band.mics[0].tilt == 0
+
+  // Nor had it latencies.
+  expect band.mics[0].latency == 0
 }
 
 test "a damaged file is refused" {
@@ -29,6 +32,10 @@ test "a damaged file is refused" {
     (`"aim": 180`, `"aim": 360`),
     (`"x": 600`, `"x": 900`),
     (`"tilt": 0`, `"tilt": 91`),
+    (`"latency": 0`, `"latency": -1`),
+    (`"latency": 0`, `"latency": 2.5`),
+    (`"latency": 0`, `"latency": 10000`),
+    (`"latency": 0`, `"latency": null`),
     (`"height": 100`, `"height": 301`),
     (`"ceiling": 300`, `"ceiling": 299`),
     (`"wanted": "Voice"`, `"wanted": "Tuba"`),
@@ -108,4 +115,27 @@ test "a file that has only one of its heights, its tilts and its ceiling is dama
   expect decode(lines.join("\n")) fails Refusal { .. }
   lines[figures[kept]] = ""
   expect decode(lines.join("\n")) == trio()
+}
+
+test "a file gives every microphone's latency or none, with heights or without" {
+  band = with_latencies(trio(), [30, 0, 9999, 1])
+  var text = encode(band)
+  if each(false, true) {
+    text = text.lines()
+      .filter(line => not [`"ceiling"`, `"height"`, `"tilt"`].any(name => line.contains(name)))
+      .join("\n")
+  }
+
+  var lost = 0
+  for mic in band.mics {
+    if each(false, true) { continue }
+    text = text.replace("\"latency\": {mic.latency},", "")
+    lost += 1
+  }
+
+  match lost {
+    0 => { expect decode(text) == band }
+    4 => { expect decode(text) == trio() }
+    else => { expect decode(text) fails Refusal { .. } }
+  }
 }
