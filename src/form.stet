@@ -2,8 +2,8 @@
 import ./edits
 import ./geometry { Bearing, Coordinate, Height, Metres, Point, Tilt, metres }
 import ./setup {
-  Ceiling, Celsius, Channel, Item, Length, Mic, Player, Refusal, Room, SampleRate, Screen, Setup,
-  WholeDecibels, refused,
+  Ceiling, Celsius, Channel, Item, Latency, Length, Mic, Player, Refusal, Room, SampleRate, Screen,
+  Setup, WholeDecibels, refused,
 }
 
 pub table Field | label: Str        | unit: Str | expected: Str {
@@ -15,6 +15,7 @@ pub table Field | label: Str        | unit: Str | expected: Str {
   height        | "Height"          | "m"       | "metres inside the room, such as 1.35"
   aim           | "Direction"       | "°"       | "whole degrees from 0 to 359"
   tilt          | "Tilt"            | "°"       | "whole degrees from -90 (straight down) to 90"
+  latency       | "Latency"         | "samples" | "a whole number of samples from 0 to 9999"
   loudness      | "Loudness at 1 m" | "dB"      | "whole decibels from 0 to 194"
   loss          | "Loss"            | "dB"      | "whole decibels from 0 to 194"
   width         | "Width"           | "m"       | "metres from 0.01 to 500"
@@ -63,6 +64,7 @@ pub fn Form.new(setup: Setup, item: Item?) -> Form {
 
   if item is some(:mic(index)) {
     entries.push(Entry { field: :tilt, text: "{setup.mics[index].tilt}" })
+    entries.push(Entry { field: :latency, text: "{setup.mics[index].latency}" })
   }
 
   Form { item, entries }
@@ -94,6 +96,7 @@ pub fn Form.fill_in(self, edit draft: Setup) {
       (mic.name, mic.notes, mic.at, mic.aim) = (@text(:name), @text(:notes), @place(), @aim())
       mic.height = @height()
       mic.tilt = Tilt.of(@number(:tilt)) else fail invalid(:tilt)
+      mic.latency = Latency.of(@number(:latency)) else fail invalid(:latency)
     }
     some(:screen(index)) => {
       (width, loss) = (@length(:width), @decibels(:loss))

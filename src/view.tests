@@ -586,6 +586,47 @@ test "advice to turn and tilt gives both changes, and they're taken and undone a
   expect desk.app.editor.setup == singer_and_amplifier()
 }
 
+// Returns the keys that give the selected microphone this latency.
+fn latency(text: Str) -> Text { typing("\r", 8, text) }
+
+fn Desk.latencies(self) -> List<Int> { @app.editor.setup.mics.map(one => Int(one.latency)) }
+
+test "a latency is the form's last entry, and is shown unless it's 0, and can be undone" {
+  var desk = Desk.new(Setup {})
+  expect not desk.press("pdm").contains("Latency") and desk.latencies() == [0]
+  expect shows(desk.press("\r"), "Latency samples 0")
+  expect desk.app.dialog is some(:form(form)) and form.entries.last()?.field is some(:latency)
+  _ = desk.press("\x1b")
+
+  expect rows_of(desk.press(latency("1")), first_column: 50)[4] == "Latency 1 sample"
+  expect shows(desk.press(latency("30")), "Latency 30 samples")
+  expect not desk.press("uu").contains("Latency") and desk.latencies() == [0]
+  expect shows(desk.press("UU"), "Latency 30 samples")
+}
+
+test "the form stays open until a latency is a whole number from 0 to 9999" {
+  var desk = Desk.new(Setup {})
+  screen = desk.press("m" + latency(each("-1", "2.5", "10000", "", "thirty")))
+  expect shows(screen, "Latency: give a whole number of samples from 0 to 9999.")
+  expect desk.app.dialog is some(:form(_)) and desk.latencies() == [0]
+
+  accepted = desk.press("\x159999\r")
+  expect shows(accepted, "Latency 9999 samples") and not accepted.contains("Delay")
+  expect desk.app.dialog is none and desk.latencies() == [9999]
+}
+
+test "a latency stays with its microphone, whatever else changes" {
+  var desk = Desk.new(Setup {})
+  _ = desk.press("pvpdm" + latency("30"))
+  before = copy desk.app.editor.setup
+  _ = desk.press(each("jlK", "w", "wwa", "ct", "\x1b[Zx", typing("r", 5, "96000")))
+  expect desk.app.editor.setup != before and desk.latencies() == [30]
+
+  // The next microphone doesn't inherit it.
+  _ = desk.press("m")
+  expect desk.latencies() == [30, 0]
+}
+
 const strokes: List<Text> =
   "p d m g x h j k l J K [ ] \{ } + - c w a t f z Z u U r 1 2 3 ? 0 9 . \x15".split(' ')
       .map(stroke => Text(stroke))

@@ -2,6 +2,7 @@
 import ./geometry { Height, Point, metres }
 import ./leaks { Arrival, Hearing }
 import ./pattern { Decibels }
+import ./setup { Latency }
 import ./turns { Turn }
 
 type Tenths = Decimal(1)
@@ -31,6 +32,11 @@ pub fn distance(micrometres: Int) -> Text { metres((micrometres + 5_000) / 10_00
 pub fn place(point: Point) -> Text { "{metres(point.x)}, {metres(point.y)} m" }
 
 pub fn height(centimetres: Height) -> Text { "{metres(centimetres)} m high" }
+
+// The number is as it's typed, with no comma.
+pub fn latency(samples: Latency) -> Text {
+  if samples == 1 { "1 sample" } else { "{samples} samples" }
+}
 
 // Returns the words for each change that a turn makes, and the degrees that it ends at.
 pub fn turn(suggested: Turn) -> List<(Text, Int)> {
