@@ -33,7 +33,7 @@ pub fn line(setup: Setup, mic: Mic) -> Line {
   claim result.mic == mic
   claim if delay_for(setup, mic) is some(delay) {
     result.delay_samples == "{delay.samples}"
-      and result.waits_for == if delay.samples == 0 { "" } else { "{delay.farthest.channel}" }
+      and result.waits_for == if delay.samples == 0 { "" } else { "{delay.awaited.channel}" }
   } else {
     result == Line { mic }
   }
@@ -49,7 +49,7 @@ pub fn line(setup: Setup, mic: Mic) -> Line {
     distance: words.distance(wanted.path.distance),
     delay_samples: "{delay.samples}",
     delay_ms: "{delay_ms}",
-    waits_for: if delay.samples > 0 { "{delay.farthest.channel}" } else { "" },
+    waits_for: if delay.samples > 0 { "{delay.awaited.channel}" } else { "" },
     polarity: if is_inverted { "invert" } else { "" },
   }
 }

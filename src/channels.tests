@@ -1,5 +1,6 @@
 import ./model
-import ./samples { Sketch, trio }
+import ./samples { Sketch, trio, without_latencies }
+import ./turns { suggest_turn }
 
 test "the list is in channel order, with a delay for each microphone on a player" {
   var band = trio()
@@ -35,8 +36,13 @@ test "a delay takes the same time at any sample rate, to the nearest sample" {
 
 fn figure(text: Str) -> F64 { text.to_float() else panic("{text} isn't a number") }
 
+fn written_delay(listed: [Line], mic: Mic) -> F64 {
+  found = listed.first_where(one => one.mic == mic) else panic("it has no line")
+  F64(found.delay_samples.parse_digits(10) else panic("it isn't a whole number"))
+}
+
 test "what's written for each channel agrees with a plain model" (sketch: Sketch) {
-  band = sketch.setup()
+  band = each(without_latencies(sketch.setup()), sketch.setup())
   listed = lines(band)
   expect listed.map(one => one.mic.channel) == band.mics.map(mic => mic.channel).sorted()
   for one in listed {
@@ -52,17 +58,22 @@ test "what's written for each channel agrees with a plain model" (sketch: Sketch
     // Whichever unit the engineer sets the delay in, it lines up with the last to hear the player.
     group = band.mics.filter(other => other.wanted == mic.wanted)
     times = group.map(other => model.seconds_between(band, player, other))
-    last = times.max_by(time => time) else panic("it's in its own group")
-    early = last - model.seconds_between(band, player, mic)
-    samples = F64(one.delay_samples.parse_digits(10) else panic("it isn't a whole number"))
-    expect (samples - early * F64(band.sample_rate)).abs() <= 0.51
+    farthest = group.find_max_by(other => model.seconds_between(band, player, other))
+      else panic("it's in its own group")
+    delays = group.map(other => written_delay(listed, other))
+    lined_up = model.samples_to_recorder(band, player, group[farthest]) + delays[farthest]
+    samples = written_delay(listed, mic)
+    expect (model.samples_to_recorder(band, player, mic) + samples - lined_up).abs() <= 0.51
+    expect delays.any(delay => delay == 0.0)
     expect (figure(one.delay_ms) - 1000.0 * samples / F64(band.sample_rate)).abs() <= 0.0051
 
     awaited = group.find_where(other => "{other.channel}" == one.waits_for)
     if samples == 0.0 {
       expect one.waits_for == ""
     } else {
-      expect awaited is some(at) and last - times[at] < 1e-8
+      at = awaited else panic("it waits for nothing in its group")
+      expect delays[at] == 0.0
+      if delays[farthest] == 0.0 { expect times[farthest] - times[at] < 1e-8 }
     }
 
     // At a null, rounding decides.
@@ -70,4 +81,19 @@ test "what's written for each channel agrees with a plain model" (sketch: Sketch
     if response < -0.002 { expect one.polarity == "invert" }
     if response > 0.0 { expect one.polarity == "" }
   }
+}
+
+test "a latency changes no level, leak time, polarity or suggested turn" (sketch: Sketch) {
+  (band, plain) = (sketch.setup(), without_latencies(sketch.setup()))
+  for at, mic in band.mics {
+    (heard, was) = (hear(band, mic), hear(plain, plain.mics[at]))
+    expect heard == was
+    expect heard.leaks.map(leak => (leak.time(band), leak.lag(band)))
+      == was.leaks.map(leak => (leak.time(plain), leak.lag(plain)))
+    expect line(band, mic).polarity == line(plain, plain.mics[at]).polarity
+  }
+
+  // The search is slow, so it's tried for one microphone.
+  if band.mics.is_empty() { return }
+  expect suggest_turn(band, band.mics[0]) == suggest_turn(plain, plain.mics[0])
 }

@@ -1,10 +1,10 @@
 // Delays that line up the microphones which share an instrument.
-import ./geometry { Micrometres }
+import ./geometry { Micrometres, Position }
 import ./setup { Mic, Setup }
 import ./sound { speed_of_sound }
 
-// `farthest` is the microphone that this one waits for, which may be itself.
-pub data Delay { samples: Int, farthest: Mic }
+// `awaited` is the microphone that this one waits for, which may be itself.
+pub data Delay { samples: Int, awaited: Mic }
 
 // Returns the delay for a microphone of this setup, or none if it isn't on any player.
 pub fn delay_for(setup: Setup, mic: Mic) -> Delay? {
@@ -14,21 +14,15 @@ pub fn delay_for(setup: Setup, mic: Mic) -> Delay? {
   claim (result is none) == (setup.wanted_by(mic) is none)
   claim if result is some(delay) { delay.samples >= 0 }
 
-  // It waits for the farthest microphone on the same player.
+  // It waits for a microphone on the same player.
   claim if result is some(delay) {
-    setup.mics.has(delay.farthest) and delay.farthest.wanted == mic.wanted
+    setup.mics.has(delay.awaited) and delay.awaited.wanted == mic.wanted
   }
 
-  claim if result is some(delay) {
-    every other in setup.mics {
-      if other.wanted == mic.wanted { due(setup, other, 0) <= due(setup, delay.farthest, 0) }
-    }
-  }
-
-  // It lands within half a sample of that one.
-  claim if result is some(delay) {
-    error = due(setup, mic, delay.samples) - due(setup, delay.farthest, 0)
-    2 * error.abs() <= one_sample(setup)
+  // With no latencies, that's the farthest one, and it lands within half a sample of it.
+  claim if result is some(delay) and has_no_latency(setup, mic) {
+    error = due(setup, mic, delay.samples) - due(setup, delay.awaited, 0)
+    is_farthest(setup, delay.awaited) and 2 * error.abs() <= one_sample(setup)
   }
 
   source = setup.players[try setup.wanted_by(mic)].position()
@@ -38,8 +32,25 @@ pub fn delay_for(setup: Setup, mic: Mic) -> Delay? {
     if other.wanted == mic.wanted and is_farther { farthest = other }
   }
 
+  // A latency can make a nearer microphone the last. It can't be brought forward, so the others
+  // wait for it.
+  var awaited = farthest
+  for other in setup.mics {
+    if other.wanted == mic.wanted
+        and lateness(setup, source, farthest, other) > lateness(setup, source, farthest, awaited) {
+      awaited = other
+    }
+  }
+
+  samples = lateness(setup, source, farthest, awaited) - lateness(setup, source, farthest, mic)
+  Delay { samples, awaited }
+}
+
+// Returns when a sound reaches the recorder through `mic`, in whole samples after it reaches the
+// place where `farthest` stands.
+fn lateness(setup: Setup, source: Position, farthest: Mic, mic: Mic) -> Int {
   head_start = source.distance_to(farthest.position()) - source.distance_to(mic.position())
-  Delay { samples: samples_in(setup, head_start), farthest }
+  mic.latency - samples_in(setup, head_start)
 }
 
 // Returns the whole number of samples that's nearest to the time sound takes to go this far.
@@ -53,10 +64,39 @@ fn samples_in(setup: Setup, distance: Micrometres) -> Int {
 pub spec fn due(setup: Setup, mic: Mic, delay: Int) -> Int {
   wanted = setup.wanted_by(mic) else return 0
   setup.players[wanted].position().distance_to(mic.position()) * setup.sample_rate
-    + delay * one_sample(setup)
+    + (mic.latency + delay) * one_sample(setup)
+}
+
+// No microphone on the same player is farther from it in space.
+spec fn is_farthest(setup: Setup, mic: Mic) -> Bool {
+  wanted = setup.wanted_by(mic) else return false
+  source = setup.players[wanted].position()
+  every other in setup.mics {
+    if other.wanted == mic.wanted {
+      source.distance_to(other.position()) <= source.distance_to(mic.position())
+    }
+  }
+}
+
+// No microphone on the same player has a latency.
+spec fn has_no_latency(setup: Setup, mic: Mic) -> Bool {
+  every other in setup.mics {
+    if other.wanted == mic.wanted { other.latency == 0 }
+  }
 }
 
 pub spec fn one_sample(setup: Setup) -> Int { speed_of_sound(setup.room.temperature) }
+
+// Once they're delayed, each microphone is within half a sample of its player's farthest.
+pub proof fn each_lines_up_with_the_farthest(setup: Setup, mic: Mic, farthest: Mic) {
+  require setup.mics.has(mic), setup.mics.has(farthest), mic.wanted == farthest.wanted
+  require is_farthest(setup, farthest)
+
+  claim if delay_for(setup, mic) is some(own) and delay_for(setup, farthest) is some(other) {
+    error = due(setup, mic, own.samples) - due(setup, farthest, other.samples)
+    2 * error.abs() <= one_sample(setup)
+  }
+}
 
 // Once they're delayed, no two microphones on one player are more than a sample apart.
 pub proof fn a_group_is_in_step(setup: Setup, first: Mic, second: Mic) {

@@ -43,9 +43,8 @@ fn mic_details(setup: Setup, mic: Mic) {
   ui.label("{words.height(mic.height)}, tilt {mic.tilt}°")
   if not mic.notes.is_empty() { ui.label(mic.notes, style: faint) }
   if mic.latency > 0 { ui.label("Latency {words.latency(mic.latency)}") }
-
   if delay_for(setup, mic) is some(delay) and delay.samples > 0 {
-    ui.label("Delay {delay.samples.with_noun("sample", "samples")} for ch {delay.farthest.channel}")
+    ui.label("Delay {delay.samples.with_noun("sample", "samples")} for ch {delay.awaited.channel}")
   }
 
   ui.label("")

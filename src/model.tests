@@ -10,6 +10,11 @@ pub fn seconds_between(setup: Setup, player: Player, mic: Mic) -> F64 {
   metres_between(player, mic) / (331.3 * (1.0 + F64(setup.room.temperature) / 273.15).sqrt())
 }
 
+// When the player's sound reaches the recorder through this microphone, in samples, with no delay.
+pub fn samples_to_recorder(setup: Setup, player: Player, mic: Mic) -> F64 {
+  seconds_between(setup, player, mic) * F64(setup.sample_rate) + F64(mic.latency)
+}
+
 // Follows the path in the screen's own axes. It's none if the path comes within a centimetre or so
 // of the screen's edge or top, or ends on its face, where rounding decides.
 fn is_in_the_way(screen: Screen, player: Player, mic: Mic) -> Bool? {

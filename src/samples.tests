@@ -76,6 +76,10 @@ pub fn with_latencies(take band: Setup, latencies: [Latency]) -> Setup {
   band
 }
 
+pub fn without_latencies(band: Setup) -> Setup {
+  Setup { ..band, mics: band.mics.map(one => Mic { ..one, latency: 0 }) }
+}
+
 pub fn player(name: Str, loudness: WholeDecibels, x: Int, y: Int, height: Int) -> Player {
   Player { name, at: Point { x, y }, height, loudness }
 }
