@@ -6,8 +6,9 @@ import ./setup { Setup }
 
 const headings: List<Text> = [
   "Channel", "Microphone", "Player", "Pattern", "From left wall (m)", "From top wall (m)",
-  "Height (m)", "Aim (degrees)", "Tilt (degrees)", "Distance (m)", "Delay (samples)", "Delay (ms)",
-  "Waits for channel", "Polarity", "Sample rate (Hz)", "Temperature (C)", "Notes",
+  "Height (m)", "Aim (degrees)", "Tilt (degrees)", "Distance (m)", "Latency (samples)",
+  "Delay (samples)", "Delay (ms)", "Waits for channel", "Polarity", "Sample rate (Hz)",
+  "Temperature (C)", "Notes",
 ]
 
 // Each row has the sample rate and the temperature, since a delay means nothing without them.
@@ -27,6 +28,7 @@ pub fn encode(setup: Setup) -> Text {
       "{mic.aim}",
       "{mic.tilt}",
       line.distance,
+      "{mic.latency}",
       line.delay_samples,
       line.delay_ms,
       line.waits_for,

@@ -202,9 +202,10 @@ test "a sheet that's edited while the program is open is kept, once" with scenar
     edited = edit_by_hand("channels.csv")
     press(run, "t", "unsaved")
     press(run, "s", "channels-kept-1.csv")
-    expect read_file("band/channels-kept-1.csv") == edited and edited.contains(",1.00,0,0,0.30,0,")
+    expect read_file("band/channels-kept-1.csv") == edited
+      and edited.contains(",1.00,0,0,0.30,0,0,")
     expect read_file("band/channels.csv") is some(list)
-      and list.contains(",1.00,328,0,0.30,0,")
+      and list.contains(",1.00,328,0,0.30,0,0,")
       and not list.contains("Gains")
 
     four: List<Text> = ["channels-kept-1.csv", "channels.csv", "floor-plot.svg", "setup.json"]

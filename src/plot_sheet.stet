@@ -235,6 +235,7 @@ fn describe(line: channels.Line) -> Text {
     "{line.mic.pattern.label}, aimed at {line.mic.aim}°, tilt {line.mic.tilt}°",
   ]
   if line.player != "" { facts.push("{line.distance} m from {line.player}") }
+  if line.mic.latency > 0 { facts.push("latency {words.latency(line.mic.latency)}") }
   if line.waits_for != "" { facts.push("delay {line.delay_samples} samples") }
   if line.polarity != "" { facts.push("{line.polarity} polarity") }
   facts.join(" · ")

@@ -1,7 +1,7 @@
 import ./geometry { Bearing, Tilt }
 import ./model
 import ./pattern { Pattern }
-import ./samples { Sketch, mic, overhead, quartet, raised_quartet, stack, trio }
+import ./samples { Sketch, mic, overhead, quartet, raised_quartet, stack, trio, with_latencies }
 
 test "things are drawn to scale" {
   // The room's 8 m take up 880 units, from 60 across and 120 down.
@@ -215,6 +215,16 @@ test "the page lists every measurement, delay and inversion under its own name" 
   // None of it falls off the bottom of the page.
   height = figure(attribute(page, "viewBox").trim_prefix("0 0 1000 "))
   expect labels(page, "").all(((_, (_, y))) => y < height)
+}
+
+test "the page gives each latency that isn't 0, and the delay that allows for it" {
+  listed = entries(encode(with_latencies(trio(), [200, 0, 1, 9999])))[3..7]
+  expect listed.map(entry => Text(entry.cut_text("tilt 0° · ").1 else entry)) == [
+    "0.30 m from Drums · latency 200 samples",
+    "1.50 m from Drums · delay 32 samples",
+    "0.20 m from Voice · latency 1 sample",
+    "latency 9999 samples",
+  ]
 }
 
 // The width of an average capital, as a share of the font's size. A monospace font is narrower.
