@@ -1,4 +1,5 @@
 // These tests run the real main on a simulated machine.
+import csv
 import extra/tui
 import server/scenarios {
   HostProcess, becomes_true, main_host, read_file, run_command, set_disk_fault, start_command,
@@ -496,5 +497,97 @@ test "heights and tilts are saved and recalled, and none can go missing" with sc
       expect result.exit_code == 1 and result.stderr.contains("can't recall setup.json")
       expect read_file("band/setup.json") == damaged
     }
+  })
+}
+
+// The keys that type this latency for the selected microphone.
+fn latency(samples: Int) -> Text { "\r{"\t".repeat(8)}\x15{samples}\r" }
+
+fn latencies_in(folder: Str) -> List<Int> { saved_in(folder).mics.map(mic => Int(mic.latency)) }
+
+// Returns the saved channel list's cells under this heading.
+fn column(heading: Str) -> List<Text> {
+  rows = csv.rows(read_file("band/channels.csv") else panic("there's no list"), ',')
+  at = rows[0].find(heading) else panic("there's no {heading}")
+  rows[1..].map(row => copy row[at])
+}
+
+test "a latency is saved and recalled, and none can go missing" with scenarios {
+  scenarios.run(main, autostart: false, () => {
+    first = start()
+    press(first, "pdmmpvm\x1b[Z\x1b[Z" + latency(30) + "s", "Saved in band")
+    quit(first)
+
+    second = start()
+    press(second, "\t\t", "Latency 30 samples")
+    expect screen(second).contains("Delay 12 samples for ch 2")
+    quit(second)
+
+    expect read_file("band/floor-plot.svg") is some(plot)
+      and plot.contains("latency 30 samples · delay 12 samples")
+      and plot.count("latency") == 1
+    expect column("Latency (samples)") == ["30", "0", "0"]
+    expect column("Delay (samples)") == ["12", "0", "0"] and column("Delay (ms)")[0] == "0.25"
+
+    whole = read_file("band/setup.json") else panic("it's saved")
+    lines = whole.lines()
+    figures = List.filled_by(lines.size, at => at).filter(at => lines[at].contains("latency"))
+    expect figures.size == 3
+    for at in figures {
+      damaged = (lines[..at] + lines[at + 1..]).join("\n")
+      write_file("band/setup.json", damaged)
+      result = run_command("band")
+      expect result.exit_code == 1 and result.stderr.contains("latency")
+      expect read_file("band/setup.json") == damaged
+    }
+  })
+}
+
+test "a room microphone's latency is saved, with no delay" with scenarios {
+  scenarios.run(main, autostart: false, () => {
+    press(start(), "m" + latency(9999) + "s", "Saved in band")
+    expect column("Latency (samples)") == ["9999"] and column("Delay (samples)") == [""]
+  })
+}
+
+// What the program saved before latencies, after the keys p d m m p v m s, without its spaces.
+const setup_before_latencies: Text = `{"title":"Untitled","notes":"",`
+  + `"room":{"width":800,"depth":600,"ceiling":300,"temperature":24},"sample_rate":48000,`
+  + `"players":[{"name":"Drums","at":{"x":400,"y":300},"height":100,"loudness":105},`
+  + `{"name":"Voice","at":{"x":200,"y":150},"height":100,"loudness":82}],"mics":[`
+  + `{"channel":1,"name":"Drums","at":{"x":400,"y":330},"height":100,"aim":0,"tilt":0,`
+  + `"pattern":"cardioid","wanted":"Drums","notes":""},`
+  + `{"channel":2,"name":"Drums 2","at":{"x":400,"y":360},"height":100,"aim":0,"tilt":0,`
+  + `"pattern":"cardioid","wanted":"Drums","notes":""},`
+  + `{"channel":3,"name":"Voice","at":{"x":200,"y":180},"height":100,"aim":0,"tilt":0,`
+  + `"pattern":"cardioid","wanted":"Voice","notes":""}],"screens":[]}`
+
+const channels_before_latencies: Text = "\u{feff}Channel,Microphone,Player,Pattern,"
+  + "From left wall (m),From top wall (m),Height (m),Aim (degrees),Tilt (degrees),Distance (m),"
+  + "Delay (samples),Delay (ms),Waits for channel,Polarity,Sample rate (Hz),Temperature (C),"
+  + "Notes\r\n"
+  + "1,Drums,Drums,cardioid,4.00,3.30,1.00,0,0,0.30,42,0.88,2,,48000,24,\r\n"
+  + "2,Drums 2,Drums,cardioid,4.00,3.60,1.00,0,0,0.60,0,0.00,,,48000,24,\r\n"
+  + "3,Voice,Voice,cardioid,2.00,1.80,1.00,0,0,0.30,0,0.00,,,48000,24,\r\n"
+
+test "a setup from before latencies opens with each at 0, and isn't changed" with scenarios {
+  scenarios.run(main, autostart: false, () => {
+    (text, is_assumed) = each((setup_before_latencies, false), (setup_before_heights, true))
+    write_file("band/setup.json", text)
+    write_file("band/channels.csv", channels_before_latencies)
+    before = main_host().edit_disk((edit disk) => copy disk.files)
+    expect latencies_in("band") == [0, 0, 0]
+
+    run = start()
+    expect screen(run).contains("heights are assumed") == is_assumed
+    expect not screen(run).contains("unsaved") and not screen(run).contains("atenc")
+    press(run, "\t\t", "Delay 42 samples for ch 2")
+    quit(run)
+    expect main_host().edit_disk((edit disk) => disk.files == before)
+
+    // The old list has no column for latencies, so it's kept like any older version's.
+    press(start(), "s", "Saved in band")
+    expect read_file("band/channels-kept-1.csv") == channels_before_latencies
+    expect column("Latency (samples)") == ["0", "0", "0"]
   })
 }

@@ -94,6 +94,8 @@ def check_saved(folder):
         rows = {int(row["Channel"]): row for row in csv.DictReader(file)}
     delays = {channel: row["Delay (samples)"] for channel, row in rows.items()}
     assert list(delays) == sorted(mic["channel"] for mic in setup["mics"])
+    latencies = {mic["channel"]: mic["latency"] for mic in setup["mics"]}
+    assert {channel: int(row["Latency (samples)"]) for channel, row in rows.items()} == latencies
 
     speed = 33130 * math.sqrt(1 + setup["room"]["temperature"] / 273.15)
     for player in setup["players"]:
@@ -104,9 +106,13 @@ def check_saved(folder):
             for mic in setup["mics"]
             if mic.get("wanted") == player["name"]
         }
-        for channel, arrival in arrivals.items():
-            assert delays[channel].isdigit()
-            assert abs(arrival + int(delays[channel]) - max(arrivals.values())) <= 0.51
+        recorded = {
+            channel: arrival + latencies[channel] + int(delays[channel])
+            for channel, arrival in arrivals.items()
+        }
+        for channel in arrivals:
+            assert delays[channel].isdigit() and "0" in (delays[other] for other in arrivals)
+            assert abs(recorded[channel] - recorded[max(arrivals, key=arrivals.get)]) <= 0.51
             milliseconds = 1000 * int(delays[channel]) / setup["sample_rate"]
             assert abs(float(rows[channel]["Delay (ms)"]) - milliseconds) <= 0.0051
 
@@ -141,7 +147,8 @@ def orchestra(players, mics, screens):
         ],
         "mics": [
             {"channel": n + 1, "name": "Mic", "at": place(), "height": height(), "aim": n % 360,
-             "tilt": n % 181 - 90, "pattern": "cardioid", "wanted": f"P{n % players}"}
+             "tilt": n % 181 - 90, "pattern": "cardioid", "wanted": f"P{n % players}",
+             "latency": dice.choice((0, 9999, dice.randint(0, 9999)))}
             for n in range(mics)
         ],
         "screens": [
@@ -164,7 +171,8 @@ def big_band(pattern):
         "players": players,
         "mics": [
             {"channel": n + 1, "name": "Mic", "at": players[n % 20]["at"], "height": 200 + n,
-             "aim": 7 * n, "tilt": 0, "pattern": pattern, "wanted": f"P{n % 20}"}
+             "aim": 7 * n, "tilt": 0, "pattern": pattern, "wanted": f"P{n % 20}",
+             "latency": 3 * (48 - n)}
             for n in range(48)
         ],
         "screens": [
@@ -187,6 +195,10 @@ assert check_saved("band") == {1: "42", 2: "0", 3: "0"}
 # It's recalled, and the far microphone goes back another 0.3 m.
 session("band", b"\t\t\tjjjqs")
 assert check_saved("band") == {1: "83", 2: "0", 3: "0"}
+
+# The close microphone gets a latency of more than its delay, so the far one waits for it.
+session("band", b"\t\t\r" + b"\t" * 8 + b"\x15100\rqs")
+assert check_saved("band") == {1: "0", 2: "17", 3: "0"}
 
 # The terminal closes on an unsaved change, and the next opening says where that went.
 session("band", b"+", hang_up_at=b"unsaved")
