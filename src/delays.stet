@@ -19,15 +19,32 @@ pub fn delay_for(setup: Setup, mic: Mic) -> Delay? {
     setup.mics.has(delay.awaited) and delay.awaited.wanted == mic.wanted
   }
 
-  // With no latencies, that's the farthest one, and it lands within half a sample of it.
+  // That one is the last to reach the recorder, and the delay makes up the difference.
+  claim if result is some(delay) {
+    any farthest in setup.mics {
+      farthest.wanted == mic.wanted
+        and is_farthest(setup, farthest)
+        and makes_up_for(setup, farthest, mic, delay)
+    }
+  }
+
+  // With no latencies, it waits for the farthest, and lands within half a sample of it. A tie is
+  // rounded up, so only one delay will do.
   claim if result is some(delay) and has_no_latency(setup, mic) {
     error = due(setup, mic, delay.samples) - due(setup, delay.awaited, 0)
-    is_farthest(setup, delay.awaited) and 2 * error.abs() <= one_sample(setup)
+    is_farthest(setup, delay.awaited) and -one_sample(setup) < 2 * error <= one_sample(setup)
   }
 
   source = setup.players[try setup.wanted_by(mic)].position()
   var farthest = mic
-  for other in setup.mics {
+  for done, other in setup.mics {
+    invariant setup.mics.has(farthest) and farthest.wanted == mic.wanted
+    invariant every seen in setup.mics[..done] {
+      if seen.wanted == mic.wanted {
+        source.distance_to(seen.position()) <= source.distance_to(farthest.position())
+      }
+    }
+
     is_farther = source.distance_to(other.position()) > source.distance_to(farthest.position())
     if other.wanted == mic.wanted and is_farther { farthest = other }
   }
@@ -35,7 +52,15 @@ pub fn delay_for(setup: Setup, mic: Mic) -> Delay? {
   // A latency can make a nearer microphone the last. It can't be brought forward, so the others
   // wait for it.
   var awaited = farthest
-  for other in setup.mics {
+  for done, other in setup.mics {
+    invariant setup.mics.has(awaited) and awaited.wanted == mic.wanted
+    invariant if has_no_latency(setup, mic) { awaited == farthest }
+    invariant every seen in setup.mics[..done] {
+      if seen.wanted == mic.wanted {
+        lateness(setup, source, farthest, seen) <= lateness(setup, source, farthest, awaited)
+      }
+    }
+
     if other.wanted == mic.wanted
         and lateness(setup, source, farthest, other) > lateness(setup, source, farthest, awaited) {
       awaited = other
@@ -78,6 +103,15 @@ spec fn is_farthest(setup: Setup, mic: Mic) -> Bool {
   }
 }
 
+spec fn makes_up_for(setup: Setup, farthest: Mic, mic: Mic, delay: Delay) -> Bool {
+  wanted = setup.wanted_by(mic) else return false
+  source = setup.players[wanted].position()
+  last = lateness(setup, source, farthest, delay.awaited)
+  delay.samples == last - lateness(setup, source, farthest, mic) and every other in setup.mics {
+    if other.wanted == mic.wanted { lateness(setup, source, farthest, other) <= last }
+  }
+}
+
 // No microphone on the same player has a latency.
 spec fn has_no_latency(setup: Setup, mic: Mic) -> Bool {
   every other in setup.mics {
@@ -94,8 +128,22 @@ pub proof fn each_lines_up_with_the_farthest(setup: Setup, mic: Mic, farthest: M
 
   claim if delay_for(setup, mic) is some(own) and delay_for(setup, farthest) is some(other) {
     error = due(setup, mic, own.samples) - due(setup, farthest, other.samples)
-    2 * error.abs() <= one_sample(setup)
+    -one_sample(setup) < 2 * error <= one_sample(setup)
   }
+
+  wanted = setup.wanted_by(mic) else return
+  own = delay_for(setup, mic) else return
+  other = delay_for(setup, farthest) else return
+  source = setup.players[wanted].position()
+  head_start = source.distance_to(farthest.position()) - source.distance_to(mic.position())
+  prove setup.wanted_by(farthest) == some(wanted)
+  prove samples_in(setup, 0) == 0
+  prove makes_up_for(setup, farthest, mic, own)
+  prove makes_up_for(setup, farthest, farthest, other)
+
+  // Both are brought up to the same last channel, so only the head start's rounding is left.
+  prove mic.latency + own.samples
+    == farthest.latency + other.samples + samples_in(setup, head_start)
 }
 
 // Once they're delayed, no two microphones on one player are more than a sample apart.
@@ -105,5 +153,34 @@ pub proof fn a_group_is_in_step(setup: Setup, first: Mic, second: Mic) {
   claim if delay_for(setup, first) is some(one) and delay_for(setup, second) is some(other) {
     apart = due(setup, first, one.samples) - due(setup, second, other.samples)
     apart.abs() <= one_sample(setup)
+  }
+
+  if delay_for(setup, first) is none { return }
+  prove any farthest in setup.mics {
+    farthest.wanted == first.wanted and is_farthest(setup, farthest)
+  }
+
+  prove every farthest in setup.mics {
+    if farthest.wanted == first.wanted
+        and is_farthest(setup, farthest)
+        and delay_for(setup, first) is some(one)
+        and delay_for(setup, second) is some(other) {
+      (due(setup, first, one.samples) - due(setup, second, other.samples)).abs()
+        <= one_sample(setup)
+    }
+  } by {
+    if farthest.wanted == first.wanted and is_farthest(setup, farthest) {
+      each_lines_up_with_the_farthest(setup, first, farthest)
+      each_lines_up_with_the_farthest(setup, second, farthest)
+    }
+  }
+}
+
+// No group is held back more than it has to be: the microphone that's waited for has no delay.
+pub proof fn the_awaited_has_no_delay(setup: Setup, mic: Mic) {
+  require setup.mics.has(mic)
+
+  claim if delay_for(setup, mic) is some(own) and delay_for(setup, own.awaited) is some(other) {
+    other.samples == 0
   }
 }
