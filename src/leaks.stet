@@ -1,7 +1,7 @@
 // What each microphone hears: the player that it's for, and all the others as leaks.
 import ./geometry { Bearing, Tilt }
 import ./pattern { Decibels, Pattern, decibels }
-import ./setup { Mic, Setup }
+import ./setup { Latency, Mic, Setup }
 import ./sound { Milliseconds, SoundPath, paths_to, speed_of_sound, travel_time }
 
 // One player's sound in one microphone. `player` is a position in the setup's players.
@@ -42,6 +42,11 @@ pub fn hear(setup: Setup, mic: Mic) -> Hearing {
   }
 
   rank(paths_to(setup, mic.position()), setup.wanted_by(mic), mic.pattern, mic.aim, mic.tilt)
+}
+
+// No level, path or ranking depends on the microphone's latency, or on any other microphone.
+pub proof fn a_latency_is_not_heard(setup: Setup, mic: Mic, latency: Latency, mics: List<Mic>) {
+  claim identical(hear(Setup { ..setup, mics }, Mic { ..mic, latency }), hear(setup, mic))
 }
 
 // Like `hear`, for a caller that tries several aims along the same paths.
