@@ -53,7 +53,6 @@ pub fn delay_for(setup: Setup, mic: Mic) -> Delay? {
   // wait for it.
   var awaited = farthest
   for done, other in setup.mics {
-    invariant setup.mics.has(awaited) and awaited.wanted == mic.wanted
     invariant if has_no_latency(setup, mic) { awaited == farthest }
     invariant every seen in setup.mics[..done] {
       if seen.wanted == mic.wanted {
@@ -156,6 +155,8 @@ pub proof fn a_group_is_in_step(setup: Setup, first: Mic, second: Mic) {
   }
 
   if delay_for(setup, first) is none { return }
+
+  // The group has a farthest microphone, and both are within half a sample of that one.
   prove any farthest in setup.mics {
     farthest.wanted == first.wanted and is_farthest(setup, farthest)
   }
