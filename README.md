@@ -36,17 +36,24 @@ selected microphone has a green line to its player and a red one to its worst le
 marks a leak that goes through a screen. A screen's panel also lists the leaks that pass over it,
 with the height that would catch each.
 
+If a channel reaches the recorder late, as through a second converter or a radio link, type its
+latency in samples as the last entry of the microphone's form. The suggested delays allow for it, so
+set them as they stand. A channel that needed 42 samples and has a latency of 30 needs 12. With a
+latency of 50 it needs none, and the microphone that it waited for is delayed by 8.
+
 ## What's saved
 | File in the folder | What it holds |
 |-|-|
-| setup.json | The setup, which is what's recalled. Lengths are in centimetres, from the left and top walls and the floor. Directions are in degrees clockwise from the top, and tilts in degrees up from level |
+| setup.json | The setup, which is what's recalled. Lengths are in centimetres, from the left and top walls and the floor. Directions are in degrees clockwise from the top, tilts in degrees up from level, and latencies in samples |
 | floor-plot.svg | The plot to scale, with every measurement and note, to print from a browser |
-| channels.csv | The channel list with its delays, for a spreadsheet |
+| channels.csv | The channel list with its latencies and delays, for a spreadsheet |
 | channels-kept-N.csv, floor-plot-kept-N.svg | A sheet as it was before a save replaced it |
 
 A setup that was saved before heights opens with a 3 m ceiling, players and microphones level at
 1 m, and screens up to the ceiling. Its figures are as they were, but its suggested turns may now
-tilt. Once it's saved again, an older version can't open it.
+tilt. One that was saved before latencies opens with each at 0. Its channels.csv has no column for
+them, so it's reported as not matching, and the next save keeps it. Once either is saved again, an
+older version can't open it.
 
 You can write in the sheets. Before a save replaces one, it keeps it byte for byte, under the lowest
 free N from 1, unless it's exactly what this version writes for the old setup or the new one.
@@ -66,11 +73,16 @@ highest. To start from an old setup and keep it, copy its folder.
 ## What's proved
 Each proof is about the calls that finish. None says that the program can't panic.
 
-- **Delays.** Every microphone on a player gets a whole number of samples that's never negative. It
-  brings that microphone within half a sample of the player's farthest one, so no two are more than
-  a sample apart. The proof covers the distances in space, the speed of sound and matching a
-  microphone to its player. It goes as far as the channel list's lines, where every microphone has
-  one with that number. The milliseconds and "invert" are only tested.
+- **Delays.** Every microphone on a player gets a whole number of samples that's never negative.
+  Counting each channel's latency and delay, it's within half a sample of the player's farthest one,
+  so no two are more than a sample apart. The channel that it waits for is on the same player, and
+  has no delay. In a group with no latencies, that's the farthest, so each delay is the nearest
+  sample to its head start, as it was before latencies. The proof covers the distances in space, the
+  speed of sound and matching a microphone to its player. It goes as far as the channel list's
+  lines, where every microphone has one with that number. The milliseconds and "invert" are only
+  tested, and so is which channel is waited for if several have no delay.
+- **Latencies.** No latency changes the level or the path of any sound in any microphone, or the
+  order of its leaks. That the times, polarities and suggested turns stay the same is only tested.
 - **Screens.** Each player's sound loses the loss of every screen in the setup that its path goes
   through, and the other screens leave it alone. A path counts only if it really meets the screen,
   and never if it's above the top there. It always counts if it goes between the screen's ends, no
@@ -112,6 +124,7 @@ Each proof is about the calls that finish. None says that the program can't pani
 - A setup from before heights keeps its figures. Distances and angles at one height are compared
   exactly with the old formulas, and an old folder is opened and saved. It's proved only that a
   screen up to the ceiling catches every path that crosses it.
+- Setups from before latencies are opened and saved, and files that lack only some are refused.
 - Nothing on the terminal or in the two sheets is proved. Tests read back the aims, patterns and
   places on both plots, and every row of the panels, pages and sheets for one irregular setup.
 - The keys and forms are tried one by one, and in random runs.
