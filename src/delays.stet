@@ -51,23 +51,21 @@ pub fn delay_for(setup: Setup, mic: Mic) -> Delay? {
 
   // A latency can make a nearer microphone the last. It can't be brought forward, so the others
   // wait for it.
-  var awaited = farthest
+  var awaited = farthest, last = lateness(setup, source, farthest, farthest)
   for done, other in setup.mics {
+    invariant last == lateness(setup, source, farthest, awaited)
     invariant if has_no_latency(setup, mic) { awaited == farthest }
     invariant every seen in setup.mics[..done] {
-      if seen.wanted == mic.wanted {
-        lateness(setup, source, farthest, seen) <= lateness(setup, source, farthest, awaited)
-      }
+      if seen.wanted == mic.wanted { lateness(setup, source, farthest, seen) <= last }
     }
 
-    if other.wanted == mic.wanted
-        and lateness(setup, source, farthest, other) > lateness(setup, source, farthest, awaited) {
-      awaited = other
-    }
+    // None is later than its latency, which saves working out most of the distances again.
+    if other.wanted != mic.wanted or other.latency <= last { continue }
+    late = lateness(setup, source, farthest, other)
+    if late > last { (awaited, last) = (other, late) }
   }
 
-  samples = lateness(setup, source, farthest, awaited) - lateness(setup, source, farthest, mic)
-  Delay { samples, awaited }
+  Delay { samples: last - lateness(setup, source, farthest, mic), awaited }
 }
 
 // Returns when a sound reaches the recorder through `mic`, in whole samples after it reaches the
