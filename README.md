@@ -71,53 +71,55 @@ delete them, each opening of tuesday names its copy, or says how many there are 
 highest. To start from an old setup and keep it, copy its folder.
 
 ## What's proved
-Each proof is about the calls that finish. None says that the program can't panic.
+Each proof is about the calls that finish. None says that the program can't panic. What the terminal
+and the two sheets show, and what each key does, are only tested.
 
-- **Delays.** Every microphone on a player gets a whole number of samples that's never negative.
-  Counting each channel's latency and delay, it's within half a sample of the player's farthest one,
-  so no two are more than a sample apart. The channel that it waits for is on the same player, and
-  has no delay. In a group with no latencies, that's the farthest, so each delay is the nearest
-  sample to its head start, as it was before latencies. The proof covers the distances in space, the
-  speed of sound and matching a microphone to its player. It goes as far as the channel list's
-  lines, where every microphone has one with that number. The milliseconds and "invert" are only
-  tested, and so is which channel is waited for if several have no delay.
+- **Delays.** Every microphone on a player gets a delay in whole samples that's never negative.
+  Counting latencies and delays, it's within half a sample of that player's farthest microphone, so
+  no two are more than a sample apart. The channel that it waits for is on the same player, and has
+  no delay. In a group with no latencies, it waits for the farthest. The proof covers the distances
+  in space, the speed of sound, and handing each delay to the channel list. The milliseconds and
+  "invert" are only tested, and so is which channel is waited for if several have no delay.
 - **Latencies.** No latency changes the level or the path of any sound in any microphone, or the
   order of its leaks. That the times, polarities and suggested turns stay the same is only tested.
-- **Screens.** Each player's sound loses the loss of every screen in the setup that its path goes
-  through, and the other screens leave it alone. A path counts only if it really meets the screen,
-  and never if it's above the top there. It always counts if it goes between the screen's ends, no
-  higher than the top. Working out those ends from the screen's middle, width and angle is only
-  tested.
-- **Leaks.** For any microphone, each player of the setup but the wanted one is ranked once, by the
-  sound along that player's own path, and the loudest is first. The formulas for the fall with
-  distance, the angle, the pickup pattern and the time are only tested.
-- **Turns.** The figures given with a suggested turn are those of the turned microphone. The wanted
-  player gains at least 0.5 dB on the worst leak and 0.1 dB on all the leaks together, and is within
-  45° of the axis, because each candidate is checked for that on every call. If any turn by whole
-  degrees of direction, tilt or both would do that, one is suggested. It changes both just when
-  changing one won't do, or falls at least 0.5 dB short on the worst leak, and it's the best of its
-  kind. Taking it gives a gain on the worst leak and on all of them, and changes nothing but that
-  direction and tilt. Adding the leaks together, and the angle in space, are only tested.
+- **Screens.** A sound is reduced by the loss of every screen that its path goes through, and by no
+  other. A path that misses a screen, or passes over it, doesn't go through it. One that passes from
+  one side to the other, between the ends and no higher than the top, always does. So that promise
+  leaves out a player or a microphone that stands exactly on the screen. Working out the ends from
+  the screen's middle, width and angle is only tested.
+- **Leaks.** Each microphone's leaks list every player but the wanted one, once, with the loudest
+  first. Each level comes from that player's own path. The formulas that turn a path into a level
+  and a time are only tested: the fall with distance, the angle and the pickup pattern.
+- **Turns.** With a suggested turn, the wanted player gains at least 0.5 dB on the worst leak and
+  0.1 dB on all the leaks together, and is within 45° of the axis. Each candidate is checked for
+  that on every call, and the figures given are those of the turned microphone. If any turn by whole
+  degrees would do, one is suggested. It changes both direction and tilt just when changing one
+  won't do, or does at least 0.5 dB worse on the worst leak. No turn that would do, and changes as
+  many of the two, is better. Taking a turn gains on the worst leak and on all of them, and changes
+  only where that microphone points. That it then points exactly as suggested is only tested, and so
+  is adding the leaks together.
 - **The room.** No change, undo, redo or recalled file leads to a setup that has something beyond
   the walls, the floor or the ceiling, a screen under 1 cm tall, a shared channel or player's name,
   or a microphone on a missing player. That's checked at each change and when a file is read. The
   proof is that the check lets none of those through, and that nothing goes round it. That it
   accepts sensible setups is only tested.
-- **Recall.** The text of a setup file reads back as the setup that was written, and isn't refused
-  if that setup passes the check. A save that succeeds has written that text to setup.json.
-  Refusing a file that has lost a figure is only tested.
-- **Saving.** Only a save or a rescue changes files. A save writes only in a folder where it found
-  no setup.json, or one that this run remembers, and a rescue only where it found none. Either
-  replaces just setup.json and the two sheets there, and adds nothing but kept sheets. A save moves
-  to another folder only if it succeeds and reports a copy. What a run remembers, the lock between
-  looking and writing, sparing someone else's sheets and the messages about a save are only tested.
-- **Edited sheets.** A sheet is written only after that save has found it missing, or found it to be
-  exactly a sheet that this version writes, or saved all that it read of it in a new file. Kept
-  sheets are never replaced or removed. Which number one gets, that no others are kept, and that
-  the new file outlasts a power cut are only tested.
-- **Unsaved changes.** No command quits with unsaved changes, except discarding them. If the session
-  ends other than by quitting, they're written to disk or else printed. Noticing that there are
-  any, which key gives which command, and finishing soon enough after a signal are only tested.
+- **Recall.** A save that succeeds has written the setup's text to setup.json. That text reads back
+  as the same setup, and isn't refused if the setup passes the room's check. That opening a folder
+  gives you the setup in its file is only tested, and so is refusing a file that has lost a figure.
+- **Saving.** Files change only in a save, or in a rescue of unsaved changes after an interruption.
+  A save writes only where it found no setup.json, or found one that this run remembers reading or
+  writing. A rescue writes only where it found none. Either replaces just setup.json and the two
+  sheets, and adds no other file but kept sheets. Later saves go to another folder only after a save
+  has succeeded as a copy. Only tested are what a run remembers, the lock between looking and
+  writing, sparing sheets in a folder that has no setup, and the messages about a save.
+- **Edited sheets.** Before a save replaces a sheet, it puts all that it read of it in a new file,
+  unless it's exactly a sheet that this version writes. Kept sheets are never replaced or removed.
+  Which number one gets, that no others are kept, and that the new file outlasts a power cut are
+  only tested.
+- **Unsaved changes.** No command quits with unsaved changes, except discarding them. After Ctrl-C,
+  a closed terminal or a signal to stop, they're written to disk or else printed. They're still lost
+  in a power cut or a `kill -9`, or if the disk refuses them once the terminal has closed. Noticing
+  that there are any, and finishing soon enough after a signal, are only tested.
 
 ## What's only tested
 - Levels, times and the channel list's figures are compared with a separate, plain model.
@@ -125,8 +127,8 @@ Each proof is about the calls that finish. None says that the program can't pani
   exactly with the old formulas, and an old folder is opened and saved. It's proved only that a
   screen up to the ceiling catches every path that crosses it.
 - Setups from before latencies are opened and saved, and files that lack only some are refused.
-- Nothing on the terminal or in the two sheets is proved. Tests read back the aims, patterns and
-  places on both plots, and every row of the panels, pages and sheets for one irregular setup.
+- Tests read back the aims, patterns and places on both plots, and every row of the panels, pages
+  and sheets for one irregular setup.
 - The keys and forms are tried one by one, and in random runs.
 - Saving is tried with disk faults, power cuts and several runs at once. On a network disk, the lock
   may not keep out a run on another machine.
