@@ -58,3 +58,61 @@ Each is in a new room at 80 by 24.
   says that it stays readable. Should it be cut short instead?
 - **A latency of more than the needed delay** is still the open question in NOTES.md. It works as
   described there: 42 and 0, with a latency of 50 on the first, become 0 and 8.
+
+## 2027-01-09, a second look
+There are three more bugs. One loses unsaved work, though only on a terminal that has frozen. The
+code hasn't changed since the review above, so its bugs and questions still stand.
+
+### What I tried
+All of it was with the built program, on a pseudo-terminal.
+
+- Ending a run under a real shell: closing the window, Ctrl-Z and then `fg`, `kill` or `exit`, and
+  Ctrl-C in each dialog. All of those kept the work. Then signals on a terminal that had stalled.
+- Saves and rescues that ran out of room at the setup or the plot, by a limit on file size.
+- 30 random folders that were saved by real builds from before heights and before latencies, with
+  383 microphones. Their leaks and every old column of the channel list came back the same.
+- Odd numbers and pasted text in the forms, function keys, resizing with a form open, odd folder
+  names, and pipes in place of the terminal.
+- Setup files with a byte-order mark, CR LF, other encodings, repeated fields and nulls.
+- Paging through the lists, long names in the panels, and screens set end to end.
+- 48 microphones on the very spots of 20 players, where the slowest key took 0.13 s. After 20,000
+  changes to a setup of that size, `+` took 0.004 s, and the program held 230 MB.
+
+I didn't try a power cut, a disk that's really full, or the printed plot in a browser.
+
+### Bugs
+Each is in a new room at 80 by 24.
+
+1. **A signal to stop loses unsaved work if the terminal has stopped taking output.**
+   - Input: `pdms`, and then `m`, which is unsaved. Stop reading the terminal's far end, as a frozen
+     window or link would. Type `21212121`, or `l` 30 times, which fills its buffer. Send SIGTERM,
+     as a shutdown does, and read again 6 s later. At 200 by 60, `21` is enough. SIGHUP does the
+     same, and so does SIGTERM with no keys at all if output is suspended by `tcflow`.
+   - Right answer: the work is in copy-1. README.md says that after a signal to stop, unsaved
+     changes are written or printed, and this isn't among its exceptions. The disk was fine.
+   - What it did: it wrote no copy and didn't print the setup. It ended with "stopped: the grace
+     period after a signal ran out" and a stack trace. The work was kept if the terminal woke after
+     3 s, or was closed instead.
+2. **A screen's panel doesn't say which microphone a leak goes into, if the player's name is long.**
+   - Input: `p` `d` Enter Ctrl-U, `Family Man Barrett` and Enter. Then `pvmmg`, and `J` 12 times.
+   - Right answer: one row for channel 1 and one for channel 2, as with a short name. The panel is
+     the only place that says which leaks pass over a screen, and what height would catch each.
+   - What it did: both rows read `Family Man Barrett in… 1.00 m`. With `Carlton Barrett drum kit`,
+     the rows for the leaks that it catches lose their channels too. It's the same at 200 columns.
+3. **The printed plot puts a player's name on top of a channel number.**
+   - Input: `pdmmkkkkkkkas`. Two microphones face the drums from opposite sides, at 30 and 10 cm.
+   - Right answer: both can be read. Unlike the first review's bug 1, no two things share a place.
+   - What it did: floor-plot.svg centres "2" at x="500.0" y="429.0", and then "Drums" at x="500.0"
+     y="433.0", both in 14 px bold. The list below the plot is right.
+
+### For the owner to decide
+- **Screens of an odd width in centimetres don't join.** Two of 1.25 m, with middles at 3.00 and
+  4.25 m from the left wall, end at 3.62 and 3.63 m. A path down the plot at 3.63 m loses nothing.
+  Two of 0.91 m (3 ft) at 3.00 and 3.91 m overlap, and a path at 3.46 m loses 20 dB instead of 10.
+  That follows from NOTES.md's whole centimetres, but nothing warns of it. Should they meet?
+- **`u` does nothing on pages 2 and 3, though `r` works there.** Press `pdmm3`, set the sample rate
+  to 96000 with `r`, and press `u`. The delay stays at 83, with no message. It's undone only from
+  the floor, which neither README.md nor the list of keys says. Should it work on every page?
+- **Text in an open form isn't rescued.** If the terminal closes before Enter, a note that was being
+  typed is gone. Should it count as an unsaved change?
+- **Alt and a letter act as that letter.** So Alt-X removes the selection, which `u` brings back.
