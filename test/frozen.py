@@ -1,10 +1,12 @@
 #!/usr/bin/env python3
 """Signals the built program, $PROGRAM, while its terminal has stopped taking output."""
+import contextlib
 import fcntl
 import json
 import multiprocessing
 import os
 import pty
+import re
 import select
 import signal
 import struct
@@ -55,6 +57,20 @@ class Job:
     def suspend_output(self):
         termios.tcflow(self.terminal, termios.TCOOFF)
 
+    def fill_output(self):
+        """Leaves no room in the terminal's buffer, as if nobody had been reading it."""
+        filler = os.open(os.ttyname(self.terminal), os.O_WRONLY | os.O_NONBLOCK)
+        for size in (256, 256, 1):
+            time.sleep(0.05)
+            with contextlib.suppress(BlockingIOError):
+                while True:
+                    os.write(filler, b"\0" * size)
+
+    def stop_by_ctrl_z(self):
+        os.write(self.keyboard, b"\x1a")
+        assert os.WIFSTOPPED(os.waitpid(self.program.pid, os.WUNTRACED)[1])
+        self.read()
+
     def wake(self):
         """Takes output again, and returns the exit status and what's left on the normal screen."""
         termios.tcflow(self.terminal, termios.TCOON)
@@ -95,6 +111,47 @@ def frozen_for_six_seconds(job, freeze, stop, is_changed):
     assert (b"subfolder copy-1" in job.output) == is_changed
 
 
+def whatever_it_was_doing(job, freeze, event, stop):
+    """The work is on disk before the terminal wakes, and the terminal is then put back."""
+    job.press(b"m", b"unsaved")
+    if event == "stopped":
+        job.stop_by_ctrl_z()
+    freeze(job)
+    if isinstance(event, bytes):
+        job.press_unseen(event)
+    elif isinstance(event, signal.Signals):
+        job.program.send_signal(event)
+        time.sleep(0.1)
+
+    # A shutdown continues the program too, in case it's stopped.
+    job.program.send_signal(stop)
+    job.program.send_signal(signal.SIGCONT)
+    deadline = time.monotonic() + 6
+    while not os.path.exists(f"{job.folder}/copy-1/floor-plot.svg"):
+        assert time.monotonic() < deadline, "there's no copy"
+        time.sleep(0.05)
+    assert job.microphones() == 1 and job.microphones("copy-1") == 2
+    assert job.wake() == (-stop, job.rescued())
+
+
+def never_wakes(job):
+    job.press(b"m", b"unsaved")
+    job.suspend_output()
+    job.program.terminate()
+    assert job.program.wait(20) == -signal.SIGTERM and job.microphones("copy-1") == 2
+
+
+def ctrl_z_leaves_the_screen_once(job):
+    job.stop_by_ctrl_z()
+    assert re.findall(rb"\?1049(.)", job.output) == [b"h", b"l"]
+    assert all(re.findall(mode, job.output)[-1] == b"h" for mode in (rb"\?25(.)", rb"\?7(.)"))
+    job.program.send_signal(signal.SIGCONT)
+    job.press(b"m", b"unsaved")
+    job.press_unseen(b"qd")
+    assert job.wake() == (0, "")
+    assert re.findall(rb"\?1049(.)", job.output) == [b"h", b"l", b"h", b"l"]
+
+
 def attempt(number, check, *arguments):
     """Runs a check on a program that has saved drums with one microphone. Returns any failure."""
     job = Job(f"band-{number}")
@@ -102,7 +159,7 @@ def attempt(number, check, *arguments):
         job.open()
         job.press(b"pdms", b"Saved in")
         check(job, *arguments)
-    except (AssertionError, OSError) as problem:
+    except (AssertionError, OSError, subprocess.TimeoutExpired) as problem:
         names = [getattr(part, "__name__", part) for part in (check, *arguments)]
         return f"{names}: {problem!r}, after {job.output[-120:]}"
     finally:
@@ -110,11 +167,21 @@ def attempt(number, check, *arguments):
         job.program.wait()
 
 
-cases = [
+cases = [(never_wakes,), (ctrl_z_leaves_the_screen_once,)]
+cases += [
     (frozen_for_six_seconds, freeze, stop, is_changed)
     for freeze in (unread, Job.suspend_output)
     for stop in (signal.SIGTERM, signal.SIGHUP)
     for is_changed in (True, False)
+]
+
+# Each of these makes the program write: a page, a dialog, Ctrl-L, Ctrl-C, Ctrl-Z, a resize and fg.
+events = [b"", b"2", b"q", b"\x0c", b"\x03", b"\x1a", signal.SIGWINCH, signal.SIGCONT]
+cases += [
+    (whatever_it_was_doing, freeze, event, stop)
+    for freeze in (Job.fill_output, Job.suspend_output)
+    for event in events + [signal.SIGSTOP, "stopped"]
+    for stop in (signal.SIGTERM, signal.SIGHUP, signal.SIGINT)
 ]
 
 # Each case has a process of its own, since a process can have only one terminal.
