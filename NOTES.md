@@ -24,6 +24,8 @@
 11. A setup saved before heights comes back with the same levels, times, delays and polarities.
 12. A latency changes no level, leak time, polarity or suggested turn.
 13. A setup whose latencies are all 0 has the same delays as before there were latencies.
+14. If the disk will take them, a signal to stop keeps my unsaved changes, whatever the terminal is
+    doing.
 
 ## Other rules
 - A player is a point that sounds the same in every direction. Loudness is dB SPL at one metre, and
@@ -89,6 +91,8 @@
 - Nothing is saved until asked, except after an interruption. In a folder that has no setup yet,
   that goes in the folder itself, unless another run is saving there. If the disk refuses it, the
   setup is printed.
+- After a signal, the work is written first. A frozen terminal then has 8 s to wake and be put back.
+  If it doesn't, the program is ended some 5 s later, and only the next opening names the copy.
 - "Not saved" means that the folder's setup is as it was. A save that fails later, as at a sheet,
   says that it may have replaced the old setup. One that fails in a copy's folder can leave that
   unfinished, and the next takes a new number.

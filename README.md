@@ -117,9 +117,10 @@ and the two sheets show, and what each key does, are only tested.
   Which number one gets, that no others are kept, and that the new file outlasts a power cut are
   only tested.
 - **Unsaved changes.** No command quits with unsaved changes, except discarding them. After Ctrl-C,
-  a closed terminal or a signal to stop, they're written to disk or else printed. They're still lost
-  in a power cut or a `kill -9`, or if the disk refuses them once the terminal has closed. Noticing
-  that there are any, and finishing soon enough after a signal, are only tested.
+  a closed terminal or a signal to stop, there's an attempt to write them to disk before the
+  terminal is put back, and they're printed unless that succeeds. They're still lost in a power cut
+  or a `kill -9`, or if the disk refuses them once the terminal has closed or frozen. Noticing that
+  there are any, and getting to the rescue soon enough, even on a frozen terminal, are only tested.
 
 ## What's only tested
 - Levels, times and the channel list's figures are compared with a separate, plain model.
@@ -136,6 +137,7 @@ and the two sheets show, and what each key does, are only tested.
 - Finding a folder's copies, and what's said of them, are tried on generated folders.
 - test/session.py types into the built program, hangs up on it, and checks the files that it saves.
   It also times keys, with 20 players and 48 microphones.
+- test/frozen.py signals the built program while its terminal takes no output.
 
 ## Where things are in src/
 | Modules | What they do |
@@ -144,4 +146,4 @@ and the two sheets show, and what each key does, are only tested.
 | sound, leaks, turns, delays, channels | What follows from that |
 | editor, edits, placing, form | Changing it |
 | archive, setup_file, plot_sheet, channel_sheet | Saving it |
-| app, keys, view, floor, dots, details, reports, words | The terminal interface |
+| app, keys, view, floor, dots, details, reports, words, backlog | The terminal interface |

@@ -9,6 +9,7 @@ import terminal
 import extra/term_ui as ui
 import ./app { App }
 import ./archive
+import ./backlog { QueuedOutput, QueuedScreen }
 import ./setup { Refusal }
 import ./setup_file
 import ./view
@@ -22,45 +23,56 @@ Options is cli.Cli { folder as "FOLDER" }
 // Files are only read, or saved by the archive's own rules.
 claim never uses files except [files.read, archive.Archive.save, archive.Archive.rescue]
 
-// How long the program has to finish after a signal such as SIGTERM.
-const time_to_stop = 5s
+// How long the program has to finish after a signal such as SIGTERM. A rescue takes a moment,
+// and the rest lets a frozen terminal wake and be put back.
+const time_to_stop = 8s
 
 // The mouse is left to the terminal, for copying numbers. Esc and a quick second key are two keys.
 const screen_options = ui.Options { uses_mouse: false, uses_alt: false }
 
-// Takes over the terminal, runs the view until it ends, and then puts the terminal back.
-fn run_on_screen(edit app: App) -> ui.Ending {
-  (ending, received) = terminal.full_screen(time_to_stop, screen => with ScreenIo = screen.io() {
+// Runs the view until it ends. A signal ends it even if the terminal has frozen.
+fn run_view(edit app: App, screen: terminal.Screen) -> ui.Ending {
+  with Stdout = QueuedOutput {}, ScreenIo = screen.io(), ScreenIo = QueuedScreen {} {
     ui.run(edit app, screen_options, (edit draft, edit provider) => with ui.View = edit provider {
       view.show(edit draft)
     })
-  })
+  }
+}
+
+// Putting the terminal back may block for good, so any rescue has to come before that.
+fn run_and_rescue(edit app: App, screen: terminal.Screen) -> ui.Ending {
+  // Unless the engineer quit, there's an attempt to keep any unsaved changes.
+  claim result is :quit or App.rescue called
+  claim before backlog.flush() { run_view returned :quit or App.rescue called }
+
+  ending = run_view(edit app, screen)
+  if ending is not :quit { app.rescue() }
+  backlog.flush()
+  ending
+}
+
+// Takes over the terminal, runs the view until it ends, and then puts the terminal back.
+fn run_on_screen(edit app: App) -> ui.Ending {
+  (ending, received) =
+    terminal.full_screen(time_to_stop, screen => run_and_rescue(edit app, screen))
 
   // If a signal stopped the program, it exits by that signal once main has returned.
   if received is some(signal) { Signals.exit_with_signal(signal) }
   ending
 }
 
-// Keeps the changes that the engineer had no chance to save.
-fn rescue(edit app: App) {
-  // Unsaved changes are written to disk, or else printed.
-  claim (old app).is_saved()
-    or archive.Archive.rescue(_, (old app).editor.setup) returned _
-    or Console.print(setup_file.encode((old app).editor.setup)) called
+fn report_rescue(app: App) {
+  // Changes that didn't reach the disk are printed.
+  claim app.is_saved() or Console.print(setup_file.encode(app.editor.setup)) called
 
-  if app.is_saved() { return }
-  app.archive.rescue(app.editor.setup) catch e {
-    Console.print(setup_file.encode(app.editor.setup))
-    return io.print_error("micplot: can't save the setup, so it's printed above: {e}")
-  }
-
-  io.print_error("micplot: the unsaved changes are in {app.archive.folder.display()}")
+  if not app.is_saved() { Console.print(setup_file.encode(app.editor.setup)) }
+  if app.rescue_outcome is some(outcome) { io.print_error("micplot: {outcome}") }
 }
 
 fn main() -> u8 {
-  // Unless the engineer quit, there's an attempt to keep any unsaved changes.
-  claim after run_on_screen(_) returned ending { ending is :quit or rescue called }
-  claim after run_on_screen(_) failed _ { rescue called }
+  // Unless the engineer quit, any changes that are still unsaved are printed.
+  claim after run_on_screen(_) returned ending { ending is :quit or report_rescue called }
+  claim after run_on_screen(_) failed _ { report_rescue called }
 
   options = cli.read<Options>("micplot") catch e { return cli.report(e) }
   (folder, recalled) = archive.recall(options.folder.path()) catch e {
@@ -75,7 +87,7 @@ fn main() -> u8 {
   var app = App.new(folder, recalled)
   app.warn_on_opening()
   ending = run_on_screen(edit app) catch e {
-    rescue(edit app)
+    report_rescue(app)
     return io.report(1, "micplot: can't use the terminal: {e}")
   }
 
@@ -86,6 +98,6 @@ fn main() -> u8 {
     return 0
   }
 
-  rescue(edit app)
+  report_rescue(app)
   130  // as a shell reports Ctrl-C
 }
