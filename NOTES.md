@@ -1,10 +1,7 @@
 # Notes
 
 ## Open questions about the spec
-- What should happen when a channel's latency is more than the delay that it needed? Taking it off
-  would make that delay negative, against rule 1. For now that channel gets no delay, and the rest of
-  its group waits for it, the farthest microphone included. So with delays of 42 and 0, a latency of
-  50 on the first makes them 0 and 8.
+There are none.
 
 ## Rules that must always hold
 1. A suggested delay is a whole number of samples, and is never negative.
@@ -54,7 +51,8 @@
   microphone moves or goes to another player. A room microphone can have one.
 - A delay is what the distances call for, to the nearest sample, less the channel's own latency and
   plus the farthest microphone's. If that would make any negative, the whole group's are raised just
-  enough that none is.
+  enough that none is. So a channel whose latency is more than the delay that it needed gets none,
+  and the rest of its group waits for it, the farthest included.
 - A delayed channel waits for its group's farthest microphone, unless that one is delayed too. Then
   it waits for the first that was added of those that have no delay.
 - The microphone's panel and the printed plot give a latency that isn't 0. channels.csv gives every
