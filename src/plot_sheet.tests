@@ -256,21 +256,7 @@ test "whatever is written, and wherever things stand, all text is on the page" (
   page = encode(band)
 
   for element in elements(page, "<text") {
-    size = match attribute(element, "class") {
-      "title" => 26.0
-      "scale" => 11.0
-      else => 14.0
-    }
-
-    share_on_left = match attribute(element, "text-anchor") {
-      "start" => 0.0
-      "middle" => 0.5
-      else => 1.0
-    }
-
-    width = size * character_width * F64(display_width(content(element).trim()))
-    left = position(element, "x", "y").0 - share_on_left * width
-    expect left >= 0.0 and left + width <= 1000.0
+    expect printed(element).left >= 0.0 and printed(element).right <= 1000.0
   }
 
   // In any other kind of font, the width of a text would depend on its letters.
@@ -321,4 +307,69 @@ test "an overhead doesn't send its player's name to where the other microphone i
   var band = stack(400, 300, [0])
   band.mics.push(mic(1, 400, 290, 180, "Drums"))
   expect are_labels_clear(band)
+}
+
+// The space that a text's letters cover.
+data Print { text: Text, left: F64, right: F64, top: F64, bottom: F64 }
+
+fn printed(element: Str) -> Print {
+  size = match attribute(element, "class") {
+    "title" => 26.0
+    "scale" => 11.0
+    else => 14.0
+  }
+
+  share_on_left = match attribute(element, "text-anchor") {
+    "start" => 0.0
+    "middle" => 0.5
+    else => 1.0
+  }
+
+  (text, (x, baseline)) = (content(element).trim(), position(element, "x", "y"))
+  width = size * character_width * F64(display_width(text))
+  left = x - share_on_left * width
+  Print {
+    text,
+    left,
+    right: left + width,
+    top: baseline - 0.8 * size,
+    bottom: baseline + 0.2 * size,
+  }
+}
+
+// With less than a space between them, two texts on one line read as one.
+fn Print.runs_into(self, other: Print) -> Bool {
+  @left < other.right + 8.4
+    and other.left < @right + 8.4
+    and @top < other.bottom
+    and other.top < @bottom
+}
+
+fn Print.distance_to(self, place: (F64, F64)) -> F64 {
+  (place.0.clamp(@left, @right) - place.0).hypot(place.1.clamp(@top, @bottom) - place.1)
+}
+
+// Returns the labels on the plot, as opposed to those in the list below it.
+fn on_the_plot(page: Str) -> List<Print> {
+  elements(page, `text-anchor="middle"`)
+    .filter(element => attribute(element, "class") != "scale")
+    .map(element => printed(element))
+}
+
+test "a snare's two numbers are clear, and so is a number where the name would go" {
+  // These are the keys pdmmkkkKKKKK, and pdmmkkkkkkka.
+  (second, drawn_at) = each(
+    (Mic { ..mic(2, 400, 330, 0, "Drums"), height: 150 }, (500.0, 483.0)),
+    (mic(2, 400, 290, 180, "Drums"), (500.0, 439.0)),
+  )
+  drums = samples.player("Drums", 105, 400, 300, 100)
+  page = encode(Setup { players: [drums], mics: [mic(1, 400, 330, 0, "Drums"), second] })
+  expect elements(page, `r="4"`).map(disc => position(disc, "cx", "cy"))
+    == [(500.0, 483.0), drawn_at]
+
+  [one, two, name] = on_the_plot(page) else panic("there are three labels")
+  expect [one.text, two.text, name.text] == ["1", "2", "Drums"]
+  expect not one.runs_into(two) and not one.runs_into(name) and not two.runs_into(name)
+  expect one.distance_to((500.0, 483.0)) < 15.0 and two.distance_to(drawn_at) < 15.0
+  expect name.distance_to((500.0, 450.0)) < 20.0
 }
