@@ -591,3 +591,18 @@ test "a setup from before latencies opens with each at 0, and isn't changed" wit
     expect column("Latency (samples)") == ["0", "0", "0"]
   })
 }
+
+// What the program printed before labels could move, after the keys p d m m p v m s.
+const clear_plot: [u8] = embed "golden/drums-and-voice.svg"
+
+test "an older plot whose labels are clear still matches, and is saved as it was" with scenarios {
+  scenarios.run(main, autostart: false, () => {
+    quit(make_band())
+    write_file("band/floor-plot.svg", clear_plot)
+    run = start()
+    expect not screen(run).contains("don't match")
+    press(run, "s", "Saved in band")
+    expect read_file("band/floor-plot.svg") is some(plot) and plot.bytes == clear_plot
+    expect files() == ["channels.csv", "floor-plot.svg", "setup.json"]
+  })
+}

@@ -1,7 +1,9 @@
 import ./geometry { Bearing, Tilt }
 import ./model
 import ./pattern { Pattern }
-import ./samples { Sketch, mic, overhead, quartet, raised_quartet, stack, trio, with_latencies }
+import ./samples {
+  Sketch, crowd, mic, overhead, quartet, raised_quartet, stack, trio, with_latencies,
+}
 
 test "things are drawn to scale" {
   // The room's 8 m take up 880 units, from 60 across and 120 down.
@@ -372,4 +374,89 @@ test "a snare's two numbers are clear, and so is a number where the name would g
   expect not one.runs_into(two) and not one.runs_into(name) and not two.runs_into(name)
   expect one.distance_to((500.0, 483.0)) < 15.0 and two.distance_to(drawn_at) < 15.0
   expect name.distance_to((500.0, 450.0)) < 20.0
+}
+
+// Returns each label that the plot should have, and where its owner is drawn.
+fn owners(band: Setup, page: Str) -> List<(Text, (F64, F64))> {
+  discs = elements(page, "<circle").map(disc => position(disc, "cx", "cy"))
+  bars = elements(page, `stroke="#a855f7"`).map(bar => {
+    (from, to) = (position(bar, "x1", "y1"), position(bar, "x2", "y2"))
+    ((from.0 + to.0) / 2.0, (from.1 + to.1) / 2.0)
+  })
+
+  names = band.mics.map(one => "{one.channel}")
+    + band.players.map(one => copy one.name)
+    + List.filled_by(bars.size, at => "S{at + 1}")
+  places = discs[band.players.size..] + discs[..band.players.size] + bars
+  List.filled_by(names.size, at => (copy names[at], places[at]))
+}
+
+// Every label is on the page once, clear of all other text, and it's plain whose it is.
+fn expect_readable(band: Setup) {
+  page = encode(band)
+  (texts, drawn) = (elements(page, "<text").map(element => printed(element)), on_the_plot(page))
+  height = figure(attribute(page, "viewBox").trim_prefix("0 0 1000 "))
+  leaders = elements(page, `stroke="#777"`)
+    .map(line => (position(line, "x1", "y1"), position(line, "x2", "y2")))
+  expect drawn.size == band.items().size
+  for (name, owner) in owners(band, page) {
+    [label] = drawn.filter(one => one.text == name) else panic("{name} isn't there once")
+    expect texts.filter(other => label.runs_into(other)) == [label]
+    expect label.left >= 0.0
+      and label.right <= 1000.0
+      and label.top >= 0.0
+      and label.bottom <= height
+
+    // It's either joined to its owner by a line, or else beside it.
+    is_joined = leaders.any(((from, to)) => {
+      (from.0 - owner.0).hypot(from.1 - owner.1) < 2.0 and label.distance_to(to) < 3.0
+    })
+
+    expect is_joined or (leaders.is_empty() and label.distance_to(owner) <= 70.0)
+  }
+}
+
+type Players = Int where 0 <= it <= 20
+type Mics = Int where 0 <= it <= 48
+
+test "wherever things stand, every label can be read" (
+  seed: u32,
+  players: Players,
+  mics: Mics,
+  screens: samples.Level,
+) {
+  expect_readable(crowd(seed, players, mics, screens))
+}
+
+test "so can those of a full band with the longest names, all on one spot" {
+  var band = crowd(1, 20, 48, 4)
+  spot = Point { x: each(0, 400, 800), y: each(0, 300, 600) }
+  for at in 0..20 {
+    band.players[at] = Player { name: "{at}".pad_start(24, 'W'), at: spot, loudness: 90 }
+  }
+
+  for edit one in band.mics { (one.at, one.wanted) = (spot, none) }
+  expect_readable(band)
+}
+
+test "so can those of more than the plot has room for" {
+  var band = Setup { ..crowd(2, 60, 100, 10), room: Room { width: 8000, depth: 600 } }
+  columns = each(24, 101)
+  for at in 0..60 { band.players[at].name = "{at}".pad_start(columns, 'W') }
+  for edit one in band.mics { one.wanted = none }
+  expect_readable(band)
+}
+
+test "a number doesn't run into a mark on the wall, or the text above or below the plot" {
+  (x, y, aim) = each((400, 0, 180), (385, 0, 180), (0, 300, 90), (400, 600, 0))
+  expect_readable(Setup { mics: [mic(1, x, y, aim, none)] })
+  expect_readable(stack(x, y, [aim, aim, aim, aim, aim, aim]))
+}
+
+test "labels that are clear of each other stay where they are, even over a disc" (aim: Bearing) {
+  band = Setup { mics: [mic(1, 400, 300, aim, none), mic(2, 400, 314, 0, none)] }
+  alone = band.mics.map(one => copy on_the_plot(encode(Setup { mics: [one] }))[0])
+  if (alone[0].top - alone[1].top).abs() > 15.2 {
+    expect on_the_plot(encode(band)) == alone and not encode(band).contains(`stroke="#777"`)
+  }
 }

@@ -1,4 +1,5 @@
 // Setups that several modules' tests share.
+import random
 import ./geometry { Bearing, Point, Tilt }
 import ./pattern { Pattern }
 import ./setup { Celsius, Latency, Mic, Player, Room, SampleRate, Screen, Setup, WholeDecibels }
@@ -111,6 +112,37 @@ pub fn singer_and_amplifier() -> Setup {
     players: [player("Voice", 82, 400, 300, 160), player("Guitar", 98, 500, 430, 40)],
     mics: [Mic { ..mic(1, 400, 330, 0, "Voice"), height: 160 }],
   }
+}
+
+// This many things in a new room, on one spot, in a huddle or all over the floor, and often against
+// a wall. Names have up to 24 columns. Some start or end with a digit, and no two labels are alike.
+pub fn crowd(seed: u32, players: Size, mics: Size, screens: Size) -> Setup {
+  var dice = random.new(seed), band = Setup {}
+  middle = Point { x: 200 * dice.below(5), y: 150 * dice.below(5) }
+  reach = [0, 2, 6, 20, 80][dice.below(5)]
+  places = List.filled_by(players + mics + screens, _ => Point {
+    x: (middle.x + 10 * (dice.below(2 * reach + 1) - reach)).clamp(0, 800),
+    y: (middle.y + 10 * (dice.below(2 * reach + 1) - reach)).clamp(0, 600),
+  })
+
+  for index, at in places[..players] {
+    letters = "w".repeat(1 + dice.below([3, 21][dice.below(2)]))
+    name = ["{letters} {index}", "{index}{letters}", "w{index}{letters}"][dice.below(3)]
+    band.players.push(Player { name, at, loudness: 90 })
+  }
+
+  for index, at in places[players..players + mics] {
+    wanted = band.players.get(dice.below(players + 1)).map(one => copy one.name)
+    channel = (index + 1) * [1, 1, 1, 1009][dice.below(4)]
+    band.mics.push(mic(channel, at.x, at.y, 15 * dice.below(24), wanted))
+  }
+
+  for place in places[players + mics..] {
+    at = Point { x: place.x.clamp(60, 740), y: place.y.clamp(60, 540) }
+    band.screens.push(Screen { at, facing: dice.below(360), width: 120, loss: 10 })
+  }
+
+  band
 }
 
 // Places are on a coarse grid, so that things often line up or share a spot.
