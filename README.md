@@ -49,6 +49,14 @@ latency of 50 it needs none, and the microphone that it waited for is delayed by
 | channels.csv | The channel list with its latencies and delays, for a spreadsheet |
 | channels-kept-N.csv, floor-plot-kept-N.svg | A sheet as it was before a save replaced it |
 
+On the printed plot, every channel number, player's name and screen's label is clear of all other
+text. If they can't all be in their usual places, some move to the nearest room, and each gets a
+thin line to its owner. That doesn't stop at 20 players and 48 microphones, or at names of 24
+columns. With more, no label is left off or covered, but the lines get longer and harder to follow,
+and labels may go below the room and push the list down. A name over 101 columns is cut short on the
+plot, and is whole in the list. An older version's plot that needed this is reported as not
+matching, and the next save keeps it.
+
 A setup that was saved before heights opens with a 3 m ceiling, players and microphones level at
 1 m, and screens up to the ceiling. Its figures are as they were, but its suggested turns may now
 tilt. One that was saved before latencies opens with each at 0. Its channels.csv has no column for
@@ -130,6 +138,7 @@ and the two sheets show, and what each key does, are only tested.
 - Setups from before latencies are opened and saved, and files that lack only some are refused.
 - Tests read back the aims, patterns and places on both plots, and every row of the panels, pages
   and sheets for one irregular setup.
+- The printed plot's labels are read back from generated crowds, and measured as a monospace font.
 - The keys and forms are tried one by one, and in random runs.
 - Saving is tried with disk faults, power cuts and several runs at once. On a network disk, the lock
   may not keep out a run on another machine.
@@ -145,5 +154,5 @@ and the two sheets show, and what each key does, are only tested.
 | geometry, pattern, setup | What's in the room |
 | sound, leaks, turns, delays, channels | What follows from that |
 | editor, edits, placing, form | Changing it |
-| archive, setup_file, plot_sheet, channel_sheet | Saving it |
+| archive, setup_file, plot_sheet, labels, channel_sheet | Saving it |
 | app, keys, view, floor, dots, details, reports, words, backlog | The terminal interface |

@@ -218,6 +218,16 @@ for pattern in ("omni", "cardioid", "hypercardioid", "figure_8"):
     print(f"{pattern}: the slowest key is {key}, at {seconds:.3f} s")
     assert seconds <= 0.25
 
+# So is a save that has to spread out every label, with the longest names, from one corner.
+heap = big_band("cardioid")
+for thing in heap["players"] + heap["mics"]:
+    thing["at"] = {"x": 0, "y": 0}
+    thing.update({field: thing[field].rjust(24, "W") for field in thing.keys() & {"name", "wanted"}})
+store("heap", heap)
+seconds = min(answer_times("heap", [b"K", b"s", b"K", b"s"])[1::2])
+print(f"heap: a save takes {seconds:.3f} s")
+assert seconds <= 0.25 and len(check_saved("heap")) == 48
+
 store("orchestra", orchestra(players=100, mics=200, screens=50))
 session("orchestra", b"l\x1b[Zl" + b"\x1b[Z" * 50 + b"lJ]{tzzzzz2\x1b[6~3\x1b[6~sq")
 assert len(check_saved("orchestra")) == 200
