@@ -63,6 +63,28 @@ test "z zooms in, and Z out again" {
   expect desk.press("ZZ").contains("●Voice")
 }
 
+test "two close microphones each have their own number, whatever is selected" {
+  var desk = Desk.new(Setup {})
+  screen = desk.press("pdmkkkhhhhhhmkkkkkkh" + each("", "\t", "\t\t"))
+  expect desk.app.editor.setup.mics.map(one => one.at)
+    == [Point { x: 340, y: 300 }, Point { x: 390, y: 300 }]
+
+  var arrows = List<(Int, Int)>(), digits = List<(Char, Int, Int)>()
+  for row, line in screen.lines()[1..23] {
+    for column, char in line.char_list().first_items(49) {
+      if char == '↑' { arrows.push((column, row)) }
+      if char.is_digit() { digits.push((char, column, row)) }
+    }
+  }
+
+  expect digits.sorted().map(digit => digit.0) == ['1', '2'] and screen.contains("●Drums")
+  expect (digits[0].1 - digits[1].1).abs() > 1 or digits[0].2 != digits[1].2
+  for index, (_, column, row) in digits.sorted() {
+    (x, y) = arrows.sorted()[index]
+    expect (x - column).abs() + (y - row).abs() == 1
+  }
+}
+
 test "a form says which wall each measurement is from" {
   var desk = Desk.new(trio())
   screen = desk.press("\r")
