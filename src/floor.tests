@@ -1,7 +1,7 @@
 import extra/term_ui { highlighted_text }
 import ./model
 import ./pattern { Pattern }
-import ./samples { Sketch, mic, overhead, quartet, stack, trio }
+import ./samples { Sketch, crowd, mic, overhead, quartet, stack, trio }
 
 fn plot(band: Setup, selected: Item?, zoom: Zoom = 0, size: (Int, Int) = (54, 20)) -> Frame {
   var frame = Frame.new(size)
@@ -95,6 +95,45 @@ fn cells(frame: Frame) -> List<(Char, Int, Int, Style)> {
   }
 
   found
+}
+
+type Things = Int where 0 <= it <= 12
+
+test "however crowded the plot, each number in a channel's colour is one channel's" (
+  seed: u32,
+  players: Things,
+  mics: Things,
+  screens: samples.Level,
+  zoom: Zoom,
+) {
+  // No channel is a part of another, or two others joined.
+  var band = crowd(seed, players, 4 * mics, screens)
+  for at, edit one in band.mics {
+    one.channel = at + if mics <= 2 { 1 } else { 10 }
+  }
+
+  selected = band.items().get(seed % max(band.items().size, 1)).map(item => copy item)
+  drawn = cells(plot(band, selected, zoom / 2, (49, 22)))
+
+  var shown = List<Int>()
+  for run in drawn.chunks_by(((char, _, row, _)) => (char.is_digit(), row)) {
+    is_channel = run.map(((_, _, _, style)) => style.color == mic_style.color)
+    if not run[0].0.is_digit() or not is_channel.has(true) { continue }
+    expect not is_channel.has(false)
+    shown += numbers_in(run.map(cell => "{cell.0}").join(""))
+  }
+
+  expect shown.all(number => band.mics.any(one => one.channel == number))
+  expect Set.of(shown).size == shown.size
+}
+
+test "a stack keeps both its labels, whatever stands beside it" {
+  var band = stack(400, 300, [0])
+  (x, y) = (each(340, 360, 380, 420, 440, 460), each(270, 300, 330))
+  band.mics.push(mic(1, x, y, 0, none))
+  band.screens.push(setup.Screen { at: Point { x: 800 - x, y }, facing: 0, width: 20, loss: 10 })
+  text = plot(band, each(band.items()), 0, (49, 22)).text()
+  expect text.contains("Drums") and numbers_in(text).has(21)
 }
 
 // Unicode's order of the dots in a braille character.
