@@ -25,6 +25,8 @@
 13. A setup whose latencies are all 0 has the same delays as before there were latencies.
 14. If the disk will take them, a signal to stop keeps my unsaved changes, whatever the terminal is
     doing.
+15. A channel number that's shown on either plot is never covered by another label, and never reads
+    as another number.
 
 ## Other rules
 - A player is a point that sounds the same in every direction. Loudness is dB SPL at one metre, and
@@ -87,6 +89,7 @@
 - Both plots draw a pattern as it picks up at the microphone's own height, so a cardioid that points
   straight down is a circle, and a figure-8 is a dot. A microphone straight above or below a player
   leaves both the channel number and the name readable, by moving them a little way off if need be.
+- On the terminal's plot, two labels touch only where one of them has a letter.
 - On the printed plot, a label is clear if it's a line above or below all other text, or a space to
   one side. That includes the marks along the walls, and it has to be between the heading and the
   list. If all are clear, none moves and none has a line to its owner. Otherwise channel numbers have

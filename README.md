@@ -31,10 +31,11 @@ It needs a UTF-8 terminal, best at 80 by 24 or more. For a first try, press:
 | `1` `2` `3` | Show the floor, all the leaks, or the channel list |
 | `s` `q` `?` | Save, quit, list the keys |
 
-On the plot, ● is a player, an arrow is a microphone with its channel, and ■ is a screen. The
-selected microphone has a green line to its player and a red one to its worst leak. In a list, ■
-marks a leak that goes through a screen. A screen's panel also lists the leaks that pass over it,
-with the height that would catch each.
+On the plot, ● is a player, an arrow is a microphone with its channel, and ■ is a screen. A label
+that has no room, or would run into another's digits, is left off until you zoom in. The selected
+microphone has a green line to its player and a red one to its worst leak. In a list, ■ marks a leak
+that goes through a screen. A screen's panel also lists the leaks that pass over it, with the height
+that would catch each.
 
 If a channel reaches the recorder late, as through a second converter or a radio link, type its
 latency in samples as the last entry of the microphone's form. The suggested delays allow for it, so
@@ -138,7 +139,8 @@ and the two sheets show, and what each key does, are only tested.
 - Setups from before latencies are opened and saved, and files that lack only some are refused.
 - Tests read back the aims, patterns and places on both plots, and every row of the panels, pages
   and sheets for one irregular setup.
-- The printed plot's labels are read back from generated crowds, and measured as a monospace font.
+- Both plots' labels are read back from generated crowds. Printed ones are measured as a monospace
+  font.
 - The keys and forms are tried one by one, and in random runs.
 - Saving is tried with disk faults, power cuts and several runs at once. On a network disk, the lock
   may not keep out a run on another machine.

@@ -1,4 +1,5 @@
 // The floor plot on the terminal: the room from above, with the selected microphone's sound paths.
+import unicode
 import extra/tui { Frame, Style, display_width }
 import ./dots { Dots, dots_per_column, dots_per_row }
 import ./geometry { Bearing, Point, nearest }
@@ -148,6 +149,7 @@ fn draw_items(edit frame: Frame, viewport: Viewport, setup: Setup, selected: Ite
 
   // A stack's labels go first. Then short ones do, since a channel number means nothing away from
   // its arrow.
+  var numeric_ends = Set<(Int, Int)>()
   for (mark, (column, row)) in placed.sorted_by(
     ((mark, _)) => (not mark.is_stacked, mark.label.size)
   ) {
@@ -160,11 +162,27 @@ fn draw_items(edit frame: Frame, viewport: Viewport, setup: Setup, selected: Ite
       (centred, row + 1),
     ]
     if mark.is_stacked { beside += places_around(column, row, width) }
-    (x, y) = put_where_free(edit frame, edit taken, beside, mark.label, mark.style) else continue
 
-    // This keeps two channel numbers from reading as one.
+    // Two labels' digits would read as one number if they touched.
+    ends = numeric_ends_of(mark.label)
+    beside.retain(((x, y)) => not ends.any(((_, next)) => numeric_ends.has((x + next, y))))
+    (x, y) = put_where_free(edit frame, edit taken, beside, mark.label, mark.style) else continue
+    numeric_ends.extend(ends.map(((end, _)) => (x + end, y)))
+
+    // A stack's labels may be away from their symbols, so nothing else touches them.
     if mark.is_stacked { taken.extend([(x - 1, y), (x + width, y)]) }
   }
+}
+
+// Returns each end of a label that could be a part of a number, as its column in the label and the
+// one just beyond. Only a letter is safe, since a name may end in a point or another script's
+// digit.
+fn numeric_ends_of(label: Str) -> List<(Int, Int)> {
+  (chars, width) = (label.char_list(), display_width(label))
+  var ends = List<(Int, Int)>()
+  if chars.first() is some(char) and not unicode.is_letter(char) { ends.push((0, -1)) }
+  if chars.last() is some(char) and not unicode.is_letter(char) { ends.push((width - 1, width)) }
+  ends
 }
 
 // No zoom can spread a stack out, so it may look further for room.
