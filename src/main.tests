@@ -606,3 +606,33 @@ test "an older plot whose labels are clear still matches, and is saved as it was
     expect files() == ["channels.csv", "floor-plot.svg", "setup.json"]
   })
 }
+
+test "a damaged setup's refusal names the copy that has my work" with scenarios {
+  scenarios.run(main, autostart: false, () => {
+    (copies, said) = each(
+      (0, ""),
+      (1, "micplot: Work was saved in a copy. Open the subfolder copy-1 to see it.\n"),
+      (2, "micplot: Work was saved in 2 copies. The highest is the subfolder copy-2.\n"),
+    )
+    first = start()
+    press(first, "pdms", "Saved in band")
+    quit(first)
+    for _ in 0..copies {
+      run = start()
+      press(run, "m", "unsaved")
+      run.type_text("\x03")
+      expect run.wait_for_exit(10s) == 130
+    }
+
+    write_file("band/setup.json", "\{")
+    before = main_host().edit_disk((edit disk) => copy disk.files)
+    result = run_command("band")
+    (refusal, rest) = result.stderr.cut('\n')
+    expect result.exit_code == 1 and refusal.starts_with("micplot: can't recall setup.json: ")
+    expect rest == said
+    expect main_host().edit_disk((edit disk) => disk.files == before)
+    if copies > 0 {
+      press(start_command("band/copy-1", has_terminal: true), "3", "Drums 2")
+    }
+  })
+}
