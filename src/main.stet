@@ -74,6 +74,9 @@ fn main() -> u8 {
   claim after run_on_screen(_) returned ending { ending is :quit or report_rescue called }
   claim after run_on_screen(_) failed _ { report_rescue called }
 
+  // Whatever becomes of the setup, the folder's copies are looked for.
+  claim after archive.recall(_) failed _ { archive.Archive.copies called }
+
   options = cli.read<Options>("micplot") catch e { return cli.report(e) }
   (folder, recalled) = archive.recall(options.folder.path()) catch e {
     reason: LogLine = match e {

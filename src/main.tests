@@ -329,31 +329,79 @@ data Entry { number: u16, content: Content, other_name: u8? }
 
 type Entries = List<Entry> where it.size <= 12
 
+// Returns the numbers of the copies among them.
+fn store_entries(entries: [Entry]) -> List<Int> {
+  var names = Set<Text>(), copies = List<Int>()
+  for entry in entries {
+    pattern = entry.other_name.map(at => copy other_names[at % other_names.size]) else "copy-N"
+    name = pattern.replace("N", "{entry.number}")
+    if names.has(name) { continue }
+    names.add(name)
+    text = if entry.content == :damaged { "\{" } else { setup_file.encode(trio()) }
+    write_file("band/{name}{entry.content.file}", text)
+    if entry.content.is_copy and entry.other_name is none { copies.push(entry.number) }
+  }
+
+  copies
+}
+
+fn expect_told_of(copies: [Int], shown: Str) {
+  words = shown.split_in(ascii_set(" .\n")).filter(word => word.starts_with("copy-"))
+  expect words.join(" ") == (copies.max().map(highest => "copy-{highest}") else "")
+  expect shown.contains("copies") == (copies.size > 1)
+  if copies.size > 1 { expect shown.contains(" {copies.size} copies") }
+}
+
 test "whatever is in the folder, opening counts its copies and names the highest" (
   entries: Entries,
   has_setup: Bool,
 ) with scenarios {
   scenarios.run(main, autostart: false, () => {
     if has_setup { store_trio() }
-    var names = Set<Text>(), copies = List<Int>()
-    for entry in entries {
-      pattern = entry.other_name.map(at => copy other_names[at % other_names.size]) else "copy-N"
-      name = pattern.replace("N", "{entry.number}")
-      if names.has(name) { continue }
-      names.add(name)
-      text = if entry.content == :damaged { "\{" } else { setup_file.encode(trio()) }
-      write_file("band/{name}{entry.content.file}", text)
-      if entry.content.is_copy and entry.other_name is none { copies.push(entry.number) }
-    }
-
+    copies = store_entries(entries)
     before = main_host().edit_disk((edit disk) => copy disk.files)
     shown = screen(start())
-    words = shown.split_in(ascii_set(" .\n")).filter(word => word.starts_with("copy-"))
-    expect words.join(" ") == (copies.max().map(highest => "copy-{highest}") else "")
-    expect shown.contains("copies") == (copies.size > 1)
-    if copies.size > 1 { expect shown.contains(" {copies.size} copies") }
+    expect_told_of(copies, shown)
     expect shown.contains("don't match") == has_setup and shown.contains("Drums") == has_setup
     expect main_host().edit_disk((edit disk) => disk.files == before)
+  })
+}
+
+// Why a setup can't be recalled.
+type Flaw = not_json | not_text | unknown_field | lost_figure | makes_no_sense | folder | denied
+
+test "so does refusing its setup, whatever the reason" (entries: Entries, flaw: Flaw)
+    with scenarios {
+  scenarios.run(main, autostart: false, () => {
+    (path, good) = ("band/setup.json", setup_file.encode(trio()))
+    match flaw {
+      :not_json => write_file(path, "")
+      :not_text => write_file(path, [u8(0xff), 0])
+      :unknown_field => write_file(path, good.replace(`"title"`, `"reverb"`))
+      :lost_figure => write_file(path, good.replace(`"depth": 600,`, ""))
+      :makes_no_sense => write_file(path, good.replace(`"width": 800`, `"width": 100`))
+      :folder => write_file("{path}/in-the-way", "")
+      :denied => {
+        write_file(path, good)
+        main_host().edit_disk((edit disk) => disk.denied = [path])
+      }
+    }
+
+    copies = store_entries(entries)
+    before = main_host().edit_disk((edit disk) => copy disk.files)
+    result = run_command("band")
+    expect result.exit_code == 1 and result.stderr.contains("can't recall setup.json")
+    expect_told_of(copies, result.stderr)
+    expect main_host().edit_disk((edit disk) => disk.files == before)
+  })
+}
+
+test "a file in place of the folder has no copies to look for" with scenarios {
+  scenarios.run(main, autostart: false, () => {
+    write_file("band", "shopping list")
+    result = run_command("band")
+    expect result.exit_code == 1 and result.stderr.contains("can't recall setup.json")
+    expect not result.stderr.contains("cop")
   })
 }
 
