@@ -19,7 +19,8 @@
 8. No save destroys anything that I wrote in a sheet, even if the disk fills or the power fails
    partway. It's in the sheet or in a kept one.
 9. Saving again and again, with no edit by hand and no failure, leaves no extra files.
-10. Work that went into a copy is pointed out when I next open the folder.
+10. Work that went into a copy is pointed out when I next open the folder, even if its setup is
+    refused.
 11. A setup saved before heights comes back with the same levels, times, delays and polarities.
 12. A latency changes no level, leak time, polarity or suggested turn.
 13. A setup whose latencies are all 0 has the same delays as before there were latencies.

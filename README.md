@@ -77,7 +77,8 @@ are two limits:
 If you're interrupted with unsaved changes, or someone else has saved in the folder meanwhile, your
 work goes in a subfolder such as tuesday/copy-1. Open that like any other setup. Until you move or
 delete them, each opening of tuesday names its copy, or says how many there are and names the
-highest. To start from an old setup and keep it, copy its folder.
+highest. It does so even if tuesday's own setup can't be recalled. To start from an old setup and
+keep it, copy its folder.
 
 ## What's proved
 Each proof is about the calls that finish. None says that the program can't panic. What the terminal
@@ -145,7 +146,8 @@ and the two sheets show, and what each key does, are only tested.
 - Saving is tried with disk faults, power cuts and several runs at once. On a network disk, the lock
   may not keep out a run on another machine.
 - Saves with edits between them are compared with a plain model of the folder.
-- Finding a folder's copies, and what's said of them, are tried on generated folders.
+- Finding a folder's copies, and what's said of them, are tried on generated folders. It's proved
+  only that they're looked for whenever a setup is refused.
 - test/session.py types into the built program, hangs up on it, and checks the files that it saves.
   It also times keys, with 20 players and 48 microphones.
 - test/frozen.py signals the built program while its terminal takes no output.

@@ -76,7 +76,7 @@ pub type Command =
 
 // The setup itself has been read, so a sheet or a copy that can't be is no reason to stop.
 pub fn App.warn_on_opening(edit self) {
-  possible = [@warning_of_heights(), @warning_of_copies(), @warning_of_sheets()]
+  possible = [@warning_of_heights(), warning_of_copies(@archive.folder), @warning_of_sheets()]
   warnings = possible.filter_map(warning => copy warning)
   if not warnings.is_empty() { @notice = :refused(warnings.join("\n")) }
 }
@@ -86,8 +86,9 @@ fn App.warning_of_heights(self) -> Text? {
   "This setup was saved before heights, so its heights are assumed."
 }
 
-fn App.warning_of_copies(self) -> Text? {
-  copies = @archive.copies() catch e { return "Can't look for copies: {e}" }
+// This needs no setup, so it's also given when the folder's can't be recalled.
+pub fn warning_of_copies(folder: Path) -> Text? {
+  copies = archive.copies_in(folder) catch e { return "Can't look for copies: {e}" }
   highest = try copies.last()
   if copies.size == 1 {
     return "Work was saved in a copy. Open the subfolder {highest} to see it."

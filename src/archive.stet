@@ -79,9 +79,9 @@ pub fn Archive.has_stale_sheets(self, setup: Setup) -> Bool {
 }
 
 // Returns the names of the subfolders that hold copies, with the highest number last.
-pub fn Archive.copies(self) -> List<Text> {
-  names = io.list_names(@folder) catch io.Error { reason: :missing, .. } { return [] }
-  names.filter(name => is_copy(@folder, name)).sorted_by(name => {
+pub fn copies_in(folder: Path) -> List<Text> {
+  names = io.list_names(folder) catch io.Error { reason: :missing | :not_folder, .. } { return [] }
+  names.filter(name => is_copy(folder, name)).sorted_by(name => {
     // A number may be too long for an Int.
     digits = name[name.skip("copy-".size, "0")..]
     (digits.size, digits)

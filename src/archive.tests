@@ -352,18 +352,18 @@ test "two runs that save the same setup at once keep each edit once" {
 test "copies are in the order of their numbers, however those are written" {
   names: List<Text> = ["copy-0", "copy-009", "copy-10", "copy-{"9".repeat(30)}"]
   for name in names { Fs.files["band/{name}/setup.json"] = [] }
-  expect opened().copies() == names
+  expect copies_in("band") == names
 }
 
 test "a copy that can't be looked into still counts" {
   Fs.files["band/copy-1/setup.json"] = []
   Fs.denied = ["band/copy-1/setup.json"]
-  expect opened().copies() == ["copy-1"]
+  expect copies_in("band") == ["copy-1"]
 }
 
 test "a link isn't taken for a copy" {
   Fs.files["band/copy-1/setup.json"] = []
   targets: List<Path> = ["copy-1", "copy-2", "../nowhere"]
   file_details.make_symlink(targets[each(0..3)], "band/copy-2")
-  expect opened().copies() == ["copy-1"]
+  expect copies_in("band") == ["copy-1"]
 }

@@ -7,7 +7,7 @@ import screen_io { ScreenIo }
 import system
 import terminal
 import extra/term_ui as ui
-import ./app { App }
+import ./app { App, warning_of_copies }
 import ./archive
 import ./backlog { QueuedOutput, QueuedScreen }
 import ./setup { Refusal }
@@ -75,7 +75,7 @@ fn main() -> u8 {
   claim after run_on_screen(_) failed _ { report_rescue called }
 
   // Whatever becomes of the setup, the folder's copies are looked for.
-  claim after archive.recall(_) failed _ { archive.Archive.copies called }
+  claim after archive.recall(_) failed _ { archive.copies_in called }
 
   options = cli.read<Options>("micplot") catch e { return cli.report(e) }
   (folder, recalled) = archive.recall(options.folder.path()) catch e {
@@ -84,7 +84,12 @@ fn main() -> u8 {
       Refusal(refusal) => "{system.unquoted_line(refusal.message)}"
     }
 
-    return io.report(1, "micplot: can't recall setup.json: {reason}")
+    Log.line("micplot: can't recall setup.json: {reason}")
+    if warning_of_copies(options.folder.path()) is some(warning) {
+      io.print_error("micplot: {warning}")
+    }
+
+    return 1
   }
 
   var app = App.new(folder, recalled)
