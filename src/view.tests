@@ -576,6 +576,29 @@ test "a screen's panel scrolls to every path, however many it reduces or misses"
   expect desk.app.editor.setup.screens[0].at.y == 310
 }
 
+// Returns the rows of a screen's panel that follow its loss, once these keys have been pressed in a
+// new room whose drums have this name.
+fn paths_with_drums_called(name: Str, typed: Str) -> List<Text> {
+  var desk = Desk.new(Setup {})
+  rows_of(desk.press("pd" + typing("\r", 0, name) + typed), first_column: 50)[5..]
+}
+
+test "a long name leaves the channel and the height of a leak that passes over a screen" {
+  lowered = "pvmmg" + "J".repeat(12)
+  expect paths_with_drums_called("Drums", lowered)[2..]
+    == ["Drums in 1 Voice 1.00 m", "Drums in 2 Voice 2 1.00 m"]
+  expect paths_with_drums_called("Family Man Barrett", lowered)[2..]
+    == ["Family Man Bar… in 1 … 1.00 m", "Family Man Bar… in 2 … 1.00 m"]
+}
+
+test "it leaves the channel of a leak that's caught, and the warning of a player's own" {
+  name = "Carlton Barrett drum kit"
+  expect paths_with_drums_called(name, "pvmmg")
+    == ["Carlton Barrett drum … in 1 …", "Carlton Barrett drum … in 2 …"]
+  placed = "mg" + typing("\r", 3, "4.00") + typing("\r", 4, "3.15")
+  expect paths_with_drums_called(name, placed) == ["Carlton Bar… in its own ch 1!"]
+}
+
 test "a singer's figure-8 is tilted to put the guitar below in its null" {
   var desk = Desk.new(Setup {
     players: [player("Voice", 82, 400, 300, 125), player("Acoustic", 78, 400, 300, 75)],
