@@ -599,6 +599,46 @@ test "it leaves the channel of a leak that's caught, and the warning of a player
   expect paths_with_drums_called(name, placed) == ["Carlton Bar… in its own ch 1!"]
 }
 
+type Letters = Int where 1 <= it <= 30
+type Digits = Int where 1 <= it <= 19
+type Crossing = caught | own | over | far_over
+
+test "whatever the names, a screen's row has its whole channel, its height and its warning" (
+  player_letters: Letters,
+  mic_letters: Letters,
+  digits: Digits,
+  crossing: Crossing,
+) {
+  letter = each("W", "音")
+  (name, channel) = (letter.repeat(player_letters), Int(10).pow(digits - 1) + 6)
+  height = if crossing == :far_over { 49_999 } else if crossing == :over { 100 } else { 40 }
+  var band = Setup { screens: behind_a_low_screen().screens, room: setup.Room { ceiling: 50_000 } }
+  band.players = [player(name, 98, 100, 300, height)]
+  band.mics = [Mic { ..mic(channel, 500, 300, 0, none), name: letter.repeat(mic_letters), height }]
+  if crossing == :own { band.mics[0].wanted = name }
+
+  var desk = Desk.new(band)
+  rows = rows_of(desk.press("\x1b[Z"), first_column: 50)[if height == 40 { 5 } else { 7 }..]
+  (kept, whole) = match crossing {
+    :own => ("in its own ch {channel}!", "{name} in its own ch {channel}!")
+    else => ("in {channel} ", "{name} in {channel} {band.mics[0].name}")
+  }
+
+  figure = if height == 40 { "" } else { " {metres(height)} m" }
+  expect rows[0].ends_with(figure)
+    and rows.join(" ").replace(" {metres(height)} m", "").contains(kept)
+  if tui.display_width(whole + figure) <= 29 { expect rows == [whole + figure] }
+  if digits <= 4 { expect rows.size == 1 and rows[0].starts_with(letter) }
+}
+
+test "a microphone's panel has the whole channel that it waits for" (digits: Digits) {
+  var band = trio()
+  band.mics[1].channel = Int(10).pow(digits - 1) + 6
+  var desk = Desk.new(band)
+  rows = rows_of(desk.press("\t\t\t"), first_column: 50)
+  expect rows.join(" ").contains("Delay 168 samples for ch {band.mics[1].channel} Wanted")
+}
+
 test "a singer's figure-8 is tilted to put the guitar below in its null" {
   var desk = Desk.new(Setup {
     players: [player("Voice", 82, 400, 300, 125), player("Acoustic", 78, 400, 300, 75)],
