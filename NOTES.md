@@ -76,6 +76,9 @@
 - A screen reduces a path that crosses it as seen from above, and is no higher there than its top.
   Its panel also lists the leaks that pass over it, each with the least height in whole centimetres
   that would catch it. A player's path to its own microphone isn't a leak, so it isn't among those.
+- Each row of a screen's panel keeps its whole channel number, any height and any warning. The
+  microphone's name is cut short first, and then the player's. If that isn't enough, the row wraps,
+  as does the row of a microphone's panel that says which channel it waits for.
 - The losses of several screens on one path add up. A path that runs along a screen, or starts or
   ends on it, doesn't cross it. One that exactly touches an end crosses only if the screen lies to
   its right, so that two screens joined end to end count once.

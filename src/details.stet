@@ -1,11 +1,11 @@
 // The panel beside the plot, which describes whatever is selected.
 import extra/term_ui as ui
-import extra/tui { Style }
+import extra/tui { Style, display_width, truncate }
 import ./delays { delay_for }
 import ./floor { faint, mic_style, player_style, screen_style, wanted_style, worst_style }
 import ./geometry { Ray, metres }
 import ./leaks { Hearing, hear, spills_from }
-import ./setup { Item, Mic, Screen, Setup }
+import ./setup { Item, Mic, Player, Screen, Setup }
 import ./turns { suggest_turn }
 import ./words
 
@@ -44,7 +44,7 @@ fn mic_details(setup: Setup, mic: Mic) {
   if not mic.notes.is_empty() { ui.label(mic.notes, style: faint) }
   if mic.latency > 0 { ui.label("Latency {words.latency(mic.latency)}") }
   if delay_for(setup, mic) is some(delay) and delay.samples > 0 {
-    ui.label("Delay {delay.samples.with_noun("sample", "samples")} for ch {delay.awaited.channel}")
+    ui.text("Delay {delay.samples.with_noun("sample", "samples")} for ch {delay.awaited.channel}")
   }
 
   ui.label("")
@@ -137,29 +137,33 @@ fn screen_details(setup: Setup, index: Size) {
 
   // No other page has these paths, so they scroll if there are too many.
   ui.component("screen {index}", () => {
-    ui.scroll("paths", takes_focus: false, () => screen_paths(setup, screen))
+    ui.scroll("paths", takes_focus: false, () => {
+      ui.with_size(height: :fit, (width, _) => screen_paths(setup, screen, width))
+    })
   })
 }
 
-fn screen_paths(setup: Setup, screen: Screen) {
+// The rows are texts and not labels, so that one with no room even for its channel wraps.
+fn screen_paths(setup: Setup, screen: Screen, width: Size) {
   ui.label("Takes {screen.loss} dB off", style: faint)
   span = screen.span()
-  var is_idle = true, passing_over = List<(Text, Int)>()
+  var is_idle = true, passing_over = List<(Text, Text)>()
   for player in setup.players {
     for mic in setup.mics_by_channel() {
       ray = Ray { from: player.position(), to: mic.position() }
       needed = ray.height_to_catch(span) else continue
       is_own = mic.wanted == some(player.name)
-      leak = "{player.name} in {mic.channel} {mic.name}"
       if ray.goes_through(span, screen.height) {
         is_idle = false
         if is_own {
-          ui.label("{player.name} in its own ch {mic.channel}!", style: worst_style)
+          warning = " in its own ch {mic.channel}!"
+          ui.text(cut_to(player.name, width - warning.size) + warning, style: worst_style)
         } else {
-          ui.label(leak)
+          ui.text(leak_in(player, mic, width))
         }
       } else if not is_own {
-        passing_over.push((leak, needed))
+        figure = " {metres(needed)} m"
+        passing_over.push((leak_in(player, mic, width - figure.size), figure))
       }
     }
   }
@@ -172,5 +176,20 @@ fn screen_paths(setup: Setup, screen: Screen) {
   if is_idle { ui.label("nothing: it's too low") }
   ui.label("")
   with_figure("Passing over it", "needs", faint)
-  for (leak, needed) in passing_over { with_figure(leak, "{metres(needed)} m") }
+  for (leak, figure) in passing_over {
+    ui.row(() => {
+      ui.text(leak, width: :fill)
+      ui.label(figure)
+    })
+  }
 }
+
+// The channel says which microphone it is, so that one's name is the first to be cut short.
+fn leak_in(player: Player, mic: Mic, width: Int) -> Text {
+  channel = " in {mic.channel} "
+  start = cut_to(player.name, width - channel.size - 1) + channel
+  start + cut_to(mic.name, width - display_width(start))
+}
+
+// However little room there is, an ellipsis is left to stand for the name.
+fn cut_to(name: Str, width: Int) -> Text { truncate(name, max(width, 1)) }

@@ -156,9 +156,10 @@ fn rows_of(screen: Str, first_column: Size = 0) -> List<Text> {
   lines = screen.lines()
   lines[1..lines.size - 1]
     .map(line => {
-      var kept = ""
-      for column, char in line.char_list() {
+      var kept = "", column = 0
+      for char in line.chars {
         if column >= first_column { kept.push_char(char) }
+        column += tui.display_width("{char}")
       }
 
       kept.words().list().join(" ")
