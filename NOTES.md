@@ -2,8 +2,8 @@
 
 ## Open questions about the spec
 - Should a printed label move if it's clear of all other text, but lies on a disc, a pointer or a
-  screen? Every label should be readable, but a plot whose labels are clear of each other has to stay
-  exactly as it is. For now it moves only if some label on that plot has to move anyway.
+  screen? Every label should be readable, but a plot whose labels are clear of each other has to
+  stay exactly as it is. For now it moves only if some label on that plot has to move anyway.
 
 ## Rules that must always hold
 1. A suggested delay is a whole number of samples, and is never negative.
@@ -96,8 +96,8 @@
 - On the terminal's plot, two labels touch only where one of them has a letter.
 - On the printed plot, a label is clear if it's a line above or below all other text, or a space to
   one side. That includes the marks along the walls, and it has to be between the heading and the
-  list. If all are clear, none moves and none has a line to its owner. Otherwise channel numbers have
-  the first right to their places, then screens' labels, and then names.
+  list. If all are clear, none moves and none has a line to its owner. Otherwise channel numbers
+  have the first right to their places, then screens' labels, and then names.
 - With 20 players and 48 microphones at 80 by 24, a key is answered within a quarter of a second.
 - Nothing is saved until asked, except after an interruption. In a folder that has no setup yet,
   that goes in the folder itself, unless another run is saving there. If the disk refuses it, the

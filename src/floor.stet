@@ -131,7 +131,7 @@ fn marker(setup: Setup, item: Item) -> Marker {
 // and the labels take the space that's left. The selected thing goes first.
 fn draw_items(edit frame: Frame, viewport: Viewport, setup: Setup, selected: Item?) {
   var taken = Set<(Int, Int)>(), placed = List<(Marker, (Int, Int))>()
-  var first_in_cell = Map<(Int, Int), Point>()
+  var first_in_cell = Map<(Int, Int), Point>(), numeric_ends = Set<(Int, Int)>()
   for item in setup.items().sorted_by(item => selected != some(item)) {
     var mark = marker(setup, item)
     mark.style.reverse = selected == some(item)
@@ -149,7 +149,6 @@ fn draw_items(edit frame: Frame, viewport: Viewport, setup: Setup, selected: Ite
 
   // A stack's labels go first. Then short ones do, since a channel number means nothing away from
   // its arrow.
-  var numeric_ends = Set<(Int, Int)>()
   for (mark, (column, row)) in placed.sorted_by(
     ((mark, _)) => (not mark.is_stacked, mark.label.size)
   ) {

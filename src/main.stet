@@ -23,6 +23,9 @@ Options is cli.Cli { folder as "FOLDER" }
 // Files are only read, or saved by the archive's own rules.
 claim never uses files except [files.read, archive.Archive.save, archive.Archive.rescue]
 
+// The view is never run without the rescue that follows it.
+claim never uses run_view except [run_and_rescue]
+
 // How long the program has to finish after a signal such as SIGTERM. A rescue takes a moment,
 // and the rest lets a frozen terminal wake and be put back.
 const time_to_stop = 8s

@@ -222,7 +222,8 @@ for pattern in ("omni", "cardioid", "hypercardioid", "figure_8"):
 heap = big_band("cardioid")
 for thing in heap["players"] + heap["mics"]:
     thing["at"] = {"x": 0, "y": 0}
-    thing.update({field: thing[field].rjust(24, "W") for field in thing.keys() & {"name", "wanted"}})
+    for field in thing.keys() & {"name", "wanted"}:
+        thing[field] = thing[field].rjust(24, "W")
 store("heap", heap)
 seconds = min(answer_times("heap", [b"K", b"s", b"K", b"s"])[1::2])
 print(f"heap: a save takes {seconds:.3f} s")
