@@ -50,35 +50,25 @@ latency of 50 it needs none, and the microphone that it waited for is delayed by
 | channels.csv | The channel list with its latencies and delays, for a spreadsheet |
 | channels-kept-N.csv, floor-plot-kept-N.svg | A sheet as it was before a save replaced it |
 
-On the printed plot, every channel number, player's name and screen's label is clear of all other
-text. If they can't all be in their usual places, some move to the nearest room, and each gets a
-thin line to its owner. That doesn't stop at 20 players and 48 microphones, or at names of 24
-columns. With more, no label is left off or covered, but the lines get longer and harder to follow,
-and labels may go below the room and push the list down. A name over 101 columns is cut short on the
-plot, and is whole in the list. An older version's plot that needed this is reported as not
-matching, and the next save keeps it.
-
-A setup that was saved before heights opens with a 3 m ceiling, players and microphones level at
-1 m, and screens up to the ceiling. Its figures are as they were, but its suggested turns may now
-tilt. One that was saved before latencies opens with each at 0. Its channels.csv has no column for
-them, so it's reported as not matching, and the next save keeps it. Once either is saved again, an
-older version can't open it.
-
-You can write in the sheets. Before a save replaces one, it keeps it byte for byte, under the lowest
-free N from 1, unless it's exactly what this version writes for the old setup or the new one.
-The save names each sheet that it kept, and "save and quit" leaves the names on the terminal.
-Nothing is merged into the new sheet, and the program never changes or removes a kept one. There
-are two limits:
-
-- Your edit can't be told from an older version's sheet, or one left by a save that was cut short,
-  so those are kept too.
-- An edit that's made during the save itself can be lost.
+You can write in the two sheets. If you have, the next save keeps your version under a new name, and
+tells you which.
 
 If you're interrupted with unsaved changes, or someone else has saved in the folder meanwhile, your
-work goes in a subfolder such as tuesday/copy-1. Open that like any other setup. Until you move or
-delete them, each opening of tuesday names its copy, or says how many there are and names the
-highest. It does so even if tuesday's own setup can't be recalled. To start from an old setup and
-keep it, copy its folder.
+work goes in a subfolder such as tuesday/copy-1. Open that like any other setup. To start from an
+old setup and keep it, copy its folder. NOTES.md has the details of saving, and of older versions'
+files.
+
+## Known limits
+- A microphone or a player that stands exactly on a screen isn't screened by it.
+- Screens of an odd width in centimetres, set end to end, leave a 1 cm gap or overlap.
+- A name that's too wide for the terminal's plot is left off it.
+- A name with no width, such as a lone accent, is accepted. Moving a microphone straight above that
+  player is then stopped by a panic, which loses only that move.
+- Undo works only on the floor page.
+- Alt and a letter act as that letter, so Alt-x removes the selection.
+- Text in an open form isn't rescued if you're interrupted.
+- `q` doesn't look at the folder again, so it won't notice if your saved files have been removed.
+- A microphone that loses its "wanted" from setup.json opens as a room microphone.
 
 ## What's proved
 Each proof is about the calls that finish. None says that the program can't panic. What the terminal
@@ -94,9 +84,8 @@ and the two sheets show, and what each key does, are only tested.
   order of its leaks. That the times, polarities and suggested turns stay the same is only tested.
 - **Screens.** A sound is reduced by the loss of every screen that its path goes through, and by no
   other. A path that misses a screen, or passes over it, doesn't go through it. One that passes from
-  one side to the other, between the ends and no higher than the top, always does. So that promise
-  leaves out a player or a microphone that stands exactly on the screen. Working out the ends from
-  the screen's middle, width and angle is only tested.
+  one side to the other, between the ends and no higher than the top, always does. Working out the
+  ends from the screen's middle, width and angle is only tested.
 - **Leaks.** Each microphone's leaks list every player but the wanted one, once, with the loudest
   first. Each level comes from that player's own path. The formulas that turn a path into a level
   and a time are only tested: the fall with distance, the angle and the pickup pattern.
