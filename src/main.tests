@@ -45,6 +45,15 @@ test "a setup is made, saved and recalled" with scenarios {
   })
 }
 
+test "Alt and a letter act as that letter" with scenarios {
+  scenarios.run(main, autostart: false, () => {
+    run = start()
+    press(run, "pd=m\x1b[3~u", "116.5")
+    press(run, "\x1bx", "Removed. Press u to bring it back.")
+    expect screen(run).contains("No microphone yet.")
+  })
+}
+
 test "quitting with changes asks whether to save them" with scenarios {
   scenarios.run(main, autostart: false, () => {
     store_trio()
@@ -682,5 +691,21 @@ test "a damaged setup's refusal names the copy that has my work" with scenarios 
     if copies > 0 {
       press(start_command("band/copy-1", has_terminal: true), "3", "Drums 2")
     }
+  })
+}
+
+test "a microphone that has lost its player from the file opens as a room microphone"
+    with scenarios {
+  scenarios.run(main, autostart: false, () => {
+    quit(make_band())
+    whole = read_file("band/setup.json") else panic("it's saved")
+    (before, some(after)) = whole.cut_text(`"channel": 2`) else panic("it has a channel 2")
+    write_file("band/setup.json", "{before}\"channel\": 2{after.replace(`"wanted": "Drums",`, "")}")
+
+    run = start()
+    expect screen(run).contains("don't match") and not screen(run).contains("unsaved")
+    press(run, "3", "Delays are for")
+    expect screen(run).lines()[2..4].map(line => line.words().list().join(" "))
+      == ["1 Drums Drums cardioid 0.30 0 0.00", "2 Drums 2 cardioid"]
   })
 }

@@ -311,6 +311,25 @@ test "an overhead doesn't send its player's name to where the other microphone i
   expect are_labels_clear(band)
 }
 
+test "one overhead's number stays by its player, but a second spreads all the labels out" {
+  // These are the keys pdmKKKKKkkk, and then mKKKkkkkkk.
+  var band = Setup {
+    players: [samples.player("Drums", 105, 400, 300, 100)],
+    mics: [Mic { ..mic(1, 400, 300, 0, "Drums"), height: 150 }],
+  }
+
+  one = encode(band)
+  expect labels(one, "player")[0] == ("Drums", (500.0, 433.0))
+  expect labels(one, "mic")[0] == ("1", (500.0, 477.0))
+  expect elements(one, `stroke="#777"`).is_empty()
+
+  band.mics.push(Mic { ..mic(2, 400, 300, 0, "Drums"), height: 130 })
+  two = encode(band)
+  expect labels(two, "player")[0] == ("Drums", (468.3, 455.0))
+  expect labels(two, "mic")[..2] == [("1", (500.0, 477.0)), ("2", (514.4, 455.0))]
+  expect elements(two, `stroke="#777"`).size == 3
+}
+
 // The space that a text's letters cover.
 data Print { text: Text, left: F64, right: F64, top: F64, bottom: F64 }
 

@@ -63,6 +63,31 @@ test "z zooms in, and Z out again" {
   expect desk.press("ZZ").contains("●Voice")
 }
 
+test "zooming stops at five steps, and five steps out bring the screen back" {
+  var desk = Desk.new(Setup {})
+  (whole, closest) = (desk.press("pdmpv"), desk.press("zzzzz"))
+  expect desk.app.zoom == 5 and closest != whole and desk.press("zz") == closest
+  expect desk.press("ZZZZZ") == whole
+}
+
+test "Delete removes a microphone and selects its player, and u brings it back" {
+  var desk = Desk.new(Setup {})
+  expect shows(desk.press("pd="), "106 dB at 1 m")
+  removed = desk.press("m\x1b[3~")
+  expect desk.app.editor.setup.mics.is_empty() and desk.app.editor.selected == some(:player(0))
+  expect removed.lines().last()?.trim() == "Removed. Press u to bring it back."
+
+  expect rows_of(desk.press("u"), first_column: 50)[0] == "1 Drums"
+  expect shows(desk.press(""), "Drums 116.5")
+}
+
+test "removing a screen renumbers the one after it, and changes nothing else about it" {
+  var desk = Desk.new(Setup {})
+  rows = rows_of(desk.press("gg+++\tx"), first_column: 50)
+  expect desk.app.editor.setup.screens.size == 1
+  expect [rows[0], rows[2], rows[4]] == ["Screen 1", "at 2.00, 1.50 m", "Takes 13 dB off"]
+}
+
 test "two close microphones each have their own number, whatever is selected" {
   var desk = Desk.new(Setup {})
   screen = desk.press("pdmkkkhhhhhhmkkkkkkh" + each("", "\t", "\t\t"))
@@ -288,6 +313,17 @@ test "a screen's panel agrees with the leaks about a path that touches its end" 
   expect shows(desk.press("\t\t"), "Bass in 3 Mic 3") == is_reduced
 }
 
+test "a screen on a microphone's own line doesn't screen it, but one a centimetre in front does" {
+  (y, row, heard) = each(
+    ("3.30", "nothing: no path crosses it", "Drums 115.5"),
+    ("3.29", "Drums in its own ch 1!", "Drums 105.5"),
+  )
+  var desk = Desk.new(Setup {})
+  placed = desk.press("pdmg" + typing("\r", 3, "4.00") + typing("\r", 4, y))
+  expect rows_of(placed, first_column: 50)[5..] == [row]
+  expect shows(desk.press("\x1b[Z"), heard)
+}
+
 test "the leak page has every leak into every microphone" {
   var desk = Desk.new(quartet())
   desk.session.resize((80, 40))
@@ -355,6 +391,14 @@ test "on the other pages, the arrows scroll and move nothing" {
   desk.session.resize((80, 10))
   expect not desk.press("2\x1b[B\x1b[Bx").contains("on Voice")
   expect desk.app.editor.setup == trio()
+}
+
+test "a change that's made on the channel page is undone only from the floor" {
+  var desk = Desk.new(Setup {})
+  doubled = desk.press("pdmm3" + typing("r", 5, "96000"))
+  expect shows(doubled, "1 Drums Drums cardioid 0.30 83 0.86 2")
+  expect desk.press("u") == doubled
+  expect shows(desk.press("1u3"), "1 Drums Drums cardioid 0.30 42 0.88 2")
 }
 
 test "a form takes letters as text, and stays open until it's right" {
