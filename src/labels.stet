@@ -1,8 +1,5 @@
 // Finds room for the printed plot's labels. Lengths are in the page's units.
-
-// SVG can't wrap or fit text, so the font is monospace, and none of its characters is wider than
-// this.
-pub const column_width = 8.7
+import ./plot_page { column_width }
 
 const label_height = 15.0
 

@@ -1,19 +1,18 @@
 // The floor plot as an SVG page, with all that's needed to set the room up again by tape measure.
 import markup
-import extra/tui { Run, display_width, truncate, wrap }
+import extra/tui { display_width, truncate }
 import ./channels
 import ./geometry { Point, metres, nearest }
-import ./labels { Label, Layout, Patch, column_width }
+import ./labels { Label, Layout, Patch }
+import ./plot_list
+import ./plot_page {
+  column_width, columns_in, full_width, line_element, line_height, margin, number, page_width,
+  text_element, title_columns,
+}
 import ./setup { Mic, Player, Room, Screen, Setup }
-import ./words
 
-const page_width = 1000.0
-const margin = 60.0
 const plot_top = 120.0
-const largest_plot = (page_width - 2.0 * margin, 760.0)
-const line_height = 22.0
-const title_columns = 52
-const name_width = 170.0
+const largest_plot = (full_width, 760.0)
 const pattern_radius = 26.0
 const player_radius = 8.0
 const label_gap = 4.0
@@ -44,22 +43,6 @@ data Caption { part: Size, class: Text, shown: Text, label: Label }
 
 fn Page.locate(self, point: Point) -> (F64, F64) {
   (margin + F64(point.x) * @scale, plot_top + F64(point.y) * @scale)
-}
-
-fn number(value: F64) -> Text { value.to_fixed(1) }
-
-fn line_element(from: (F64, F64), to: (F64, F64), color: Str, width: F64) -> Html {
-  """
-    <line x1="{number(from.0)}" y1="{number(from.1)}" x2="{number(to.0)}" y2="{number(to.1)}" stroke="{color}" stroke-width="{width}"/>
-
-    """
-}
-
-fn text_element(at: (F64, F64), class: Str, content: Str, anchor: Str) -> Html {
-  """
-    <text x="{number(at.0)}" y="{number(at.1)}" class="{class}" text-anchor="{anchor}">{content}</text>
-
-    """
 }
 
 fn label_element(patch: Patch, class: Str, shown: Str) -> Html {
@@ -117,14 +100,14 @@ pub fn encode(setup: Setup) -> Text {
   }
 
   page.spread_labels(floor_parts)
-  page.list_everything(setup)
+  listing = plot_list.write(setup, page.bottom)
 
-  height = number(page.bottom + margin)
+  height = number(listing.bottom + margin)
   whole: Html = """
     <svg xmlns="http://www.w3.org/2000/svg" viewBox="0 0 {page_width} {height}">
     {style}
     <rect width="{page_width}" height="{height}" fill="white"/>
-    {page.parts}</svg>
+    {page.parts}{listing.elements}</svg>
 
     """
   whole.xml()
@@ -208,8 +191,6 @@ fn patch_for(at: (F64, F64), shown: Str) -> Patch {
   Patch { middle: (at.0.clamp(width / 2.0, page_width - width / 2.0), at.1), width }
 }
 
-fn columns_in(width: F64) -> Size { (width / column_width).floor().to_int_clamped(1, 1000) }
-
 fn Page.draw_screen(edit self, ordinal: Int, screen: Screen) {
   at = @locate(screen.at)
   @bar(@locate(screen.span().from), @locate(screen.span().to), "#a855f7", 7.0)
@@ -263,65 +244,4 @@ fn Page.name_player(edit self, setup: Setup, player: Player) {
   is_crowded_above = 2 * own.count(mic => mic.at.y < player.at.y) > own.size
   at = @locate(player.at)
   @label(at, toward(at, if is_crowded_above { 180 } else { 0 }, 22.0), "player", player.name)
-}
-
-fn Page.list_everything(edit self, setup: Setup) {
-  if display_width(setup.title) > title_columns { @paragraph("heading", setup.title) }
-  @paragraph("", setup.notes)
-  @paragraph(
-    "",
-    "Places are measured from the left wall, and then from the top wall. Angles run clockwise from the top.",
-  )
-  @paragraph("", "Heights are from the floor. A tilt is up from level, so -90° is straight down.")
-  if not setup.players.is_empty() { @heading("Players") }
-  for player in setup.players {
-    place = "at {words.place(player.at)} · {words.height(player.height)}"
-    @entry("player", player.name, "{place} · {player.loudness} dB at 1 m")
-  }
-
-  if not setup.mics.is_empty() { @heading("Microphones") }
-  for line in channels.lines(setup) {
-    @entry("mic", "{line.mic.channel} {line.mic.name}", describe(line))
-    @paragraph("", line.mic.notes, indent: name_width)
-  }
-
-  if not setup.screens.is_empty() { @heading("Screens") }
-  for index, screen in setup.screens {
-    ends = "from {words.place(screen.span().from)} to {words.place(screen.span().to)}"
-    size = "{metres(screen.width)} m wide · {metres(screen.height)} m tall"
-    @entry("screen", "S{index + 1}", "{ends} · {size} · takes off {screen.loss} dB")
-  }
-}
-
-fn describe(line: channels.Line) -> Text {
-  var facts: List<Text> = [
-    "at {words.place(line.mic.at)}",
-    words.height(line.mic.height),
-    "{line.mic.pattern.label}, aimed at {line.mic.aim}°, tilt {line.mic.tilt}°",
-  ]
-  if line.player != "" { facts.push("{line.distance} m from {line.player}") }
-  if line.mic.latency > 0 { facts.push("latency {words.latency(line.mic.latency)}") }
-  if line.waits_for != "" { facts.push("delay {line.delay_samples} samples") }
-  if line.polarity != "" { facts.push("{line.polarity} polarity") }
-  facts.join(" · ")
-}
-
-fn Page.heading(edit self, title: Str) {
-  @bottom += line_height / 2.0
-  @paragraph("heading", title)
-}
-
-// A long name gets a line to itself.
-fn Page.entry(edit self, class: Str, name: Str, facts: Str) {
-  @paragraph(class, name)
-  if display_width(name) <= 16 { @bottom -= line_height }
-  @paragraph("", facts, indent: name_width)
-}
-
-fn Page.paragraph(edit self, class: Str, content: Str, indent: F64 = 0.0) {
-  if content.is_empty() { return }
-  for row in wrap([Run { text: content }], columns_in(largest_plot.0 - indent)) {
-    @bottom += line_height
-    @text((margin + indent, @bottom), class, row.map(run => copy run.text).join(""))
-  }
 }
