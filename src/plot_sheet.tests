@@ -1,9 +1,11 @@
-import ./geometry { Bearing, Tilt }
+import extra/tui { display_width }
+import ./geometry { Bearing, Point, Tilt }
 import ./model
 import ./pattern { Pattern }
 import ./samples {
   Sketch, crowd, mic, overhead, quartet, raised_quartet, stack, trio, with_latencies,
 }
+import ./setup { Mic, Player, Room }
 
 test "things are drawn to scale" {
   // The room's 8 m take up 880 units, from 60 across and 120 down.
