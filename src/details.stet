@@ -2,10 +2,10 @@
 import extra/term_ui as ui
 import extra/tui { Style, display_width, truncate }
 import ./delays { delay_for }
-import ./floor { faint, mic_style, player_style, screen_style, wanted_style, worst_style }
 import ./geometry { Ray, metres }
 import ./leaks { Hearing, hear, spills_from }
 import ./setup { Item, Mic, Player, Screen, Setup }
+import ./styles { faint, mic_style, player_style, screen_style, wanted_style, worst_style }
 import ./turns { suggest_turn }
 import ./words
 

@@ -5,13 +5,7 @@ import ./dots { Dots, dots_per_column, dots_per_row }
 import ./geometry { Bearing, Point, nearest }
 import ./leaks { hear }
 import ./setup { Item, Mic, Room, Setup }
-
-pub const player_style = Style { color: :yellow, bold: true }
-pub const mic_style = Style { color: :cyan, bold: true }
-pub const screen_style = Style { color: :magenta, bold: true }
-pub const wanted_style = Style { color: :green }
-pub const worst_style = Style { color: :red }
-pub const faint = Style { dim: true }
+import ./styles { faint, mic_style, player_style, screen_style, wanted_style, worst_style }
 
 // Each step doubles the scale, and 0 shows the whole room.
 pub type Zoom = Int where 0 <= it <= 5

@@ -2,9 +2,9 @@
 import extra/term_ui as ui
 import extra/tui { Style }
 import ./channels
-import ./floor { faint, mic_style, worst_style }
 import ./leaks { hear, mics_by_worst_leak }
 import ./setup { Mic, Setup }
+import ./styles { faint, mic_style, worst_style }
 import ./turns { suggest_turn }
 import ./words
 

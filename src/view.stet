@@ -3,12 +3,13 @@ import extra/term_ui as ui
 import extra/tui { Style }
 import ./app { App, Page }
 import ./details
-import ./floor { faint }
+import ./floor
 import ./geometry { metres }
 import ./keys
 import ./placing { Instrument }
 import ./reports
 import ./setup { Item }
+import ./styles { faint }
 
 const bold = Style { bold: true }
 

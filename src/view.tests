@@ -4,6 +4,7 @@ import ./archive
 import ./geometry { Point }
 import ./samples { mic, overhead, player, quartet, raised_quartet, singer_and_amplifier, trio }
 import ./setup { Mic, Screen, Setup }
+import ./styles { worst_style }
 
 with Fs, Disk, FileInfo, FileControl = FakeDisk.new()
 
@@ -365,7 +366,7 @@ test "the worst leak is the one in red" {
   frame =
     desk.session.render((edit provider) => with ui.View = edit provider { show(edit desk.app) })
   red = frame.runs()
-    .flat_map(runs => runs.filter(run => run.style == floor.worst_style))
+    .flat_map(runs => runs.filter(run => run.style == worst_style))
     .map(run => copy run.text)
     .join("")
   expect red.contains("-10.7") and not red.contains("-19.2") and not red.contains("-29.0")
