@@ -36,7 +36,7 @@ test "a save that goes elsewhere at the second try still stays open to say where
   expect archive.recall(app.archive.folder).1 == app.editor.setup
 }
 
-test "it doesn't say \"Not saved\" if only a sheet didn't fit, since the old setup is gone" {
+test "a save doesn't say \"Not saved\" if only a sheet didn't fit, since the old setup is gone" {
   var app = with_a_change()
   Fs.max_file_size = 3000
   app.run(:save_and_quit)

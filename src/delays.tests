@@ -19,7 +19,7 @@ test "microphones that tie for farthest both have no delay" {
   expect delays(band) == [(0, 7), (0, 5)]
 }
 
-test "the longest delay in the largest, coldest room" {
+test "a delay can span the floor of the largest, coldest room" {
   band = Setup {
     room: setup.Room { width: 50_000, depth: 50_000, temperature: -50 },
     sample_rate: 768_000,
@@ -44,7 +44,7 @@ test "with no latencies, delays agree with a plain model" (sketch: Sketch) {
   }
 }
 
-test "the longest delay of all goes from the floor to the far corner of the ceiling" {
+test "a delay can span the largest, coldest room, from the floor to the far top corner" {
   band = Setup {
     room: setup.Room { width: 50_000, depth: 50_000, ceiling: 50_000, temperature: -50 },
     sample_rate: 768_000,

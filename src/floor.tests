@@ -49,7 +49,7 @@ test "microphones straight above a player leave their numbers and its name, even
   expect text.contains("Drums") and numbers_in(text) == band.mics.map(one => one.channel)
 }
 
-test "so does an overhead, with a close microphone beside it" {
+test "an overhead and a close microphone both leave their numbers and the player's name" {
   var band = overhead()
   (band.mics[1].at, band.mics[1].aim) = (band.players[0].at, 70)
   text = plot(band, each(band.items()), 0, (49, 22)).text()

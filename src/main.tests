@@ -5,6 +5,7 @@ import server/scenarios {
   HostProcess, becomes_true, main_host, read_file, run_command, set_disk_fault, start_command,
   write_file,
 }
+import ./keystrokes { latency }
 import ./samples { singer_and_amplifier, trio }
 import ./setup { Setup }
 
@@ -95,7 +96,7 @@ test "two engineers on one folder both keep their work" with scenarios {
   })
 }
 
-test "after a failed save, it stays open to try again" with scenarios {
+test "after a failed save, the program stays open to try again" with scenarios {
   scenarios.run(main, autostart: false, () => {
     store_trio()
     run = start()
@@ -133,7 +134,7 @@ test "a file that isn't a setup is refused, and left alone" with scenarios {
   })
 }
 
-test "it says so if there's no terminal" with scenarios {
+test "with no terminal, the program says that it can't use one" with scenarios {
   scenarios.run(main, autostart: false, () => {
     result = run_command("band")
     expect result.exit_code == 1 and result.stderr.contains("can't use the terminal")
@@ -201,8 +202,11 @@ fn edit_by_hand(name: Str) -> Text {
   edited
 }
 
+// Returns every file on the disk, with all its bytes.
+fn disk_contents() -> Map<Text, List<u8>> { main_host().edit_disk((edit disk) => copy disk.files) }
+
 fn files() -> List<Text> {
-  paths = main_host().edit_disk((edit disk) => disk.files.keys())
+  paths = disk_contents().keys()
   paths.filter_map(path => path.strip_prefix("band/").map(name => Text(name))).sorted()
 }
 
@@ -368,19 +372,21 @@ test "whatever is in the folder, opening counts its copies and names the highest
   scenarios.run(main, autostart: false, () => {
     if has_setup { store_trio() }
     copies = store_entries(entries)
-    before = main_host().edit_disk((edit disk) => copy disk.files)
+    before = disk_contents()
     shown = screen(start())
     expect_told_of(copies, shown)
     expect shown.contains("don't match") == has_setup and shown.contains("Drums") == has_setup
-    expect main_host().edit_disk((edit disk) => disk.files == before)
+    expect disk_contents() == before
   })
 }
 
 // Why a setup can't be recalled.
 type Flaw = not_json | not_text | unknown_field | lost_figure | makes_no_sense | folder | denied
 
-test "so does refusing its setup, whatever the reason" (entries: Entries, flaw: Flaw)
-    with scenarios {
+test "whatever a setup is refused for, its folder's copies are counted and named" (
+  entries: Entries,
+  flaw: Flaw,
+) with scenarios {
   scenarios.run(main, autostart: false, () => {
     (path, good) = ("band/setup.json", setup_file.encode(trio()))
     match flaw {
@@ -397,11 +403,11 @@ test "so does refusing its setup, whatever the reason" (entries: Entries, flaw: 
     }
 
     copies = store_entries(entries)
-    before = main_host().edit_disk((edit disk) => copy disk.files)
+    before = disk_contents()
     result = run_command("band")
     expect result.exit_code == 1 and result.stderr.contains("can't recall setup.json")
     expect_told_of(copies, result.stderr)
-    expect main_host().edit_disk((edit disk) => disk.files == before)
+    expect disk_contents() == before
   })
 }
 
@@ -426,7 +432,7 @@ test "copies and sheets that don't match are both pointed out" with scenarios {
     scenarios.remove_file("band/copy-11/gone")
     write_file("band/copy-12", "a plain file")
     _ = edit_by_hand("channels.csv")
-    expect screen(start()).lines().last_items(2).map(line => Text(line.trim())) == [
+    expect last_lines(start(), 2) == [
       "Work was saved in 2 copies. The highest is the subfolder copy-10.",
       "The saved sheets don't match this setup. Saving (s) will keep the old ones.",
     ]
@@ -491,7 +497,7 @@ test "a folder from before heights has the same figures, and its sheets are kept
     write_file("band/channels.csv", channels_before_heights)
     write_file("band/floor-plot.svg", plot_before_heights)
     write_file("band/copy-1/setup.json", setup_before_heights)
-    before = main_host().edit_disk((edit disk) => copy disk.files)
+    before = disk_contents()
     of_copy: Text = "Work was saved in a copy. Open the subfolder copy-1 to see it."
 
     first = start()
@@ -504,7 +510,7 @@ test "a folder from before heights has the same figures, and its sheets are kept
     press(first, "\x1b[Z", "■ Drums           -17.1")
     press(first, "\x1b[Z\x1b[Z", "Delay 42 samples")
     quit(first)
-    expect main_host().edit_disk((edit disk) => disk.files == before)
+    expect disk_contents() == before
 
     second = start()
     press(second, "s", "Saved in band")
@@ -515,6 +521,24 @@ test "a folder from before heights has the same figures, and its sheets are kept
     third = start()
     expect last_lines(third, 1) == [of_copy] and not screen(third).contains("assumed")
   })
+}
+
+// Takes each line that has one of these names out of the saved setup, one at a time. The program
+// has to refuse the file and leave it alone. Returns what it said each time.
+fn refusals_without_each(names: [Str]) -> List<Text> {
+  whole = read_file("band/setup.json") else panic("it's saved")
+  lines = whole.lines()
+  var refusals = List<Text>()
+  for at, line in lines {
+    if not names.any(name => line.contains(name)) { continue }
+    damaged = (lines[..at] + lines[at + 1..]).join("\n")
+    write_file("band/setup.json", damaged)
+    result = run_command("band")
+    expect result.exit_code == 1 and read_file("band/setup.json") == damaged
+    refusals.push(result.stderr)
+  }
+
+  refusals
 }
 
 test "heights and tilts are saved and recalled, and none can go missing" with scenarios {
@@ -540,25 +564,10 @@ test "heights and tilts are saved and recalled, and none can go missing" with sc
     expect read_file("band/channels.csv") is some(list)
       and list.contains(",4.00,3.30,1.60,{saved_in("band").mics[0].aim},{tilt},")
 
-    whole = read_file("band/setup.json") else panic("it's saved")
-    lines = whole.lines()
-    figures = List.filled_by(lines.size, at => at).filter(at => {
-      ["ceiling", "height", "tilt"].any(name => lines[at].contains(name))
-    })
-
-    expect figures.size == 6
-    for at in figures {
-      damaged = (lines[..at] + lines[at + 1..]).join("\n")
-      write_file("band/setup.json", damaged)
-      result = run_command("band")
-      expect result.exit_code == 1 and result.stderr.contains("can't recall setup.json")
-      expect read_file("band/setup.json") == damaged
-    }
+    refusals = refusals_without_each(["ceiling", "height", "tilt"])
+    expect refusals.size == 6 and refusals.all(said => said.contains("can't recall setup.json"))
   })
 }
-
-// The keys that type this latency for the selected microphone.
-fn latency(samples: Int) -> Text { "\r{"\t".repeat(8)}\x15{samples}\r" }
 
 fn latencies_in(folder: Str) -> List<Int> { saved_in(folder).mics.map(mic => Int(mic.latency)) }
 
@@ -572,7 +581,7 @@ fn column(heading: Str) -> List<Text> {
 test "a latency is saved and recalled, and none can go missing" with scenarios {
   scenarios.run(main, autostart: false, () => {
     first = start()
-    press(first, "pdmmpvm\x1b[Z\x1b[Z" + latency(30) + "s", "Saved in band")
+    press(first, "pdmmpvm\x1b[Z\x1b[Z" + latency("30") + "s", "Saved in band")
     quit(first)
 
     second = start()
@@ -586,23 +595,14 @@ test "a latency is saved and recalled, and none can go missing" with scenarios {
     expect column("Latency (samples)") == ["30", "0", "0"]
     expect column("Delay (samples)") == ["12", "0", "0"] and column("Delay (ms)")[0] == "0.25"
 
-    whole = read_file("band/setup.json") else panic("it's saved")
-    lines = whole.lines()
-    figures = List.filled_by(lines.size, at => at).filter(at => lines[at].contains("latency"))
-    expect figures.size == 3
-    for at in figures {
-      damaged = (lines[..at] + lines[at + 1..]).join("\n")
-      write_file("band/setup.json", damaged)
-      result = run_command("band")
-      expect result.exit_code == 1 and result.stderr.contains("latency")
-      expect read_file("band/setup.json") == damaged
-    }
+    refusals = refusals_without_each(["latency"])
+    expect refusals.size == 3 and refusals.all(said => said.contains("latency"))
   })
 }
 
 test "a room microphone's latency is saved, with no delay" with scenarios {
   scenarios.run(main, autostart: false, () => {
-    press(start(), "m" + latency(9999) + "s", "Saved in band")
+    press(start(), "m" + latency("9999") + "s", "Saved in band")
     expect column("Latency (samples)") == ["9999"] and column("Delay (samples)") == [""]
   })
 }
@@ -632,7 +632,7 @@ test "a setup from before latencies opens with each at 0, and isn't changed" wit
     (text, is_assumed) = each((setup_before_latencies, false), (setup_before_heights, true))
     write_file("band/setup.json", text)
     write_file("band/channels.csv", channels_before_latencies)
-    before = main_host().edit_disk((edit disk) => copy disk.files)
+    before = disk_contents()
     expect latencies_in("band") == [0, 0, 0]
 
     run = start()
@@ -640,7 +640,7 @@ test "a setup from before latencies opens with each at 0, and isn't changed" wit
     expect not screen(run).contains("unsaved") and not screen(run).contains("atenc")
     press(run, "\t\t", "Delay 42 samples for ch 2")
     quit(run)
-    expect main_host().edit_disk((edit disk) => disk.files == before)
+    expect disk_contents() == before
 
     // The old list has no column for latencies, so it's kept like any older version's.
     press(start(), "s", "Saved in band")
@@ -682,12 +682,12 @@ test "a damaged setup's refusal names the copy that has my work" with scenarios 
     }
 
     write_file("band/setup.json", "\{")
-    before = main_host().edit_disk((edit disk) => copy disk.files)
+    before = disk_contents()
     result = run_command("band")
     (refusal, rest) = result.stderr.cut('\n')
     expect result.exit_code == 1 and refusal.starts_with("micplot: can't recall setup.json: ")
     expect rest == said
-    expect main_host().edit_disk((edit disk) => disk.files == before)
+    expect disk_contents() == before
     if copies > 0 {
       press(start_command("band/copy-1", has_terminal: true), "3", "Drums 2")
     }

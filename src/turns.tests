@@ -144,13 +144,13 @@ test "the search finds just what trying every turn in full does" (sketch: Sketch
   expect suggest_turn(band, mic) == advice_in_full(band, mic)
 }
 
-test "so it does for each pattern, in a band that's level or on stands" {
+test "the search agrees with trying every turn, for each pattern, level or on stands" {
   band = each(trio(), raised_quartet())
   mic = Mic { ..band.mics[each(0..4)], pattern: each(Pattern.all) }
   expect suggest_turn(band, mic) == advice_in_full(band, mic)
 }
 
-test "both are changed when one alone gains much less" {
+test "a turn changes both direction and tilt when one alone gains much less" {
   band = singer_and_amplifier()
   (some(one), some(both)) = tried_in_full(band, band.mics[0]) else panic("either would help")
   expect words.level(one.after.over_worst) == "20.3"

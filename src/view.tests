@@ -2,6 +2,7 @@ import io
 import system { FakeDisk }
 import ./archive
 import ./geometry { Point }
+import ./keystrokes { latency, typing }
 import ./samples { mic, overhead, player, quartet, raised_quartet, singer_and_amplifier, trio }
 import ./setup { Mic, Screen, Setup }
 import ./styles { worst_style }
@@ -486,11 +487,6 @@ test "the braces tilt a microphone as far as f says, and can be undone" {
   expect desk.app.editor.setup == trio()
 }
 
-// Returns the keys that open a form, type over the field that's this far down, and accept it.
-fn typing(opener: Str, field: Size, text: Str) -> Text {
-  "{opener}{"\t".repeat(field)}\x15{text}\r"
-}
-
 test "the floor and the ceiling refuse a change, and a tilt stops at straight up or down" {
   var desk = Desk.new(Setup {})
   outside = "Channel 1 can't be outside the room."
@@ -637,7 +633,7 @@ test "a long name leaves the channel and the height of a leak that passes over a
     == ["Family Man Bar… in 1 … 1.00 m", "Family Man Bar… in 2 … 1.00 m"]
 }
 
-test "it leaves the channel of a leak that's caught, and the warning of a player's own" {
+test "a long name leaves a caught leak's channel, and the warning of a player's own path" {
   name = "Carlton Barrett drum kit"
   expect paths_with_drums_called(name, "pvmmg")
     == ["Carlton Barrett drum … in 1 …", "Carlton Barrett drum … in 2 …"]
@@ -716,9 +712,6 @@ test "advice to turn and tilt gives both changes, and they're taken and undone a
   _ = desk.press("u")
   expect desk.app.editor.setup == singer_and_amplifier()
 }
-
-// Returns the keys that give the selected microphone this latency.
-fn latency(text: Str) -> Text { typing("\r", 8, text) }
 
 fn Desk.latencies(self) -> List<Int> { @app.editor.setup.mics.map(one => Int(one.latency)) }
 
