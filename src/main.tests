@@ -1,39 +1,12 @@
-// These tests run the real main on a simulated machine.
-import csv
-import extra/tui
-import server/scenarios {
-  HostProcess, becomes_true, main_host, read_file, run_command, set_disk_fault, start_command,
-  write_file,
-}
+// These tests run the real main on a simulated machine. So do those in whole_program/, by subject.
+import server/scenarios { main_host, read_file, run_command, start_command, write_file }
 import ./keystrokes { latency }
 import ./samples { singer_and_amplifier, trio }
-import ./setup { Setup }
-
-fn screen(run: HostProcess) -> Text {
-  var pane = tui.Pane.new(80, 24, 0)
-  _ = pane.push(run.terminal_output().bytes)
-  pane.frame(0).text()
+import ./setup_file
+import ./whole_program/machine {
+  column, disk_contents, edit_by_hand, files, has_left_full_screen, last_lines, make_band, press,
+  quit, saved_in, screen, start, store_trio,
 }
-
-// Types the keys, and waits for the screen to show the text.
-fn press(run: HostProcess, keys: Str, expected: Str) {
-  run.type_text(keys)
-  expect becomes_true(10s, () => screen(run).contains(expected))
-}
-
-fn has_left_full_screen(run: HostProcess) -> Bool { run.terminal_output().contains("\x1b[?1049l") }
-
-fn start() -> HostProcess {
-  run = start_command("band", has_terminal: true)
-  press(run, "", "1 Floor")
-  run
-}
-
-fn saved_in(folder: Str) -> Setup {
-  setup_file.decode(read_file("{folder}/setup.json") else panic("{folder} has no setup"))
-}
-
-fn store_trio() { write_file("band/setup.json", setup_file.encode(trio())) }
 
 test "a setup is made, saved and recalled" with scenarios {
   scenarios.run(main, autostart: false, () => {
@@ -55,76 +28,6 @@ test "Alt and a letter act as that letter" with scenarios {
   })
 }
 
-test "quitting with changes asks whether to save them" with scenarios {
-  scenarios.run(main, autostart: false, () => {
-    store_trio()
-    run = start()
-    press(run, "+q", "Save before quitting?")
-    (key, loudness) = each(("s", 111), ("d", 110))
-    run.type_text(key)
-    expect run.wait_for_exit(1s) == 0
-    expect saved_in("band").players[0].loudness == loudness
-  })
-}
-
-test "Ctrl-C or a signal keeps the changes beside the saved setup" with scenarios {
-  scenarios.run(main, autostart: false, () => {
-    store_trio()
-    run = start()
-    press(run, "+", "111 dB")
-    code = each(130, 143, 129)
-    match code {
-      130 => run.type_text("\x03")
-      143 => run.signal(:term)
-      else => run.signal(:hup)
-    }
-
-    expect run.wait_for_exit(10s) == code and has_left_full_screen(run)
-    expect saved_in("band") == trio() and saved_in("band/copy-1").players[0].loudness == 111
-  })
-}
-
-test "two engineers on one folder both keep their work" with scenarios {
-  scenarios.run(main, autostart: false, () => {
-    store_trio()
-    (first, second) = (start(), start())
-    press(first, "+s", "Saved in band")
-    press(second, "-qs", "band/copy-1")
-    expect second.exit_code() is none
-    expect saved_in("band").players[0].loudness == 111
-    expect saved_in("band/copy-1").players[0].loudness == 109
-  })
-}
-
-test "after a failed save, the program stays open to try again" with scenarios {
-  scenarios.run(main, autostart: false, () => {
-    store_trio()
-    run = start()
-    set_disk_fault(:full)
-    press(run, "+qs", "Not saved")
-    set_disk_fault(:ok)
-    press(run, "s", "Saved in band")
-    expect saved_in("band").players[0].loudness == 111
-  })
-}
-
-test "a kill, a power cut or a bad disk leaves the old setup or the new one" with scenarios {
-  scenarios.run(main, autostart: false, () => {
-    store_trio()
-    run = start()
-    press(run, "+", "111 dB")
-    simulate(() => {
-      run.type_text("s")
-      scenarios.wait(10s)
-    })
-
-    var changed = trio()
-    changed.players[0].loudness = 111
-    expect saved_in("band") == changed
-      or (saved_in("band") == trio() and not screen(run).contains("Saved in"))
-  })
-}
-
 test "a file that isn't a setup is refused, and left alone" with scenarios {
   scenarios.run(main, autostart: false, () => {
     write_file("band/setup.json", "shopping list")
@@ -138,154 +41,6 @@ test "with no terminal, the program says that it can't use one" with scenarios {
   scenarios.run(main, autostart: false, () => {
     result = run_command("band")
     expect result.exit_code == 1 and result.stderr.contains("can't use the terminal")
-  })
-}
-
-test "a channel list that's out of date is pointed out, and a save mends it" with scenarios {
-  scenarios.run(main, autostart: false, () => {
-    store_trio()
-    write_file("band/channels.csv", "from an earlier save")
-    run = start()
-    press(run, "", "don't match this setup")
-    press(run, "s", "Saved in band")
-    expect read_file("band/channels.csv") is some(list) and list.contains(",168,3.50,2,")
-    expect not screen(start()).contains("don't match")
-  })
-}
-
-test "changes that can't be rescued are printed" with scenarios {
-  scenarios.run(main, autostart: false, () => {
-    store_trio()
-    run = start()
-    press(run, "+", "111 dB")
-    set_disk_fault(:full)
-    run.type_text("\x03")
-    expect run.wait_for_exit(10s) == 130 and run.terminal_output().contains(`"loudness": 111`)
-  })
-}
-
-test "an interruption with nothing to save writes nothing" with scenarios {
-  scenarios.run(main, autostart: false, () => {
-    store_trio()
-    run = start()
-    run.type_text("\x03")
-    expect run.wait_for_exit(10s) == 130 and read_file("band/copy-1/setup.json") is none
-  })
-}
-
-test "a sheet that can't be read is pointed out, and the setup still opens" with scenarios {
-  scenarios.run(main, autostart: false, () => {
-    store_trio()
-    write_file("band/channels.csv/in-the-way", "")
-    run = start()
-    press(run, "", "Can't read the saved sheets")
-    press(run, "3", "Mic 1")
-  })
-}
-
-// Makes and saves drums with two microphones and a singer with one, and leaves the program open.
-fn make_band() -> HostProcess {
-  run = start()
-  press(run, "pdmmpvms", "Saved in band")
-  run
-}
-
-fn quit(run: HostProcess) {
-  run.type_text("q")
-  expect run.wait_for_exit(1s) == 0
-}
-
-// Adds a line to a file in the folder, and returns all that it then holds.
-fn edit_by_hand(name: Str) -> Text {
-  edited = (read_file("band/{name}") else panic("there's no {name}")) + "Gains: 32, 28, 40\n"
-  write_file("band/{name}", edited)
-  edited
-}
-
-// Returns every file on the disk, with all its bytes.
-fn disk_contents() -> Map<Text, List<u8>> { main_host().edit_disk((edit disk) => copy disk.files) }
-
-fn files() -> List<Text> {
-  paths = disk_contents().keys()
-  paths.filter_map(path => path.strip_prefix("band/").map(name => Text(name))).sorted()
-}
-
-test "a sheet that's edited while the program is open is kept, once" with scenarios {
-  scenarios.run(main, autostart: false, () => {
-    run = make_band()
-    edited = edit_by_hand("channels.csv")
-    press(run, "t", "unsaved")
-    press(run, "s", "channels-kept-1.csv")
-    expect read_file("band/channels-kept-1.csv") == edited
-      and edited.contains(",1.00,0,0,0.30,0,0,")
-    expect read_file("band/channels.csv") is some(list)
-      and list.contains(",1.00,328,0,0.30,0,0,")
-      and not list.contains("Gains")
-
-    four: List<Text> = ["channels-kept-1.csv", "channels.csv", "floor-plot.svg", "setup.json"]
-    expect files() == four
-    for key in ["g", "u"] {
-      press(run, key, "unsaved")
-      press(run, "s", "Saved in band")
-      expect files() == four and not screen(run).contains("kept")
-    }
-  })
-}
-
-test "a kill, a power cut or a bad disk leaves an edit whole" with scenarios {
-  scenarios.run(main, autostart: false, () => {
-    run = make_band()
-    edited = edit_by_hand("channels.csv")
-    press(run, "t", "unsaved")
-    simulate(() => {
-      run.type_text("s")
-      scenarios.wait(10s)
-    })
-
-    expect read_file("band/channels.csv") == edited
-      or read_file("band/channels-kept-1.csv") == edited
-  })
-}
-
-test "a missing sheet is just written" with scenarios {
-  scenarios.run(main, autostart: false, () => {
-    quit(make_band())
-    scenarios.remove_file("band/floor-plot.svg")
-    press(start(), "s", "Saved in band")
-    expect files() == ["channels.csv", "floor-plot.svg", "setup.json"]
-  })
-}
-
-test "sheets that were edited before opening are kept under the lowest free names" with scenarios {
-  scenarios.run(main, autostart: false, () => {
-    quit(make_band())
-    (list, plot) = (edit_by_hand("channels.csv"), edit_by_hand("floor-plot.svg"))
-    write_file("band/channels-kept-1.csv", "one")
-    write_file("band/channels-kept-3.csv", "three")
-    run = start()
-    expect screen(run).contains("don't match this setup. Saving (s) will keep the old ones.")
-
-    press(run, "s", "Saved in band")
-    for (name, text) in [("channels-kept-2.csv", list), ("floor-plot-kept-1.svg", plot)] {
-      expect screen(run).contains(name) and read_file("band/{name}") == text
-    }
-
-    expect read_file("band/channels-kept-1.csv") == "one"
-    expect read_file("band/channels-kept-3.csv") == "three"
-    quit(run)
-    expect not screen(start()).contains("don't match")
-  })
-}
-
-test "after saving and quitting, the kept sheet's name is left on the terminal" with scenarios {
-  scenarios.run(main, autostart: false, () => {
-    run = make_band()
-    edited = edit_by_hand("channels.csv")
-    press(run, "tq", "Save before quitting?")
-    run.type_text(each("s", "ss"))
-    expect run.wait_for_exit(1s) == 0 and has_left_full_screen(run)
-    expect read_file("band/channels-kept-1.csv") == edited
-    expect screen(run).contains("micplot: the old sheet is kept as channels-kept-1.csv")
   })
 }
 
@@ -487,10 +242,6 @@ const channels_before_heights: Text = "\u{feff}Channel,Microphone,Player,Pattern
 // One line stands for the whole plot.
 const plot_before_heights: Text = "The room is 8.00 × 6.00 m. Delays are for 48000 Hz and 24 °C."
 
-fn last_lines(run: HostProcess, count: Size) -> List<Text> {
-  screen(run).lines().last_items(count).map(line => Text(line.trim()))
-}
-
 test "a folder from before heights has the same figures, and its sheets are kept" with scenarios {
   scenarios.run(main, autostart: false, () => {
     write_file("band/setup.json", setup_before_heights)
@@ -570,13 +321,6 @@ test "heights and tilts are saved and recalled, and none can go missing" with sc
 }
 
 fn latencies_in(folder: Str) -> List<Int> { saved_in(folder).mics.map(mic => Int(mic.latency)) }
-
-// Returns the saved channel list's cells under this heading.
-fn column(heading: Str) -> List<Text> {
-  rows = csv.rows(read_file("band/channels.csv") else panic("there's no list"), ',')
-  at = rows[0].find(heading) else panic("there's no {heading}")
-  rows[1..].map(row => copy row[at])
-}
 
 test "a latency is saved and recalled, and none can go missing" with scenarios {
   scenarios.run(main, autostart: false, () => {
