@@ -1,121 +1,20 @@
+// The heading, the status line and the dialogs. The rest of the interface is tested in interface/.
 import io
 import system { FakeDisk }
 import ./archive
 import ./geometry { Point }
 import ./keystrokes { latency, typing }
 import ./samples { mic, overhead, player, quartet, raised_quartet, singer_and_amplifier, trio }
-import ./setup { Mic, Screen, Setup }
-import ./styles { worst_style }
+import ./setup { Mic, Player, Room, Screen, Setup }
+import ./interface/desk { Desk, panel_of, rows_of, shows }
 
 with Fs, Disk, FileInfo, FileControl = FakeDisk.new()
-
-// The interface with no terminal.
-type Desk { app: App, session: ui.Session = ui.Session.new((80, 24)) }
-
-fn Desk.new(take band: Setup) -> Desk { Desk { app: App.new(archive.recall("band").0, band) } }
-
-// Types these keys, and returns the text on the screen.
-fn Desk.press(edit self, typed: Str) -> Text {
-  @session.send_keys(typed)
-  @session.render((edit provider) => with ui.View = edit provider { show(edit @app) }).text()
-}
 
 test "an empty room says how to begin" {
   var desk = Desk.new(Setup {})
   screen = desk.press("")
   expect screen.contains("8.00 × 6.00 m") and screen.contains("p add a player")
   expect desk.press("m").contains("↑1")
-}
-
-test "a player, its microphone and a screen are placed by single keys" {
-  var desk = Desk.new(Setup {})
-  expect desk.press("p").contains("Melodica")
-  _ = desk.press("m++\x1b[Dk" + "m]]cfl" + "gf[-")
-  band = desk.app.editor.setup
-  expect band.players
-    == [setup.Player { name: "Melodica", at: Point { x: 390, y: 290 }, loudness: 86 }]
-  expect band.mics[0].at == Point { x: 391, y: 320 } and band.mics[0].aim == 10
-  expect band.mics[0].pattern == :supercardioid and band.mics[0].wanted == "Melodica"
-  expect band.screens[0].facing == 345 and band.screens[0].loss == 9
-}
-
-test "Tab and Shift-Tab select, and a removal can be undone" {
-  var desk = Desk.new(trio())
-  expect not desk.press("\t\t\x1b[Zx").contains("●Bass")
-  expect desk.press("u").contains("●Bass")
-  expect not desk.press("U").contains("●Bass")
-}
-
-test "w and a put a microphone on another player, and aim it there" {
-  var desk = Desk.new(trio()), expected = trio()
-  _ = desk.press("\t\t\tjwa")
-  expected.mics[0] = setup.Mic {
-    ..expected.mics[0],
-    at: Point { x: 200, y: 340 },
-    wanted: "Bass",
-    aim: 59,
-  }
-
-  expect desk.app.editor.setup == expected
-}
-
-test "z zooms in, and Z out again" {
-  var desk = Desk.new(trio())
-  expect not desk.press("zz").contains("●Voice")
-  expect desk.press("ZZ").contains("●Voice")
-}
-
-test "zooming stops at five steps, and five steps out bring the screen back" {
-  var desk = Desk.new(Setup {})
-  (whole, closest) = (desk.press("pdmpv"), desk.press("zzzzz"))
-  expect desk.app.zoom == 5 and closest != whole and desk.press("zz") == closest
-  expect desk.press("ZZZZZ") == whole
-}
-
-test "Delete removes a microphone and selects its player, and u brings it back" {
-  var desk = Desk.new(Setup {})
-  expect shows(desk.press("pd="), "106 dB at 1 m")
-  removed = desk.press("m\x1b[3~")
-  expect desk.app.editor.setup.mics.is_empty() and desk.app.editor.selected == some(:player(0))
-  expect removed.lines().last()?.trim() == "Removed. Press u to bring it back."
-
-  expect rows_of(desk.press("u"), first_column: 50)[0] == "1 Drums"
-  expect shows(desk.press(""), "Drums 116.5")
-}
-
-test "removing a screen renumbers the one after it, and changes nothing else about it" {
-  var desk = Desk.new(Setup {})
-  rows = rows_of(desk.press("gg+++\tx"), first_column: 50)
-  expect desk.app.editor.setup.screens.size == 1
-  expect [rows[0], rows[2], rows[4]] == ["Screen 1", "at 2.00, 1.50 m", "Takes 13 dB off"]
-}
-
-test "two close microphones each have their own number, whatever is selected" {
-  var desk = Desk.new(Setup {})
-  screen = desk.press("pdmkkkhhhhhhmkkkkkkh" + each("", "\t", "\t\t"))
-  expect desk.app.editor.setup.mics.map(one => one.at)
-    == [Point { x: 340, y: 300 }, Point { x: 390, y: 300 }]
-
-  var arrows = List<(Int, Int)>(), digits = List<(Char, Int, Int)>()
-  for row, line in screen.lines()[1..23] {
-    for column, char in line.char_list().first_items(49) {
-      if char == '↑' { arrows.push((column, row)) }
-      if char.is_digit() { digits.push((char, column, row)) }
-    }
-  }
-
-  expect digits.sorted().map(digit => digit.0) == ['1', '2'] and screen.contains("●Drums")
-  expect (digits[0].1 - digits[1].1).abs() > 1 or digits[0].2 != digits[1].2
-  for index, (_, column, row) in digits.sorted() {
-    (x, y) = arrows.sorted()[index]
-    expect (x - column).abs() + (y - row).abs() == 1
-  }
-}
-
-test "a form says which wall each measurement is from" {
-  var desk = Desk.new(trio())
-  screen = desk.press("\r")
-  expect shows(screen, "From left wall m 2.00") and shows(screen, "From top wall m 3.00")
 }
 
 test "a refusal is shown until the next key" {
@@ -130,11 +29,6 @@ test "keys don't reach the floor while a dialog is open" {
   expect desk.press("?xl").contains("take the suggested turn")
   expect not desk.press("\x1b").contains("take the suggested turn")
   expect desk.app.editor.setup == trio()
-}
-
-// Returns whether some row of the screen has these words, however they're spaced.
-fn shows(screen: Str, phrase: Str) -> Bool {
-  screen.lines().any(line => line.words().list().join(" ").contains(phrase))
 }
 
 test "a microphone's panel ranks its leaks, and t takes the turn that it suggests" {
@@ -161,69 +55,14 @@ test "a screen's panel lists the paths that cross it" {
   expect shows(desk.press("fflll"), "no path crosses it")
 }
 
-test "the leak page starts with the worst microphone" {
-  var desk = Desk.new(trio())
-  lines = desk.press("2").lines().map(line => line.words().list().join(" "))
-  expect lines[2].starts_with("3 Mic 3, on Voice")
-  expect lines[3].starts_with("Drums -7.0 11.65 10.78")
-  expect lines[4].starts_with("Bass -40.0 -10 5.83")
-  expect lines[5].starts_with("Turn 45° anticlockwise, to 135°: worst leak -7.0 → -16.3 dB")
-}
-
-test "the channel page lists the delays" {
-  var desk = Desk.new(trio())
-  screen = desk.press("3")
-  expect shows(screen, "1 Mic 1 Drums cardioid 0.30 168 3.50 2")
-  expect shows(screen, "Delays are for 48000 Hz and 20 °C.")
-}
-
-// Returns the rows between the heading and the status line, from this column on. Blank rows are
-// left out, and words have one space between them.
-fn rows_of(screen: Str, first_column: Size = 0) -> List<Text> {
-  lines = screen.lines()
-  lines[1..lines.size - 1]
-    .map(line => {
-      var kept = "", column = 0
-      for char in line.chars {
-        if column >= first_column { kept.push_char(char) }
-        column += tui.display_width("{char}")
-      }
-
-      kept.words().list().join(" ")
-    })
-    .filter(row => row != "")
-}
-
-test "the channel page has all that's to be set on the desk" {
-  var desk = Desk.new(quartet())
-  expect rows_of(desk.press("3")) == [
-    "Ch Microphone Player Pattern Dist m Samples ms To ch Phase",
-    "2 Kit near Drums figure-8 0.45 115 2.61 12 invert",
-    "5 Bell Horn hypercardioid 0.50 0 0.00",
-    "7 Vocal Voice cardioid 0.25 0 0.00",
-    "9 Room omni",
-    "12 Kit far Drums supercardioid 1.36 0 0.00",
-    "Delays are for 44100 Hz and 31 °C.",
-  ]
-}
-
-test "the channel page doesn't cut a long channel number short" {
-  var band = trio()
-  band.mics[1].channel = each(1001, 100_001)
-  var desk = Desk.new(band)
-  rows = rows_of(desk.press("3"))
-  expect rows[1] == "1 Mic 1 Drums cardioid 0.30 168 3.50 {band.mics[1].channel}"
-  expect rows[4] == "{band.mics[1].channel} Mic 2 Drums cardioid 1.50 0 0.00"
-}
-
 // Returns the panel for the quartet's thing that's this many places from its first.
-fn panel(places: Size) -> List<Text> {
+fn quartet_panel(places: Size) -> List<Text> {
   var desk = Desk.new(quartet())
-  rows_of(desk.press("\t".repeat(places)), first_column: 50)
+  panel_of(desk.press("\t".repeat(places)))
 }
 
 test "a microphone's panel gives its delay, and the channel that it waits for" {
-  expect panel(4) == [
+  expect quartet_panel(4) == [
     "2 Kit near",
     "figure-8, aimed at 150°",
     "at 1.70, 2.40 m",
@@ -243,7 +82,7 @@ test "a microphone's panel gives its delay, and the channel that it waits for" {
 }
 
 test "a microphone's panel tells the worst leak from all of them" {
-  expect panel(6) == [
+  expect quartet_panel(6) == [
     "7 Vocal",
     "cardioid, aimed at 200°",
     "at 4.50, 3.85 m",
@@ -261,7 +100,7 @@ test "a microphone's panel tells the worst leak from all of them" {
 }
 
 test "a room microphone's panel has everyone's level, and no delay or turn" {
-  expect panel(7) == [
+  expect quartet_panel(7) == [
     "9 Room",
     "omni, aimed at 45°",
     "at 0.80, 6.40 m",
@@ -275,7 +114,7 @@ test "a room microphone's panel has everyone's level, and no delay or turn" {
 }
 
 test "a player's panel has its microphones by channel, and its worst leak first" {
-  expect panel(0) == [
+  expect quartet_panel(0) == [
     "Drums",
     "105 dB at 1 m",
     "at 1.50, 2.00 m",
@@ -290,7 +129,7 @@ test "a player's panel has its microphones by channel, and its worst leak first"
 }
 
 test "a screen's panel has each path that it reduces, and warns of a player's own" {
-  expect panel(9) == [
+  expect quartet_panel(9) == [
     "Screen 1",
     "1.50 m wide, facing 125°",
     "at 3.00, 3.10 m",
@@ -302,7 +141,7 @@ test "a screen's panel has each path that it reduces, and warns of a player's ow
     "Voice in 2 Kit near",
     "Voice in 12 Kit far",
   ]
-  expect panel(10)[4..] == ["Takes 3 dB off", "Drums in its own ch 12!"]
+  expect quartet_panel(10)[4..] == ["Takes 3 dB off", "Drums in its own ch 12!"]
 }
 
 test "a screen's panel agrees with the leaks about a path that touches its end" {
@@ -322,103 +161,8 @@ test "a screen on a microphone's own line doesn't screen it, but one a centimetr
   )
   var desk = Desk.new(Setup {})
   placed = desk.press("pdmg" + typing("\r", 3, "4.00") + typing("\r", 4, y))
-  expect rows_of(placed, first_column: 50)[5..] == [row]
+  expect panel_of(placed)[5..] == [row]
   expect shows(desk.press("\x1b[Z"), heard)
-}
-
-test "the leak page has every leak into every microphone" {
-  var desk = Desk.new(quartet())
-  desk.session.resize((80, 40))
-  expect rows_of(desk.press("2")) == [
-    "Leak dB vs wanted Screens dB Arrives ms After own mic",
-    "7 Vocal, on Voice",
-    "Horn -10.7 9.20 7.77",
-    "Drums -19.2 -12 10.08 8.80",
-    "Bass -29.0 9.81",
-    "Turn 28° clockwise, to 228°: worst leak -10.7 → -15.8 dB",
-    "5 Bell, on Horn",
-    "Bass -23.9 10.59",
-    "Drums -33.0 -12 17.95 16.68",
-    "Voice -37.9 8.19 7.48",
-    "Turn 16° anticlockwise, to 127°,",
-    "and tilt down 42°, to -42°: worst leak -23.9 → -34.2 dB",
-    "12 Kit far, on Drums",
-    "Horn -30.4 18.21 16.78",
-    "Bass -30.6 12.62",
-    "Voice -47.2 -12 9.37 8.65",
-    "Turn 17° clockwise, to 251°,",
-    "and tilt down 42°, to -42°: worst leak -30.4 → -33.1 dB",
-    "2 Kit near, on Drums",
-    "Bass -35.8 15.38",
-    "Horn -44.3 -12 18.20 16.77",
-    "Voice -52.8 -12 8.73 8.02",
-    "Turn 155° anticlockwise, to 355°: worst leak -35.8 → -47.2 dB",
-    "9 Room, on no player, so levels are in dB SPL",
-    "Drums 92.0 12.74 11.47",
-    "Bass 82.0 22.60",
-    "Horn 80.8 18.45 17.02",
-    "Voice 69.4 12.14 11.42",
-  ]
-}
-
-test "the worst leak is the one in red" {
-  var desk = Desk.new(quartet())
-  _ = desk.press(each("\t\t\t\t\t\t", "2"))
-  frame =
-    desk.session.render((edit provider) => with ui.View = edit provider { show(edit desk.app) })
-  red = frame.runs()
-    .flat_map(runs => runs.filter(run => run.style == worst_style))
-    .map(run => copy run.text)
-    .join("")
-  expect red.contains("-10.7") and not red.contains("-19.2") and not red.contains("-29.0")
-}
-
-test "with more leaks than rows, the leak page scrolls to each" {
-  var band = Setup { ..trio(), mics: [trio().mics[2]] }
-  for x in 0..40 {
-    band.players.push(setup.Player {
-      name: "Horn {x}.",
-      at: Point { x: 20 * x, y: 30 },
-      loudness: 90,
-    })
-  }
-
-  var desk = Desk.new(band)
-  seen = desk.press("2") + desk.press("\x1b[6~") + desk.press("\x1b[6~")
-  expect band.players.all(player => seen.contains(player.name))
-}
-
-test "on the other pages, the arrows scroll and move nothing" {
-  var desk = Desk.new(trio())
-  desk.session.resize((80, 10))
-  expect not desk.press("2\x1b[B\x1b[Bx").contains("on Voice")
-  expect desk.app.editor.setup == trio()
-}
-
-test "a change that's made on the channel page is undone only from the floor" {
-  var desk = Desk.new(Setup {})
-  doubled = desk.press("pdmm3" + typing("r", 5, "96000"))
-  expect shows(doubled, "1 Drums Drums cardioid 0.30 83 0.86 2")
-  expect desk.press("u") == doubled
-  expect shows(desk.press("1u3"), "1 Drums Drums cardioid 0.30 42 0.88 2")
-}
-
-test "a form takes letters as text, and stays open until it's right" {
-  var desk = Desk.new(trio())
-  expect desk.press("\r\x15Bass\r").contains("Two players can't both be called Bass.")
-  expect desk.app.editor.setup == trio()
-
-  screen = desk.press("\x15xq kit\x1b[B\x15101\r")
-  expect shows(screen, "xq kit") and shows(screen, "101 dB at 1 m") and not desk.session.has_quit()
-  _ = desk.press("u")
-  expect desk.app.editor.setup == trio()
-}
-
-test "the room can't shrink past what's in it, and Esc drops the form" {
-  var desk = Desk.new(trio())
-  expect desk.press("r\t\t\x155\r").contains("Bass can't be outside the room.")
-  expect not desk.press("\x1b").contains("Temperature")
-  expect desk.app.editor.setup == trio()
 }
 
 test "the heading says when there's something to save" {
@@ -432,7 +176,7 @@ test "kept sheets' names are whole on any page, however long the folder's name o
   folder: Path = "./{"x".repeat(each(1, 40, 60, 200))}"
   var band = trio()
   for x in 0..40 {
-    band.players.push(setup.Player { name: "Horn {x}", at: Point { x, y: 30 }, loudness: 90 })
+    band.players.push(Player { name: "Horn {x}", at: Point { x, y: 30 }, loudness: 90 })
   }
 
   var desk = Desk { app: App.new(archive.recall(folder).0, band) }
@@ -519,7 +263,7 @@ test "the panels give heights and tilts whole, even in the largest room" {
     (10, "1.85 m tall"),
   )
   var desk = Desk.new(band)
-  expect rows_of(desk.press("\t".repeat(places)), first_column: 50)[3] == text
+  expect panel_of(desk.press("\t".repeat(places)))[3] == text
 }
 
 test "the help has the keys for heights and tilts" {
@@ -577,17 +321,16 @@ fn behind_a_low_screen() -> Setup {
 test "a screen catches a leak at its very top, and says how tall it must be for one above" {
   var desk = Desk.new(behind_a_low_screen())
   expect shows(desk.press("\t\t"), "■ Guitar -16.9 12.09")
-  expect rows_of(desk.press("\t"), first_column: 50)[3..]
-    == ["0.70 m tall", "Takes 10 dB off", "Guitar in 1 Mic 1"]
+  expect panel_of(desk.press("\t"))[3..] == ["0.70 m tall", "Takes 10 dB off", "Guitar in 1 Mic 1"]
 
-  expect rows_of(desk.press("fJ"), first_column: 50)[3..] == [
+  expect panel_of(desk.press("fJ"))[3..] == [
     "0.69 m tall",
     "Takes 10 dB off",
     "nothing: it's too low",
     "Passing over it needs",
     "Guitar in 1 Mic 1 0.70 m",
   ]
-  expect rows_of(desk.press("\x1b[Z"), first_column: 50).last() == "Guitar -6.9 12.09"
+  expect panel_of(desk.press("\x1b[Z")).last() == "Guitar -6.9 12.09"
   expect shows(desk.press("\tlllll"), "Guitar in 1 Mic 1 0.72 m")
 }
 
@@ -622,7 +365,7 @@ test "a screen's panel scrolls to every path, however many it reduces or misses"
 // new room whose drums have this name.
 fn paths_with_drums_called(name: Str, typed: Str) -> List<Text> {
   var desk = Desk.new(Setup {})
-  rows_of(desk.press("pd" + typing("\r", 0, name) + typed), first_column: 50)[5..]
+  panel_of(desk.press("pd" + typing("\r", 0, name) + typed))[5..]
 }
 
 test "a long name leaves the channel and the height of a leak that passes over a screen" {
@@ -654,13 +397,13 @@ test "whatever the names, a screen's row has its whole channel, its height and i
   letter = each("W", "音")
   (name, channel) = (letter.repeat(player_letters), Int(10).pow(digits - 1) + 6)
   height = if crossing == :far_over { 49_999 } else if crossing == :over { 100 } else { 40 }
-  var band = Setup { screens: behind_a_low_screen().screens, room: setup.Room { ceiling: 50_000 } }
+  var band = Setup { screens: behind_a_low_screen().screens, room: Room { ceiling: 50_000 } }
   band.players = [player(name, 98, 100, 300, height)]
   band.mics = [Mic { ..mic(channel, 500, 300, 0, none), name: letter.repeat(mic_letters), height }]
   if crossing == :own { band.mics[0].wanted = name }
 
   var desk = Desk.new(band)
-  rows = rows_of(desk.press("\x1b[Z"), first_column: 50)[if height == 40 { 5 } else { 7 }..]
+  rows = panel_of(desk.press("\x1b[Z"))[if height == 40 { 5 } else { 7 }..]
   (kept, whole) = match crossing {
     :own => ("in its own ch {channel}!", "{name} in its own ch {channel}!")
     else => ("in {channel} ", "{name} in {channel} {band.mics[0].name}")
@@ -677,7 +420,7 @@ test "a microphone's panel has the whole channel that it waits for" (digits: Dig
   var band = trio()
   band.mics[1].channel = Int(10).pow(digits - 1) + 6
   var desk = Desk.new(band)
-  rows = rows_of(desk.press("\t\t\t"), first_column: 50)
+  rows = panel_of(desk.press("\t\t\t"))
   expect rows.join(" ").contains("Delay 168 samples for ch {band.mics[1].channel} Wanted")
 }
 
@@ -699,7 +442,7 @@ test "a singer's figure-8 is tilted to put the guitar below in its null" {
 
 test "advice to turn and tilt gives both changes, and they're taken and undone as one" {
   var desk = Desk.new(singer_and_amplifier())
-  (panel_rows, page) = (rows_of(desk.press("\t\t"), first_column: 50), rows_of(desk.press("2")))
+  (panel_rows, page) = (panel_of(desk.press("\t\t")), rows_of(desk.press("2")))
   expect shows(desk.press("1t"), "Guitar -24.2")
   turned = copy desk.app.editor.setup.mics[0]
   expect (turned.aim - 339).abs() <= 3 and (turned.tilt - 22).abs() <= 3
@@ -722,7 +465,7 @@ test "a latency is the form's last entry, and is shown unless it's 0, and can be
   expect desk.app.dialog is some(:form(form)) and form.entries.last()?.field is some(:latency)
   _ = desk.press("\x1b")
 
-  expect rows_of(desk.press(latency("1")), first_column: 50)[4] == "Latency 1 sample"
+  expect panel_of(desk.press(latency("1")))[4] == "Latency 1 sample"
   expect shows(desk.press(latency("30")), "Latency 30 samples")
   expect not desk.press("uu").contains("Latency") and desk.latencies() == [0]
   expect shows(desk.press("UU"), "Latency 30 samples")
