@@ -188,28 +188,31 @@ def store(folder, setup):
         json.dump(setup, file)
 
 
-# Drums with microphones at 0.3 and 0.6 m, renamed to something that has to be escaped.
-session("band", "pd\r\x15<Sly> & \"Café\"\rmmpvmgsq".encode())
-assert check_saved("band") == {1: "42", 2: "0", 3: "0"}
+def delays_follow_each_change(folder):
+    # Drums with microphones at 0.3 and 0.6 m, renamed to something that has to be escaped.
+    session(folder, "pd\r\x15<Sly> & \"Café\"\rmmpvmgsq".encode())
+    assert check_saved(folder) == {1: "42", 2: "0", 3: "0"}
 
-# It's recalled, and the far microphone goes back another 0.3 m.
-session("band", b"\t\t\tjjjqs")
-assert check_saved("band") == {1: "83", 2: "0", 3: "0"}
+    # It's recalled, and the far microphone goes back another 0.3 m.
+    session(folder, b"\t\t\tjjjqs")
+    assert check_saved(folder) == {1: "83", 2: "0", 3: "0"}
 
-# The close microphone gets a latency of more than its delay, so the far one waits for it.
-session("band", b"\t\t\r" + b"\t" * 8 + b"\x15100\rqs")
-assert check_saved("band") == {1: "0", 2: "17", 3: "0"}
+    # The close microphone gets a latency of more than its delay, so the far one waits for it.
+    session(folder, b"\t\t\r" + b"\t" * 8 + b"\x15100\rqs")
+    assert check_saved(folder) == {1: "0", 2: "17", 3: "0"}
 
-# The terminal closes on an unsaved change, and the next opening says where that went.
-session("band", b"+", hang_up_at=b"unsaved")
-assert b"copy-1" in session("band", b"q") and check_saved("band/copy-1") == check_saved("band")
 
-# Each key is answered within a quarter of a second. The quicker of two runs counts, since the
-# machine may be busy with something else.
-back, page_down, end = b"\x1b[Z", b"\x1b[6~", b"\x1b[F"
-keys = [b"K", back, b"K"] + [back] * 4 + [b"t", b"K", b"{", b"]", b"a", b"u", b"g", b"x"]
-keys += [b"2", page_down, page_down, end, b"3", b"s"]
-for pattern in ("omni", "cardioid", "hypercardioid", "figure_8"):
+def a_closed_terminal_leaves_a_copy(folder):
+    session(folder, b"+", hang_up_at=b"unsaved")
+    assert b"copy-1" in session(folder, b"q")
+    assert check_saved(f"{folder}/copy-1") == check_saved(folder)
+
+
+def each_key_takes_under_a_quarter_second(pattern):
+    """The quicker of two runs counts, since the machine may be busy with something else."""
+    back, page_down, end = b"\x1b[Z", b"\x1b[6~", b"\x1b[F"
+    keys = [b"K", back, b"K"] + [back] * 4 + [b"t", b"K", b"{", b"]", b"a", b"u", b"g", b"x"]
+    keys += [b"2", page_down, page_down, end, b"3", b"s"]
     runs = []
     for folder in (f"{pattern}-1", f"{pattern}-2"):
         store(folder, big_band(pattern))
@@ -218,29 +221,52 @@ for pattern in ("omni", "cardioid", "hypercardioid", "figure_8"):
     print(f"{pattern}: the slowest key is {key}, at {seconds:.3f} s")
     assert seconds <= 0.25
 
-# So is a save that has to spread out every label, with the longest names, from one corner.
-heap = big_band("cardioid")
-for thing in heap["players"] + heap["mics"]:
-    thing["at"] = {"x": 0, "y": 0}
-    for field in thing.keys() & {"name", "wanted"}:
-        thing[field] = thing[field].rjust(24, "W")
-store("heap", heap)
-seconds = min(answer_times("heap", [b"K", b"s", b"K", b"s"])[1::2])
-print(f"heap: a save takes {seconds:.3f} s")
-assert seconds <= 0.25 and len(check_saved("heap")) == 48
 
-store("orchestra", orchestra(players=100, mics=200, screens=50))
-session("orchestra", b"l\x1b[Zl" + b"\x1b[Z" * 50 + b"lJ]{tzzzzz2\x1b[6~3\x1b[6~sq")
-assert len(check_saved("orchestra")) == 200
+def spreading_every_label_takes_under_a_quarter_second():
+    """Saves a band that has the longest names, and stands in one corner."""
+    heap = big_band("cardioid")
+    for thing in heap["players"] + heap["mics"]:
+        thing["at"] = {"x": 0, "y": 0}
+        for field in thing.keys() & {"name", "wanted"}:
+            thing[field] = thing[field].rjust(24, "W")
+    store("heap", heap)
+    seconds = min(answer_times("heap", [b"K", b"s", b"K", b"s"])[1::2])
+    print(f"heap: a save takes {seconds:.3f} s")
+    assert seconds <= 0.25 and len(check_saved("heap")) == 48
 
-# Both its sheets are edited, with bytes that aren't text, and are kept by "save and quit".
-edited = {}
-for name in ("channels.csv", "floor-plot.svg"):
-    with open(f"orchestra/{name}", "r+b") as file:
-        edited[name.replace(".", "-kept-1.")] = file.read() + b"\xff\x00 Gains"
-        file.write(b"\xff\x00 Gains")
-left_on_terminal = session("orchestra", b"lqs").split(b"\x1b[?1049l")[-1]
-for name, contents in edited.items():
-    with open(f"orchestra/{name}", "rb") as file:
-        assert file.read() == contents and name.encode() in left_on_terminal
-assert len(check_saved("orchestra")) == 200 and len(os.listdir("orchestra")) == 5
+
+def an_orchestra_is_changed_and_saved(folder):
+    store(folder, orchestra(players=100, mics=200, screens=50))
+    session(folder, b"l\x1b[Zl" + b"\x1b[Z" * 50 + b"lJ]{tzzzzz2\x1b[6~3\x1b[6~sq")
+    assert len(check_saved(folder)) == 200
+
+
+def save_and_quit_keeps_edited_sheets(folder):
+    """Both sheets are edited, with bytes that aren't text."""
+    channels = check_saved(folder).keys()
+    edited = {}
+    for name in ("channels.csv", "floor-plot.svg"):
+        with open(f"{folder}/{name}", "r+b") as file:
+            edited[name.replace(".", "-kept-1.")] = file.read() + b"\xff\x00 Gains"
+            file.write(b"\xff\x00 Gains")
+    left_on_terminal = session(folder, b"lqs").split(b"\x1b[?1049l")[-1]
+    for name, contents in edited.items():
+        with open(f"{folder}/{name}", "rb") as file:
+            assert file.read() == contents and name.encode() in left_on_terminal
+    assert check_saved(folder).keys() == channels and len(os.listdir(folder)) == 5
+
+
+def main():
+    """A check that's given an earlier one's folder goes on from what was saved there."""
+    delays_follow_each_change("band")
+    a_closed_terminal_leaves_a_copy("band")
+
+    for pattern in ("omni", "cardioid", "hypercardioid", "figure_8"):
+        each_key_takes_under_a_quarter_second(pattern)
+    spreading_every_label_takes_under_a_quarter_second()
+
+    an_orchestra_is_changed_and_saved("orchestra")
+    save_and_quit_keeps_edited_sheets("orchestra")
+
+
+main()
