@@ -1,5 +1,5 @@
 // The state of the interface, and what each command does to it.
-import ./archive { Archive }
+import ./archive { Archive, Saved }
 import ./editor { Editor }
 import ./edits
 import ./floor { Zoom }
@@ -22,7 +22,8 @@ pub table Page | title: Str {
 
 pub type Dialog = instruments | help | form(Form) | save_before_quitting
 
-pub type Notice = done(Text) | refused(Text)
+// What the last line says, until the next command.
+pub type Notice = done(Text) | warning(Text) | refused(Text)
 
 pub data App {
   editor: Editor,
@@ -74,38 +75,6 @@ pub type Command =
   | save_and_quit
   | discard_and_quit
 
-// The setup itself has been read, so a sheet or a copy that can't be is no reason to stop.
-pub fn App.warn_on_opening(edit self) {
-  possible = [@warning_of_heights(), warning_of_copies(@archive.folder), @warning_of_sheets()]
-  warnings = possible.filter_map(warning => copy warning)
-  if not warnings.is_empty() { @notice = :refused(warnings.join("\n")) }
-}
-
-fn App.warning_of_heights(self) -> Text? {
-  if not @archive.has_assumed_heights() { return none }
-  "This setup was saved before heights, so its heights are assumed."
-}
-
-// This needs no setup, so it's also given when the folder's can't be recalled.
-pub fn warning_of_copies(folder: Path) -> Text? {
-  copies = archive.copies_in(folder) catch e { return "Can't look for copies: {e}" }
-  highest = try copies.last()
-  if copies.size == 1 {
-    return "Work was saved in a copy. Open the subfolder {highest} to see it."
-  }
-
-  "Work was saved in {copies.size} copies. The highest is the subfolder {highest}."
-}
-
-fn App.warning_of_sheets(self) -> Text? {
-  is_stale = @archive.has_stale_sheets(@editor.setup) catch e {
-    return "Can't read the saved sheets: {e}"
-  }
-
-  if not is_stale { return none }
-  "The saved sheets don't match this setup. Saving (s) will keep the old ones."
-}
-
 // If the command is refused, the notice says why.
 pub fn App.run(edit self, command: Command) {
   // No command quits with unsaved changes, except the one that discards them.
@@ -153,18 +122,15 @@ fn App.attempt(edit self, command: Command) {
     :zoom(levels) => if Zoom.of(@zoom + levels) is some(zoom) { @zoom = zoom }
     :undo => @editor.undo()
     :redo => @editor.redo()
-    :save => @save()
+    :save => _ = @save()
     :quit => if @is_saved() { @has_quit = true } else { @dialog = :save_before_quitting }
-    :save_and_quit => {
-      @save()
-      @has_quit = true
-    }
+    // After a save that had to go elsewhere, the program stays open to say where.
+    :save_and_quit => if @save() is :in_place { @has_quit = true }
     :discard_and_quit => @has_quit = true
   }
 }
 
-// A save that had to go elsewhere fails too, so that the program stays open to say where.
-fn App.save(edit self) {
+fn App.save(edit self) -> Saved {
   saved = @archive.save(@editor.setup) catch e {
     outcome = if @archive.may_hold(@editor.setup) {
       "The save didn't finish, but it may have replaced the old setup"
@@ -176,10 +142,12 @@ fn App.save(edit self) {
   }
 
   folder = @archive.folder.display()
-  match saved {
-    :in_place => @notice = :done("Saved in {folder}.{@kept_lines()}")
-    :as_copy => fail refused("Someone else's work is in that folder, so yours is now in {folder}.")
+  @notice = match saved {
+    :in_place => :done("Saved in {folder}.{@kept_lines()}")
+    :as_copy => :warning("Someone else's work is in that folder, so yours is now in {folder}.")
   }
+
+  saved
 }
 
 // Keeps the changes that the engineer had no chance to save. It works after a signal too.

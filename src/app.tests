@@ -20,7 +20,8 @@ fn with_a_change() -> App {
 }
 
 fn App.says(self, phrase: Str) -> Bool {
-  @notice is some(:done(message) | :refused(message)) and message.contains(phrase)
+  @notice is some(:done(message) | :warning(message) | :refused(message))
+    and message.contains(phrase)
 }
 
 test "a save that goes elsewhere at the second try still stays open to say where" {
@@ -33,6 +34,7 @@ test "a save that goes elsewhere at the second try still stays open to say where
   Fs.max_file_size = 1_000_000
   app.run(:save_and_quit)
   expect not app.has_quit and app.says("yours is now in {app.archive.folder.display()}")
+  expect app.notice is some(:warning(_))
   expect archive.recall(app.archive.folder).1 == app.editor.setup
 }
 
@@ -80,11 +82,4 @@ test "a save that fails still names the sheet that it kept" {
   Fs.max_file_size = 3000
   app.run(:save)
   expect app.says("didn't finish") and app.says("kept as channels-kept-1.csv")
-}
-
-test "whatever the disk does, opening names the copy or says that it couldn't look" {
-  var app = with_a_change()
-  Fs.files["band/copy-1/setup.json"] = []
-  simulate(() => app.warn_on_opening())
-  expect app.says("copy-1") or app.says("Can't look for copies")
 }

@@ -7,12 +7,13 @@ import screen_io { ScreenIo }
 import system
 import terminal
 import extra/term_ui as ui
-import ./app { App, warning_of_copies }
+import ./app { App, Notice }
 import ./archive
 import ./backlog { QueuedOutput, QueuedScreen }
 import ./setup { Refusal }
 import ./setup_file
 import ./view
+import ./warnings
 
 // Plans a recording room's players, microphones and screens. The setup in FOLDER is recalled, or a
 // new one is begun. Press ? for the keys.
@@ -88,7 +89,7 @@ fn main() -> u8 {
     }
 
     Log.line("micplot: can't recall setup.json: {reason}")
-    if warning_of_copies(options.folder.path()) is some(warning) {
+    if warnings.of_copies(options.folder.path()) is some(warning) {
       io.print_error("micplot: {warning}")
     }
 
@@ -96,7 +97,7 @@ fn main() -> u8 {
   }
 
   var app = App.new(folder, recalled)
-  app.warn_on_opening()
+  app.notice = warnings.on_opening(app.archive, app.editor.setup).map(text => Notice.warning(text))
   ending = run_on_screen(edit app) catch e {
     report_rescue(app)
     return io.report(1, "micplot: can't use the terminal: {e}")

@@ -75,7 +75,8 @@ table hints(page: Page, selected: Item?) -> Str {
 fn status_line(app: App) {
   match app.notice {
     some(:done(message)) => ui.text(message, style: Style { color: :green })
-    some(:refused(message)) => ui.text(message, style: Style { color: :red, bold: true })
+    some(:warning(message) | :refused(message)) =>
+      ui.text(message, style: Style { color: :red, bold: true })
     none => ui.row(gap: 2, () => {
       ui.label(hints(app.page, app.editor.selected), style: faint, width: :fill)
       ui.label("f {app.stride.centimetres} cm {app.stride.degrees}°  ? help", style: faint)
