@@ -34,8 +34,6 @@ pub data App {
   dialog: Dialog? = none,
   notice: Notice? = none,
   has_quit: Bool = false,
-  // What to say of a rescue, once the full screen has been left.
-  rescue_outcome: Text? = none,
 }
 
 pub fn App.new(take archive: Archive, take setup: Setup) -> App {
@@ -148,23 +146,6 @@ fn App.save(edit self) -> Saved {
   }
 
   saved
-}
-
-// Keeps the changes that the engineer had no chance to save. It works after a signal too.
-pub fn App.rescue(edit self) {
-  claim (old self).is_saved() or Archive.rescue(_, old @editor.setup) called
-
-  // They count as saved only if they were written, so that otherwise they're printed.
-  claim @editor.setup == old @editor.setup
-  claim not @is_saved() or (old self).is_saved() or Archive.rescue(_, @editor.setup) returned _
-
-  if @is_saved() { return }
-  as_cleanup(() => @archive.rescue(@editor.setup)) catch e {
-    @rescue_outcome = "can't save the setup, so it's printed above: {e}"
-    return
-  }
-
-  @rescue_outcome = "the unsaved changes are in {@archive.folder.display()}"
 }
 
 // Each name has a line of its own, so that a long path can't cause it to be wrapped.

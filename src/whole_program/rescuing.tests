@@ -28,7 +28,11 @@ test "changes that can't be rescued are printed" with scenarios {
     press(run, "+", "111 dB")
     set_disk_fault(:full)
     run.type_text("\x03")
-    expect run.wait_for_exit(10s) == 130 and run.terminal_output().contains(`"loudness": 111`)
+    expect run.wait_for_exit(10s) == 130
+    output = run.terminal_output()
+    (above, some(_)) =
+      output.cut_text("can't save the setup, so it's printed above") else panic("it doesn't say so")
+    expect above.contains(`"loudness": 111`)
   })
 }
 
