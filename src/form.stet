@@ -31,43 +31,64 @@ pub data Entry { field: Field, text: Text }
 pub data Form { item: Item?, entries: List<Entry>, problem: Text = "" }
 
 pub fn Form.new(setup: Setup, item: Item?) -> Form {
-  texts: List<(Field, Text)> = match item {
-    none => [
-      (:name, setup.title),
-      (:notes, setup.notes),
-      (:width, metres(setup.room.width)),
-      (:depth, metres(setup.room.depth)),
-      (:temperature, "{setup.room.temperature}"),
-      (:sample_rate, "{setup.sample_rate}"),
-      (:ceiling, metres(setup.room.ceiling)),
-    ]
-    some(:player(index)) => {
-      player = setup.players[index]
-      [(:name, player.name), (:loudness, "{player.loudness}")]
-    }
-    some(:mic(index)) => {
-      mic = setup.mics[index]
-      [(:name, mic.name), (:notes, mic.notes), (:channel, "{mic.channel}"), (:aim, "{mic.aim}")]
-    }
-    some(:screen(index)) => {
-      screen = setup.screens[index]
-      [(:width, metres(screen.width)), (:loss, "{screen.loss}"), (:aim, "{screen.facing}")]
-    }
+  texts = match item {
+    none => room_texts(setup)
+    some(:player(index)) => player_texts(setup.players[index])
+    some(:mic(index)) => mic_texts(setup.mics[index])
+    some(:screen(index)) => screen_texts(setup.screens[index])
   }
 
-  var entries = texts.map(((field, text)) => Entry { field, text })
-  if item is some(placed) {
-    at = setup.place_of(placed)
-    entries += [Entry { field: :x, text: metres(at.x) }, Entry { field: :y, text: metres(at.y) }]
-    entries.push(Entry { field: :height, text: metres(setup.height_of(placed)) })
-  }
+  Form { item, entries: texts.map(((field, text)) => Entry { field, text }) }
+}
 
-  if item is some(:mic(index)) {
-    entries.push(Entry { field: :tilt, text: "{setup.mics[index].tilt}" })
-    entries.push(Entry { field: :latency, text: "{setup.mics[index].latency}" })
-  }
+// A form's fields from top to bottom, each with the text that it starts with.
+type Texts = List<(Field, Text)>
 
-  Form { item, entries }
+fn room_texts(setup: Setup) -> Texts {
+  [
+    (:name, setup.title),
+    (:notes, setup.notes),
+    (:width, metres(setup.room.width)),
+    (:depth, metres(setup.room.depth)),
+    (:temperature, "{setup.room.temperature}"),
+    (:sample_rate, "{setup.sample_rate}"),
+    (:ceiling, metres(setup.room.ceiling)),
+  ]
+}
+
+fn player_texts(player: Player) -> Texts {
+  [
+    (:name, player.name),
+    (:loudness, "{player.loudness}"),
+    (:x, metres(player.at.x)),
+    (:y, metres(player.at.y)),
+    (:height, metres(player.height)),
+  ]
+}
+
+fn mic_texts(mic: Mic) -> Texts {
+  [
+    (:name, mic.name),
+    (:notes, mic.notes),
+    (:channel, "{mic.channel}"),
+    (:aim, "{mic.aim}"),
+    (:x, metres(mic.at.x)),
+    (:y, metres(mic.at.y)),
+    (:height, metres(mic.height)),
+    (:tilt, "{mic.tilt}"),
+    (:latency, "{mic.latency}"),
+  ]
+}
+
+fn screen_texts(screen: Screen) -> Texts {
+  [
+    (:width, metres(screen.width)),
+    (:loss, "{screen.loss}"),
+    (:aim, "{screen.facing}"),
+    (:x, metres(screen.at.x)),
+    (:y, metres(screen.at.y)),
+    (:height, metres(screen.height)),
+  ]
 }
 
 // Writes what was typed into a draft of the setup that the form was made from.

@@ -118,14 +118,6 @@ pub fn Setup.place_of(self, item: Item) -> Point {
   }
 }
 
-pub fn Setup.height_of(self, item: Item) -> Height {
-  match item {
-    :player(index) => @players[index].height
-    :mic(index) => @mics[index].height
-    :screen(index) => @screens[index].height
-  }
-}
-
 // Why a change or a file was refused, in words for the engineer.
 pub data Refusal { message: Text }
 

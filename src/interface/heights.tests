@@ -7,6 +7,14 @@ import ./desk { Desk, panel_of, rows_of, shows }
 
 with Fs, Disk, FileInfo, FileControl = FakeDisk.new()
 
+fn Setup.height_of(self, item: Item) -> Int {
+  match item {
+    :player(index) => @players[index].height
+    :mic(index) => @mics[index].height
+    :screen(index) => @screens[index].height
+  }
+}
+
 test "K and J raise and lower anything as far as f says, and can be undone" {
   (stride, centimetres) = each(("", 10), ("f", 1), ("ff", 50))
   (selection, item) = each(("\t", Item.player(1)), ("\t\t\t\t", :mic(1)), ("\x1b[Z", :screen(0)))
