@@ -22,17 +22,18 @@ pub fn show(setup: Setup, selected: Item?) {
   }
 }
 
-// The name is cut short if there's no room for both.
-fn with_figure(name: Str, figure: Str, style: Style = Style {}) {
+// A row with a figure at its right, which always keeps its room. `left` fills the rest.
+fn with_figure(figure: Str, style: Style, left: fn()) {
   ui.row(style: style, () => {
-    ui.label(name, width: :fill)
+    left()
     ui.label(" {figure}")
   })
 }
 
-// A name, with two numbers at the right.
+// A name, with two numbers at the right. The name is cut short if there's no room for it.
 fn columns(name: Str, first: Str, second: Str, style: Style = Style {}) {
-  with_figure(name, "{first.pad_start(6)} {second.pad_start(6)}", style)
+  figures = "{first.pad_start(6)} {second.pad_start(6)}"
+  with_figure(figures, style, () => ui.label(name, width: :fill))
 }
 
 fn mic_details(setup: Setup, mic: Mic) {
@@ -145,50 +146,71 @@ fn screen_details(setup: Setup, index: Size) {
 
 // The rows are texts and not labels, so that one with no room even for its channel wraps.
 fn screen_paths(setup: Setup, screen: Screen, width: Size) {
+  mics = setup.mics_by_channel()
+  (caught, passing_over) = crossings(screen, setup.players, mics)
+
   ui.label("Takes {screen.loss} dB off", style: faint)
+  for path in caught {
+    if path.is_own() {
+      ui.text(own_path_warning(path, width), style: worst_style)
+    } else {
+      ui.text(leak_in(path, width))
+    }
+  }
+
+  if caught.is_empty() { ui.label(why_nothing_is_caught(passing_over)) }
+  if passing_over.is_empty() { return }
+  ui.label("")
+  with_figure("needs", faint, () => ui.label("Passing over it", width: :fill))
+  for path in passing_over {
+    figure = "{metres(path.height_to_catch)} m"
+    with_figure(
+      figure,
+      Style {},
+      () => ui.text(leak_in(path, width - figure.size - 1), width: :fill),
+    )
+  }
+}
+
+// A path from a player to a microphone that crosses a screen, as seen from above.
+data Crossing { player: read Player, mic: read Mic, height_to_catch: Int }
+
+fn Crossing.is_own(self) -> Bool { @mic.wanted == some(@player.name) }
+
+// Returns the paths that go through the screen, and the leaks that pass over it.
+fn crossings(screen: Screen, players: [Player], mics: [Mic]) -> (List<Crossing>, List<Crossing>) {
   span = screen.span()
-  var is_idle = true, passing_over = List<(Text, Text)>()
-  for player in setup.players {
-    for mic in setup.mics_by_channel() {
+  var caught = List<Crossing>(), passing_over = List<Crossing>()
+  for player in players {
+    for mic in mics {
       ray = Ray { from: player.position(), to: mic.position() }
-      needed = ray.height_to_catch(span) else continue
-      is_own = mic.wanted == some(player.name)
+      height_to_catch = ray.height_to_catch(span) else continue
+      path = Crossing { player, mic, height_to_catch }
       if ray.goes_through(span, screen.height) {
-        is_idle = false
-        if is_own {
-          warning = " in its own ch {mic.channel}!"
-          ui.text(cut_to(player.name, width - warning.size) + warning, style: worst_style)
-        } else {
-          ui.text(leak_in(player, mic, width))
-        }
-      } else if not is_own {
-        figure = " {metres(needed)} m"
-        passing_over.push((leak_in(player, mic, width - figure.size), figure))
+        caught.push(path)
+      } else if not path.is_own() {
+        passing_over.push(path)
       }
     }
   }
 
-  if passing_over.is_empty() {
-    if is_idle { ui.label("nothing: no path crosses it") }
-    return
-  }
+  (caught, passing_over)
+}
 
-  if is_idle { ui.label("nothing: it's too low") }
-  ui.label("")
-  with_figure("Passing over it", "needs", faint)
-  for (leak, figure) in passing_over {
-    ui.row(() => {
-      ui.text(leak, width: :fill)
-      ui.label(figure)
-    })
-  }
+fn why_nothing_is_caught(passing_over: [Crossing]) -> Str {
+  if passing_over.is_empty() { "nothing: no path crosses it" } else { "nothing: it's too low" }
+}
+
+fn own_path_warning(path: Crossing, width: Int) -> Text {
+  warning = " in its own ch {path.mic.channel}!"
+  cut_to(path.player.name, width - warning.size) + warning
 }
 
 // The channel says which microphone it is, so that one's name is the first to be cut short.
-fn leak_in(player: Player, mic: Mic, width: Int) -> Text {
-  channel = " in {mic.channel} "
-  start = cut_to(player.name, width - channel.size - 1) + channel
-  start + cut_to(mic.name, width - display_width(start))
+fn leak_in(path: Crossing, width: Int) -> Text {
+  channel = " in {path.mic.channel} "
+  start = cut_to(path.player.name, width - channel.size - 1) + channel
+  start + cut_to(path.mic.name, width - display_width(start))
 }
 
 // However little room there is, an ellipsis is left to stand for the name.
