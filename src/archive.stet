@@ -2,6 +2,7 @@
 import file_details
 import io
 import ./channel_sheet
+import ./placing { new_setup }
 import ./plot_sheet
 import ./setup { Setup, makes_sense }
 import ./setup_file
@@ -52,7 +53,7 @@ pub fn recall(folder: Path) -> (Archive, Setup) {
   claim if succeeds { makes_sense(result.1) }
 
   bytes = read_if_there(setup_path(folder))
-    else return (Archive { folder, saved: Setup {}, known_files: [] }, Setup {})
+    else return (Archive { folder, saved: new_setup(), known_files: [] }, new_setup())
 
   setup = setup_file.decode(bytes)
   (Archive { folder, saved: setup, known_files: [bytes] }, setup)

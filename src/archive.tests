@@ -16,7 +16,7 @@ fn save_anew(title: Str) {
 
 test "a new folder is empty until it's saved, and then recalls the last save" {
   var archive = opened()
-  expect archive.holds(Setup {}) and Fs.files.is_empty()
+  expect archive.holds(new_setup()) and Fs.files.is_empty()
   expect archive.save(titled("First")) == :in_place and archive.save(trio()) == :in_place
   expect archive.holds(trio()) and recall("band").1 == trio()
 }

@@ -1,4 +1,5 @@
-// Adds players, microphones and screens, each at a sensible first place.
+// Begins a new room, and adds players, microphones and screens, each at a sensible first place.
+// Every figure is given here, since the defaults in setup.stet are for reading old files.
 import ./geometry { Bearing, Point, Position, nearest }
 import ./leaks { hear }
 import ./setup { Channel, Item, Length, Mic, Player, Room, Screen, Setup, WholeDecibels }
@@ -17,14 +18,21 @@ pub table Instrument | key: Char | label: Str   | loudness: WholeDecibels {
   voice              | 'v'       | "Voice"      | 82
 }
 
+const first_height = 100  // for a player or a room microphone
 const mic_spacing = 30
 const screen_width = 120
 const screen_height = 200
 const screen_loss = 10
 
+pub fn new_setup() -> Setup {
+  room = Room { width: 800, depth: 600, ceiling: 300, temperature: 24 }
+  Setup { title: "Untitled", room, sample_rate: 48_000 }
+}
+
 pub fn add_player(edit setup: Setup, instrument: Instrument) -> Item {
   name = unused_name(instrument.label, setup.players.map(player => copy player.name))
-  setup.players.push(Player { name, at: open_floor(setup), loudness: instrument.loudness })
+  at = open_floor(setup)
+  setup.players.push(Player { name, at, height: first_height, loudness: instrument.loudness })
   :player(setup.players.size - 1)
 }
 
@@ -44,9 +52,20 @@ pub fn add_mic(edit setup: Setup, selected: Item?) -> Item {
     at = in_front_of(setup.room, player.at, mic_spacing * (setup.mics_on(player).size + 1))
     name = unused_name(player.name, names)
     (height, aim) = (player.height, facing(at, player.at))
-    Mic { channel, name, at, height, aim, pattern: :cardioid, wanted: player.name }
+    Mic {
+      channel,
+      name,
+      at,
+      height,
+      aim,
+      tilt: 0,
+      pattern: :cardioid,
+      latency: 0,
+      wanted: player.name,
+    }
   } else {
-    Mic { channel, name: unused_name("Room", names), at: open_floor(setup), aim: 0, pattern: :omni }
+    (name, at) = (unused_name("Room", names), open_floor(setup))
+    Mic { channel, name, at, height: first_height, aim: 0, tilt: 0, pattern: :omni, latency: 0 }
   }
 
   setup.mics.push(mic)

@@ -1,5 +1,12 @@
 import ./samples { quartet, raised_quartet, trio }
 
+test "a new room is 8 by 6 m and 3 m high, at 24 °C and 48 kHz, with nothing in it" {
+  new = new_setup()
+  expect new.room == Room { width: 800, depth: 600, ceiling: 300, temperature: 24 }
+  expect new.sample_rate == 48_000 and new.title == "Untitled" and new.notes == ""
+  expect new.items().is_empty()
+}
+
 test "players get their own names and their own floor" {
   var band = Setup {}
   expect add_player(edit band, :horn) == :player(0)

@@ -19,12 +19,21 @@ pub type Channel = Int where it >= 1
 // How many samples late a channel reaches the recorder, as through a converter or a radio link.
 pub type Latency = Int where 0 <= it <= 9_999
 
-// A setup that was saved before heights gets the defaults for the ceiling, each height and the
-// tilt.
+// The defaults in this file are for reading saved setups. New things don't use them, and get their
+// figures from placing.stet. Changing a default would change old setups, so `stet check` refuses
+// it.
+// - A file from before heights gets the ceiling, each height and the tilt, and one from before
+//   latencies gets the latency.
+// - Any file may leave out the title, the notes and a microphone's `wanted`.
+// - No file gets the rest, since setup_file refuses one that lacks them. They're here only because
+//   a saved type can't lose a default.
+const assumed_ceiling = 300
+const assumed_height = 100
+
 pub data Room {
   width: Length = 800,
   depth: Length = 600,
-  ceiling: Ceiling = 300,
+  ceiling: Ceiling = assumed_ceiling,
   temperature: Celsius = 24,
 }
 
@@ -33,7 +42,7 @@ pub fn Room.contains(self, point: Point) -> Bool {
 }
 
 // `loudness` is the sound pressure level at one metre.
-pub data Player { name: Text, at: Point, height: Height = 100, loudness: WholeDecibels }
+pub data Player { name: Text, at: Point, height: Height = assumed_height, loudness: WholeDecibels }
 
 pub fn Player.position(self) -> Position { Position { at: @at, height: @height } }
 
@@ -42,7 +51,7 @@ pub data Mic {
   channel: Channel,
   name: Text,
   at: Point,
-  height: Height = 100,
+  height: Height = assumed_height,
   aim: Bearing,
   tilt: Tilt = 0,
   pattern: Pattern,
@@ -59,7 +68,7 @@ pub data Screen {
   at: Point,
   facing: Bearing,
   width: Length,
-  height: Height = 300,
+  height: Height = assumed_ceiling,
   loss: WholeDecibels,
 }
 

@@ -32,7 +32,8 @@ pub fn decode(bytes: [u8]) -> Setup {
   setup
 }
 
-// A Setup's defaults are for a new room. In a file, they'd stand in for a figure that's been lost.
+// Reading fills in a default for whatever a file lacks, which would hide a figure that's been lost.
+// So a file has to have all its figures, unless it's from before they existed.
 fn check_complete(bytes: [u8]) {
   file = json.parse(bytes)
   for name in ["width", "depth", "temperature"] { _ = file.at("room").at(name).int() }

@@ -3,8 +3,9 @@ import io
 import system { FakeDisk }
 import ./archive
 import ./geometry { Point }
+import ./placing { new_setup }
 import ./samples { trio }
-import ./setup { Player, Setup }
+import ./setup { Player }
 import ./interface/desk { Desk, shows }
 
 with Fs, Disk, FileInfo, FileControl = FakeDisk.new()
@@ -18,7 +19,7 @@ const strokes: List<Text> =
 type Choices = List<u8> where it.size <= 150
 
 test "an empty room says how to begin" {
-  var desk = Desk.new(Setup {})
+  var desk = Desk.new(new_setup())
   screen = desk.press("")
   expect screen.contains("8.00 × 6.00 m") and screen.contains("p add a player")
   expect desk.press("m").contains("↑1")
@@ -81,7 +82,7 @@ test "at 80 columns, headings line up and no help is cut off" {
 }
 
 test "the help has the keys for heights and tilts" {
-  var desk = Desk.new(Setup {})
+  var desk = Desk.new(new_setup())
   screen = desk.press("?")
   expect shows(screen, "K J raise or lower") and shows(screen, "} \{ tilt a microphone up or down")
   expect shows(screen, "Esc close")

@@ -1,14 +1,15 @@
 // The keys that add, select, change and remove things on the floor.
 import system { FakeDisk }
 import /src/geometry { Point }
+import /src/placing { new_setup }
 import /src/samples { trio }
-import /src/setup { Mic, Player, Screen, Setup }
+import /src/setup { Mic, Player, Screen }
 import ./desk { Desk, panel_of, shows }
 
 with Fs, Disk, FileInfo, FileControl = FakeDisk.new()
 
 test "a player, its microphone and a screen are placed by single keys" {
-  var desk = Desk.new(Setup {})
+  var desk = Desk.new(new_setup())
   expect desk.press("p").contains("Melodica")
   _ = desk.press("m++\x1b[Dk" + "m]]cfl" + "gf[-")
   band = desk.app.editor.setup
@@ -26,7 +27,7 @@ test "Tab and Shift-Tab select, and a removal can be undone" {
 }
 
 test "Delete removes a microphone and selects its player, and u brings it back" {
-  var desk = Desk.new(Setup {})
+  var desk = Desk.new(new_setup())
   expect shows(desk.press("pd="), "106 dB at 1 m")
   removed = desk.press("m\x1b[3~")
   expect desk.app.editor.setup.mics.is_empty() and desk.app.editor.selected == some(:player(0))
@@ -37,7 +38,7 @@ test "Delete removes a microphone and selects its player, and u brings it back" 
 }
 
 test "removing a screen renumbers the one after it, and changes nothing else about it" {
-  var desk = Desk.new(Setup {})
+  var desk = Desk.new(new_setup())
   rows = panel_of(desk.press("gg+++\tx"))
   expect desk.app.editor.setup.screens.size == 1
   expect [rows[0], rows[2], rows[4]] == ["Screen 1", "at 2.00, 1.50 m", "Takes 13 dB off"]
@@ -63,14 +64,14 @@ test "z zooms in, and Z out again" {
 }
 
 test "zooming stops at five steps, and five steps out bring the screen back" {
-  var desk = Desk.new(Setup {})
+  var desk = Desk.new(new_setup())
   (whole, closest) = (desk.press("pdmpv"), desk.press("zzzzz"))
   expect desk.app.zoom == 5 and closest != whole and desk.press("zz") == closest
   expect desk.press("ZZZZZ") == whole
 }
 
 test "two close microphones each have their own number, whatever is selected" {
-  var desk = Desk.new(Setup {})
+  var desk = Desk.new(new_setup())
   screen = desk.press("pdmkkkhhhhhhmkkkkkkh" + each("", "\t", "\t\t"))
   expect desk.app.editor.setup.mics.map(one => one.at)
     == [Point { x: 340, y: 300 }, Point { x: 390, y: 300 }]

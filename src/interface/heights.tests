@@ -1,6 +1,7 @@
 // Raising and tilting things, and what follows from it.
 import system { FakeDisk }
 import /src/keystrokes { typing }
+import /src/placing { new_setup }
 import /src/samples { mic, overhead, player, singer_and_amplifier, trio }
 import /src/setup { Item, Mic, Screen, Setup }
 import ./desk { Desk, panel_of, rows_of, shows }
@@ -40,7 +41,7 @@ test "the braces tilt a microphone as far as f says, and can be undone" {
 }
 
 test "the floor and the ceiling refuse a change, and a tilt stops at straight up or down" {
-  var desk = Desk.new(Setup {})
+  var desk = Desk.new(new_setup())
   outside = "Channel 1 can't be outside the room."
   expect shows(desk.press("m" + typing("\r", 6, "2.95")), "2.95 m high")
   expect shows(desk.press("K"), outside) and shows(desk.press(typing("r", 6, "2.90")), outside)
@@ -54,7 +55,7 @@ test "the floor and the ceiling refuse a change, and a tilt stops at straight up
 }
 
 test "a new screen reaches a low ceiling, and can't be lowered to nothing" {
-  var desk = Desk.new(Setup {})
+  var desk = Desk.new(new_setup())
   expect shows(desk.press(typing("r", 6, "1.50") + "g"), "1.50 m tall")
   expect shows(desk.press("K"), "Screen 1 can't be outside the room.")
   screen = desk.press("ffJJJ")
@@ -62,7 +63,7 @@ test "a new screen reaches a low ceiling, and can't be lowered to nothing" {
 }
 
 test "raising a microphone changes its distance, its level and its group's delay" {
-  var desk = Desk.new(Setup {})
+  var desk = Desk.new(new_setup())
   singer = desk.press("pdmmpvm")
   band = copy desk.app.editor.setup
   expect band.items().all(item => band.height_of(item) == 100)

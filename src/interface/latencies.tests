@@ -2,7 +2,7 @@
 import system { FakeDisk }
 import /src/app
 import /src/keystrokes { latency, typing }
-import /src/setup { Setup }
+import /src/placing { new_setup }
 import ./desk { Desk, panel_of, rows_of, shows }
 
 with Fs, Disk, FileInfo, FileControl = FakeDisk.new()
@@ -20,7 +20,7 @@ fn Desk.delays(edit self) -> List<Text> {
 }
 
 test "a latency is the form's last entry, and is shown unless it's 0, and can be undone" {
-  var desk = Desk.new(Setup {})
+  var desk = Desk.new(new_setup())
   expect not desk.press("pdm").contains("Latency") and desk.latencies() == [0]
   expect shows(desk.press("\r"), "Latency samples 0")
   expect desk.app.dialog is some(:form(form)) and form.entries.last()?.field is some(:latency)
@@ -33,7 +33,7 @@ test "a latency is the form's last entry, and is shown unless it's 0, and can be
 }
 
 test "the form stays open until a latency is a whole number from 0 to 9999" {
-  var desk = Desk.new(Setup {})
+  var desk = Desk.new(new_setup())
   screen = desk.press("m" + latency(each("-1", "2.5", "10000", "", "thirty")))
   expect shows(screen, "Latency: give a whole number of samples from 0 to 9999.")
   expect desk.app.dialog is some(:form(_)) and desk.latencies() == [0]
@@ -44,7 +44,7 @@ test "the form stays open until a latency is a whole number from 0 to 9999" {
 }
 
 test "a latency stays with its microphone, whatever else changes" {
-  var desk = Desk.new(Setup {})
+  var desk = Desk.new(new_setup())
   _ = desk.press("pvpdm" + latency("30"))
   before = copy desk.app.editor.setup
   _ = desk.press(each("jlK", "w", "wwa", "ct", "\x1b[Zx", typing("r", 5, "96000")))
@@ -56,7 +56,7 @@ test "a latency stays with its microphone, whatever else changes" {
 }
 
 test "a channel's latency comes off its delay everywhere, and leaves the leaks alone" {
-  var desk = Desk.new(Setup {})
+  var desk = Desk.new(new_setup())
   leak_page = desk.press("pdmmpvm2")
   own = desk.press("1\x1b[Z\x1b[Z" + latency("30"))
   expect shows(own, "Latency 30 samples") and shows(own, "Delay 12 samples for ch 2")
@@ -71,7 +71,7 @@ test "a channel's latency comes off its delay everywhere, and leaves the leaks a
 }
 
 test "the latency of the channel that's waited for lengthens a delay" {
-  var desk = Desk.new(Setup {})
+  var desk = Desk.new(new_setup())
   _ = desk.press("pdmmpvm\x1b[Z" + latency("30"))
   expect desk.delays() == ["72 1.50 2", "0 0.00", "0 0.00"]
   _ = desk.press("\x1b[Z" + latency("30"))
@@ -79,7 +79,7 @@ test "the latency of the channel that's waited for lengthens a delay" {
 }
 
 test "latencies are the same number of samples at another sample rate" {
-  var desk = Desk.new(Setup {})
+  var desk = Desk.new(new_setup())
   _ = desk.press("pdmmm")
   expect desk.delays() == ["83 1.73 3", "42 0.88 3", "0 0.00"]
   _ = desk.press(latency("5") + "\x1b[Z" + latency("10") + "\x1b[Z" + latency("20"))
@@ -90,7 +90,7 @@ test "latencies are the same number of samples at another sample rate" {
 }
 
 test "the farthest microphone's panel says when it waits for a nearer one" {
-  var desk = Desk.new(Setup {})
+  var desk = Desk.new(new_setup())
   expect not desk.press("pdmm\x1b[Z" + latency("50")).contains("Delay")
   expect shows(desk.press("\t"), "Delay 8 samples for ch 1")
   expect desk.delays() == ["0 0.00", "8 0.17 1"]

@@ -2,6 +2,7 @@
 import system { FakeDisk }
 import /src/geometry { Point }
 import /src/keystrokes { typing }
+import /src/placing { new_setup }
 import /src/samples { quartet, trio }
 import /src/setup { Mic, Player, Room, Setup }
 import /src/styles { worst_style }
@@ -112,7 +113,7 @@ test "on the other pages, the arrows scroll and move nothing" {
 }
 
 test "a change that's made on the channel page is undone only from the floor" {
-  var desk = Desk.new(Setup {})
+  var desk = Desk.new(new_setup())
   doubled = desk.press("pdmm3" + typing("r", 5, "96000"))
   expect shows(doubled, "1 Drums Drums cardioid 0.30 83 0.86 2")
   expect desk.press("u") == doubled

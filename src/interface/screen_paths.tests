@@ -3,6 +3,7 @@ import system { FakeDisk }
 import extra/tui
 import /src/geometry { Point, metres }
 import /src/keystrokes { typing }
+import /src/placing { new_setup }
 import /src/samples { mic, player, trio }
 import /src/setup { Mic, Room, Screen, Setup }
 import ./desk { Desk, panel_of, shows }
@@ -27,7 +28,7 @@ fn behind_a_low_screen() -> Setup {
 // Returns the rows of a screen's panel that follow its loss, once these keys have been pressed in a
 // new room whose drums have this name.
 fn paths_with_drums_called(name: Str, typed: Str) -> List<Text> {
-  var desk = Desk.new(Setup {})
+  var desk = Desk.new(new_setup())
   panel_of(desk.press("pd" + typing("\r", 0, name) + typed))[5..]
 }
 
@@ -52,7 +53,7 @@ test "a screen on a microphone's own line doesn't screen it, but one a centimetr
     ("3.30", "nothing: no path crosses it", "Drums 115.5"),
     ("3.29", "Drums in its own ch 1!", "Drums 105.5"),
   )
-  var desk = Desk.new(Setup {})
+  var desk = Desk.new(new_setup())
   placed = desk.press("pdmg" + typing("\r", 3, "4.00") + typing("\r", 4, y))
   expect panel_of(placed)[5..] == [row]
   expect shows(desk.press("\x1b[Z"), heard)
