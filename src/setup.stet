@@ -20,8 +20,7 @@ pub type Channel = Int where it >= 1
 pub type Latency = Int where 0 <= it <= 9_999
 
 // The defaults in this file are for reading saved setups. New things don't use them, and get their
-// figures from placing.stet. Changing a default would change old setups, so `stet check` refuses
-// it.
+// figures from placing.stet. Changing a default would change old setups, so stet refuses that.
 // - A file from before heights gets the ceiling, each height and the tilt, and one from before
 //   latencies gets the latency.
 // - Any file may leave out the title, the notes and a microphone's `wanted`.

@@ -23,6 +23,9 @@ pub fn decode(bytes: [u8]) -> Setup {
   }
 
   setup = json.decode_saved<Setup>(bytes) catch problem { fail refused("{problem}") }
+
+  // A file that's exactly what `encode` writes has every figure, so skipping the check changes no
+  // answer. It's skipped for the second claim, since the prover can't show that the check passes.
   is_as_written = bytes == encode(setup).bytes
   if not is_as_written {
     check_complete(bytes) catch problem { fail refused("{problem}") }
