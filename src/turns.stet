@@ -44,10 +44,6 @@ pub fn suggest_turn(setup: Setup, mic: Mic) -> Turn? {
   }
 
   // The wanted player gains on the worst leak, and on all the leaks together.
-  claim if result is some(turn) {
-    turn.after.over_worst > turn.before.over_worst and turn.after.over_all > turn.before.over_all
-  }
-
   claim if result is some(turn) { gains_enough(turn.before, turn.after) }
 
   // If any whole turn would do, one is suggested, and none is to be preferred.
