@@ -1,6 +1,6 @@
 // These tests run the real main on a simulated machine. So do those in whole_program/, by subject.
 import server/scenarios { run_command }
-import ./whole_program/machine { has_left_full_screen, press, screen, start }
+import ./whole_program/machine { files, has_left_full_screen, press, quit, screen, start }
 
 test "a setup is made, saved and recalled" with scenarios {
   scenarios.run(main, autostart: false, () => {
@@ -10,6 +10,19 @@ test "a setup is made, saved and recalled" with scenarios {
     expect first.wait_for_exit(1s) == 0 and has_left_full_screen(first)
 
     press(start(), "3", "Drums 2")
+  })
+}
+
+test "the example in README.md runs as it's shown" with scenarios {
+  scenarios.run(main, autostart: false, () => {
+    run = start()
+    press(run, "pdmmpvm", "Drums              -7.1")
+    press(run, "t", "Drums             -19.1")
+    press(run, "g", "Drums in 3 Voice")
+    press(run, "3", "0.30      42    0.88     2")
+    press(run, "s", "Saved in band")
+    quit(run)
+    expect files() == ["channels.csv", "floor-plot.svg", "setup.json"]
   })
 }
 
