@@ -30,10 +30,10 @@ fn expect_readable(band: Setup) {
   for (name, owner) in owners(band, page) {
     [label] = drawn.filter(one => one.text == name) else panic("{name} isn't there once")
     expect texts.filter(other => label.runs_into(other)) == [label]
-    expect label.left >= 0.0
-      and label.right <= 1000.0
-      and label.top >= 0.0
-      and label.bottom <= height
+    expect label.top >= 0.0 and label.bottom <= height
+
+    // A place is written to a tenth, which can move a label at the page's side by half of one.
+    expect label.left >= -0.05 and label.right <= 1000.05
 
     // It's either joined to its owner by a line, or else beside it.
     is_joined = leaders.any(((from, to)) => {
@@ -122,6 +122,12 @@ test "wherever things stand, every label can be read" (
   screens: samples.Level,
 ) {
   expect_readable(crowd(seed, players, mics, screens))
+}
+
+test "a one-digit number can be read at the very side of the page" {
+  band = crowd(3_106_252_930, 20, 48, 6)
+  expect labels(encode(band), "mic").has(("9", (4.3, 820.0)))
+  expect_readable(band)
 }
 
 test "every label can be read with a full band on one spot, and the longest names" {
