@@ -164,11 +164,8 @@ fn screen_paths(setup: Setup, screen: Screen, width: Size) {
   with_figure("needs", faint, () => ui.label("Passing over it", width: :fill))
   for path in passing_over {
     figure = "{metres(path.height_to_catch)} m"
-    with_figure(
-      figure,
-      Style {},
-      () => ui.text(leak_in(path, width - figure.size - 1), width: :fill),
-    )
+    leak = leak_in(path, width - figure.size - 1)
+    with_figure(figure, Style {}, () => ui.text(leak, width: :fill))
   }
 }
 
